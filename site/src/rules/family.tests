@@ -1,0 +1,31 @@
+import json
+import ./helpers { coat, family_of, girl, mark }
+
+test "a newcomer doesn't get the coats of a child who was removed" {
+  var family = family_of([girl("2020-01-01")], [coat(90, 100, 2022, owner: 1)])
+  family.apply(:remove_child(1))
+  family.apply(:add_child(girl("2021-01-01").profile))
+  expect family.coats.map(it => it.owner) == [none]
+}
+
+test "a change to someone who has gone is refused" {
+  var family = family_of([girl("2020-01-01")], [])
+  expect family.apply(:add_mark(2, mark("2022-01-01", 86))) fails Gone {}
+  expect family.apply(:edit_coat(coat(90, 100, 2022))) fails Gone {}
+  expect family.apply(:add_coat(coat(90, 100, 2022, owner: 2))) fails Gone {}
+}
+
+test "the eldest comes first" {
+  family = family_of([girl("2021-01-01"), girl("2019-01-01"), girl("2020-01-01")], [])
+  expect family.eldest_first().map(it => it.id) == [2, 3, 1]
+}
+
+test "a family reads back as it was saved" (changes: List<Change>) {
+  var family = family_of([girl("2020-01-01", [mark("2022-01-01", 86)])], [coat(90, 100, 2022)])
+  for change in changes {
+    before = copy family
+    family.apply(change) catch _ { expect family == before }
+  }
+
+  expect json.try_decode<Family>(json.encode(family)) == family
+}

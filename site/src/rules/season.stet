@@ -1,0 +1,30 @@
+// A winter runs from December to the end of February, and is known by the year that it starts in.
+import time { Date }
+import ./child { Child, Day }
+
+// This has room for anyone who's born on a Day to grow up.
+pub type Year = Int where 1899 <= it <= 2220
+
+pub const grown_up_age = 18
+
+pub fn first_day(year: Year) -> Int { Date { year, month: 12, day: 1 }.day_number() }
+
+pub fn new_years_day(year: Year) -> Int { Date { year: year + 1, month: 1, day: 1 }.day_number() }
+
+pub fn last_day(year: Year) -> Int { Date { year: year + 1, month: 3, day: 1 }.day_number() - 1 }
+
+// Returns the winter that a date is in, or else the next one.
+pub fn winter_of(date: Day) -> Year {
+  if date.month <= 2 { date.year - 1 } else { date.year }
+}
+
+pub fn first_winter(child: Child) -> Year { winter_of(child.profile.born) }
+
+// The last winter that begins before their 18th birthday.
+pub fn last_winter(child: Child) -> Year {
+  born = child.profile.born
+  born.year + grown_up_age - if (born.month, born.day) > (12, 1) { 0 } else { 1 }
+}
+
+// Such as "2026–27".
+pub fn label(year: Year) -> Text { "{year}–{((year + 1) % 100).zero_pad(2)}" }
