@@ -3,82 +3,80 @@ import ./auction { Pick, is_sharing }
 
 part proofs/matching
 
-// The heights from `low` to `high`, with both ends included.
-pub data Span { low: Int, high: Int }
+// What a coat is to a child. One that they wore last winter is their `own`, and one that they were
+// given this winter is a `gift`, but only if it fits.
+pub type Bond = unfit | fits | own | gift
 
-// A coat that can be worn this winter. `owner` wore it last winter, or was given it if `is_new`.
-pub data Offer { fits: Span, owner: Size? = none, is_new: Bool = false }
-
-pub fn Span.covers(self, other: Span) -> Bool { @low <= other.low and other.high <= @high }
-
-// No coat has two wearers, and each fits its wearer at every height that they'll have.
-pub spec fn is_fair(children: [Span], coats: [Offer], picks: [Pick]) -> Bool {
-  is_sharing(picks, children.size, coats.size) and every child, pick in picks {
-    if pick is some(coat) {
-      coats[coat].fits.low <= children[child].low and children[child].high <= coats[coat].fits.high
-    }
-  }
+// No coat has two wearers, and each fits its wearer.
+pub spec fn is_fair(bonds: [List<Bond>], coats: Int, picks: [Pick]) -> Bool {
+  is_sharing(picks, bonds.size, coats)
+    and every child, pick in picks { pick is none or bond_with(bonds[child], pick) != :unfit }
 }
 
-spec fn has_own(coats: [Offer], pick: Pick, child: Int) -> Bool {
-  pick is some(at) and coats.get(at) is some(coat) and coat.owner is some(owner) and owner == child
-}
-
-spec fn has_gift(coats: [Offer], pick: Pick, child: Int) -> Bool {
-  has_own(coats, pick, child) and pick is some(at) and coats[at].is_new
+pub spec fn bond_with(bonds: [Bond], pick: Pick) -> Bond {
+  if pick is some(coat) { bonds.get(coat) else :unfit } else { :unfit }
 }
 
 pub spec fn clothed(picks: [Pick]) -> Int { picks.count(pick => pick is not none) }
 
-pub spec fn kept(coats: [Offer], picks: [Pick]) -> Int {
-  range_list(0, picks.size).count(child => has_own(coats, picks[child], child))
+spec fn kept(bonds: [List<Bond>], picks: [Pick]) -> Int {
+  require picks.size == bonds.size
+
+  range_list(0, picks.size).count(child => bond_with(bonds[child], picks[child]) is :own | :gift)
 }
 
-pub spec fn gifts_kept(coats: [Offer], picks: [Pick]) -> Int {
-  range_list(0, picks.size).count(child => has_gift(coats, picks[child], child))
+spec fn gifts(bonds: [List<Bond>], picks: [Pick]) -> Int {
+  require picks.size == bonds.size
+
+  range_list(0, picks.size).count(child => bond_with(bonds[child], picks[child]) is :gift)
 }
 
 // Clothing a child comes first, and then leaving a coat with its owner. A child who owns two coats
 // wears the new one.
-pub spec fn is_no_better(coats: [Offer], other: [Pick], picks: [Pick]) -> Bool {
+spec fn is_no_better(bonds: [List<Bond>], other: [Pick], picks: [Pick]) -> Bool {
+  require other.size == bonds.size and picks.size == bonds.size
+
   if clothed(other) != clothed(picks) { return clothed(other) < clothed(picks) }
-  if kept(coats, other) != kept(coats, picks) { return kept(coats, other) < kept(coats, picks) }
-  gifts_kept(coats, other) <= gifts_kept(coats, picks)
+  if kept(bonds, other) != kept(bonds, picks) { return kept(bonds, other) < kept(bonds, picks) }
+  gifts(bonds, other) <= gifts(bonds, picks)
 }
 
-pub spec fn is_best(children: [Span], coats: [Offer], picks: [Pick]) -> Bool {
-  is_fair(children, coats, picks) and every other: List<Pick> {
-    if is_fair(children, coats, other) { is_no_better(coats, other, picks) }
+pub spec fn is_best(bonds: [List<Bond>], coats: Int, picks: [Pick]) -> Bool {
+  is_fair(bonds, coats, picks) and every other: List<Pick> {
+    if is_fair(bonds, coats, other) { is_no_better(bonds, other, picks) }
   }
 }
 
-// Returns each child's coat. `children` has the heights that each passes through in the winter.
-pub fn match_coats(children: [Span], coats: [Offer]) -> List<Pick> {
+// Returns each child's coat. `bonds` has a row for each child, and a column for each coat.
+pub fn match_coats(bonds: [List<Bond>], coats: Size) -> List<Pick> {
+  proved require every row in bonds { row.size == coats }
   claim terminates
-  claim is_best(children, coats, result)
+  claim is_best(bonds, coats, result)
 
   // No child goes cold while a coat that would fit them hangs in the attic.
   claim every child, pick in result {
-    every at, coat in coats {
-      if pick is none and coat.fits.covers(children[child]) { result.has(some(at)) }
+    every coat, bond in bonds[child] {
+      if pick is none and bond != :unfit { result.has(some(coat)) }
     }
   }
 
-  worth = List.filled_by(children.size, child => coats.map(coat => worth_of(children, child, coat)))
-  picks = auction.hold(worth, coats.size)
-  proof worth_ranks_matchings(children, coats, worth, picks)
-  proof leaves_no_coat_idle(children, coats, picks)
+  worth = bonds.map(row => row.map(bond => worth_of(bond, bonds.size)))
+  picks = auction.hold(worth, coats)
+  proof worth_ranks_matchings(bonds, coats, worth, picks)
+  proof leaves_no_coat_idle(bonds, coats, picks)
   picks
 }
 
 // Each aim is worth more than all the children could gain from the lesser ones together, and the
 // least is worth more than the auction can miss by.
-fn worth_of(children: [Span], child: Size, coat: Offer) -> Int {
-  require child < children.size
-  claim result == exact_worth(children, child, coat)
+fn worth_of(bond: Bond, children: Size) -> Int {
+  claim result == exact_worth(bond, children + 1)
 
-  if not coat.fits.covers(children[child]) { return 0 }
-  step = Int(children.size) + 1
-  if coat.owner != some(child) { return step * step * step }
-  step * step * step + step * step + if coat.is_new { step } else { 0 }
+  step = Int(children) + 1
+  match bond {
+    :unfit => 0
+    :fits => step * step * step
+    :own => step * step * step + step * step
+    :gift => step * step * step + step * step + step
+  }
 }

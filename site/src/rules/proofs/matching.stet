@@ -2,76 +2,69 @@
 // base `step`, whose digits are the children clothed, the coats kept and the gifts kept.
 part of matching
 
-spec fn exact_worth(children: [Span], child: Int, coat: Offer) -> Int {
-  require 0 <= child < children.size
-
-  if not coat.fits.covers(children[child]) { return 0 }
-  is_own = coat.owner is some(owner) and owner == child
-  score(children.size + 1, 1, Int(is_own), Int(is_own and coat.is_new))
-}
-
 spec fn score(step: Int, clothed_count: Int, kept_count: Int, gift_count: Int) -> Int {
   step * step * step * clothed_count + step * step * kept_count + step * gift_count
 }
 
-spec fn is_worth_table(children: [Span], coats: [Offer], worth: [List<Int>]) -> Bool {
-  worth.size == children.size and every child, row in worth {
-    row.size == coats.size
-      and every at in 0..coats.size { row[at] == exact_worth(children, child, coats[at]) }
+spec fn exact_worth(bond: Bond, step: Int) -> Int {
+  score(step, Int(bond != :unfit), Int(bond is :own | :gift), Int(bond is :gift))
+}
+
+spec fn is_worth_table(bonds: [List<Bond>], coats: Int, worth: [List<Int>]) -> Bool {
+  worth.size == bonds.size and every child, row in worth {
+    row.size == coats
+      and bonds[child].size == coats
+      and every coat in 0..coats { row[coat] == exact_worth(bonds[child][coat], bonds.size + 1) }
   }
 }
 
-proof fn worth_is_score(children: [Span], coats: [Offer], worth: [List<Int>], picks: [Pick]) {
-  require is_worth_table(children, coats, worth), is_fair(children, coats, picks)
+proof fn worth_is_score(bonds: [List<Bond>], coats: Int, worth: [List<Int>], picks: [Pick]) {
+  require is_worth_table(bonds, coats, worth), is_fair(bonds, coats, picks)
   claim auction.total_worth(worth, picks)
-    == score(children.size + 1, clothed(picks), kept(coats, picks), gifts_kept(coats, picks))
+    == score(bonds.size + 1, clothed(picks), kept(bonds, picks), gifts(bonds, picks))
 
   prove every n in 0..=picks.size {
     auction.total_worth(worth[..n], picks[..n]) == score(
-      children.size + 1,
+      bonds.size + 1,
       clothed(picks[..n]),
-      kept(coats, picks[..n]),
-      gifts_kept(coats, picks[..n]),
+      kept(bonds[..n], picks[..n]),
+      gifts(bonds[..n], picks[..n]),
     )
   }
 }
 
-proof fn worth_ranks_matchings(
-  children: [Span],
-  coats: [Offer],
-  worth: [List<Int>],
-  picks: [Pick],
-) {
-  require is_worth_table(children, coats, worth), is_fair(children, coats, picks)
+proof fn worth_ranks_matchings(bonds: [List<Bond>], coats: Int, worth: [List<Int>], picks: [Pick]) {
+  require is_worth_table(bonds, coats, worth), is_fair(bonds, coats, picks)
   require every other: List<Pick> {
-    if is_sharing(other, worth.size, coats.size) {
+    if is_sharing(other, worth.size, coats) {
       auction.total_worth(worth, other) <= auction.total_worth(worth, picks) + worth.size
     }
   }
 
-  claim is_best(children, coats, picks)
+  claim is_best(bonds, coats, picks)
 
-  worth_is_score(children, coats, worth, picks)
+  worth_is_score(bonds, coats, worth, picks)
   prove every other: List<Pick> {
-    if is_fair(children, coats, other) { is_no_better(coats, other, picks) }
+    if is_fair(bonds, coats, other) { is_no_better(bonds, other, picks) }
   } by {
-    worth_is_score(children, coats, worth, other)
+    worth_is_score(bonds, coats, worth, other)
   }
 }
 
-proof fn leaves_no_coat_idle(children: [Span], coats: [Offer], picks: [Pick]) {
-  require is_best(children, coats, picks)
+proof fn leaves_no_coat_idle(bonds: [List<Bond>], coats: Int, picks: [Pick]) {
+  require every row in bonds { row.size == coats }
+  require is_best(bonds, coats, picks)
   claim every child, pick in picks {
-    every at, coat in coats {
-      if pick is none and coat.fits.covers(children[child]) { picks.has(some(at)) }
+    every coat, bond in bonds[child] {
+      if pick is none and bond != :unfit { picks.has(some(coat)) }
     }
   }
 
   prove every child, pick in picks {
-    every at, coat in coats {
-      if pick is none and coat.fits.covers(children[child]) and not picks.has(some(at)) {
-        is_fair(children, coats, picks.with_item_at(child, some(at)))
-          and clothed(picks.with_item_at(child, some(at))) > clothed(picks)
+    every coat, bond in bonds[child] {
+      if pick is none and bond != :unfit and not picks.has(some(coat)) {
+        is_fair(bonds, coats, picks.with_item_at(child, some(coat)))
+          and clothed(picks.with_item_at(child, some(coat))) > clothed(picks)
       }
     }
   }

@@ -1,0 +1,75 @@
+// Who wears what in every winter, from the eldest's first until the last coat is outgrown.
+import ./auction { Pick }
+import ./child { Child }
+import ./coat { Coat }
+import ./family { Family }
+import ./season { Year }
+import ./winter { Winter, clothes_the_most, favors_owners }
+
+// A plan looks at least this far ahead, to show which coats are still to be found.
+const least_winters_ahead = 3
+
+pub type Plan {
+  pub readonly children: List<Child>,
+  pub readonly coats: List<Coat>,
+  pub readonly winters: List<Winter>,
+}
+  claim @winters.size > 0 and are_planned(@children, @coats, @winters[0].year, @winters)
+
+spec fn are_planned(children: [Child], coats: [Coat], first: Int, winters: [Winter]) -> Bool {
+  every at, winter in winters {
+    winter.year == first + at
+      and clothes_the_most(children, coats, winter.year, winter.picks)
+      and favors_owners(children, coats, worn_before(children, winters, at), winter)
+  }
+}
+
+spec fn worn_before(children: [Child], winters: [Winter], at: Int) -> [Pick] {
+  if winters.get(at - 1) is some(last) { last.picks } else { children.map(_ => none) }
+}
+
+pub fn Plan.new(family: Family, this_winter: Year) -> Plan {
+  claim is_permutation(result.children, family.children) and result.coats == family.coats
+
+  children = family.eldest_first()
+  first = min(this_winter, children.map(season.first_winter).min() else this_winter)
+  last = max(this_winter, children.map(season.last_winter).max() else this_winter)
+  var winters = plan_winters(children, family.coats, first, last)
+
+  // One winter is kept after the last that has a coat in it, to show that coat going to the attic.
+  last_worn = winters.find_last_where(winter => winter.picks.any(pick => pick is not none)) else 0
+  winters.truncate(max(last_worn + 1, this_winter - first + least_winters_ahead) + 1)
+  Plan { children, coats: family.coats, winters }
+}
+
+fn plan_winters(children: [Child], coats: [Coat], first: Year, last: Year) -> List<Winter> {
+  require first <= last
+  claim result.size == last - first + 1
+  claim are_planned(children, coats, first, result)
+
+  var winters = List<Winter>(), worn: List<Pick> = children.map(_ => none)
+  for year in first..last + 1 {
+    invariant winters.size == year - first and are_planned(children, coats, first, winters)
+    invariant worn.size == children.size and worn == worn_before(children, winters, winters.size)
+
+    winter = Winter(children, coats, year, worn)
+    spec earlier = winters
+    winters.push(winter)
+    prove every at in 0..=earlier.size {
+      identical(worn_before(children, winters, at), worn_before(children, earlier, at))
+    }
+
+    worn = winter.picks
+  }
+
+  winters
+}
+
+pub fn Plan.first_year(self) -> Year { @winters[0].year }
+
+pub fn Plan.last_year(self) -> Year { @winters[@winters.size - 1].year }
+
+// Returns the position of this year's winter, or of the nearest that's planned.
+pub fn Plan.position_of(self, year: Int) -> Size {
+  (year - @first_year()).clamp(0, @winters.size - 1)
+}

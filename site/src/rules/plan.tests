@@ -1,0 +1,52 @@
+import ./helpers { coat, family_of, girl, mark }
+
+// She's typical: 85.7 cm at New Year 2022, and then 95.1, 102.7, 109.4 and 115.1.
+fn ada() -> Child { girl("2020-01-01") }
+
+// Returns the years in which a child wears a coat.
+fn years_worn(plan: Plan, child: Size, coat_at: Size) -> List<Int> {
+  plan.winters.filter(it => it.picks[child] == some(coat_at)).map(it => Int(it.year))
+}
+
+test "a coat passes down, and waits in the attic for the next child" {
+  plan = Plan(family_of([girl("2023-01-01"), ada()], [coat(90, 105, 2020)]), 2024)
+  expect plan.children.map(it => it.id) == [2, 1]
+  expect years_worn(plan, 0, 0) == [2022, 2023]
+  expect years_worn(plan, 1, 0) == [2025, 2026]
+  expect (plan.first_year(), plan.last_year()) == (2019, 2027)
+}
+
+test "a coat stays with its wearer, though the next child has grown into it" {
+  plan = Plan(family_of([ada(), girl("2021-01-01")], [coat(90, 112, 2020)]), 2024)
+  expect years_worn(plan, 0, 0) == [2022, 2023, 2024]
+  expect years_worn(plan, 1, 0) == [2025]
+}
+
+test "a coat isn't worn before it comes, and starts with the twin who has it" {
+  plan = Plan(family_of([ada(), ada()], [coat(90, 112, 2023, owner: 2)]), 2024)
+  expect years_worn(plan, 0, 0).is_empty()
+  expect years_worn(plan, 1, 0) == [2023, 2024]
+}
+
+test "one mark outside a coat's range rules it out for that winter" {
+  marks = [mark("2023-12-01", 100), mark("2024-01-20", 106), mark("2024-02-29", 101)]
+  for high in [105, 106] {
+    plan = Plan(family_of([girl("2020-01-01", marks)], [coat(100, high, 2023)]), 2023)
+    expect years_worn(plan, 0, 0).has(2023) == (high == 106)
+  }
+}
+
+test "a child needs coats from the winter of their birth until they're 18" {
+  plan = Plan(family_of([girl("2000-02-20")], [coat(25, 230, 1990)]), 2026)
+  expect years_worn(plan, 0, 0) == List.filled_by(19, at => 1999 + at)
+  expect plan.last_year() == 2026
+}
+
+test "with nobody in it, a plan still has this winter" {
+  expect Plan(Family(), 2026).winters.map(it => it.year) == [2026]
+}
+
+test "the earliest and the latest birthdays can be planned together" {
+  plan = Plan(family_of([girl("1900-01-01"), girl("2200-12-31")], [coat(25, 230, 1899)]), 2026)
+  expect (plan.first_year(), plan.last_year()) == (1899, 2218)
+}

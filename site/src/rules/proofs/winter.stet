@@ -1,0 +1,35 @@
+// A matching's rules are about bonds. They carry over to real children and coats if the bonds are
+// the true ones.
+part of winter
+
+proof fn fair_is_wearable(
+  children: [Child],
+  coats: [Coat],
+  worn: [Pick],
+  year: Year,
+  bonds: [List<Bond>],
+  picks: [Pick],
+) {
+  require are_true_bonds(children, coats, worn, year, bonds)
+  claim matching.is_fair(bonds, coats.size, picks) == is_wearable(children, coats, year, picks)
+}
+
+proof fn best_match_keeps_the_rules(
+  children: [Child],
+  coats: [Coat],
+  worn: [Pick],
+  bonds: List<List<Bond>>,
+  winter: Winter,
+) {
+  require are_true_bonds(children, coats, worn, winter.year, bonds)
+  require matching.is_best(bonds, coats.size, winter.picks)
+  claim clothes_the_most(children, coats, winter.year, winter.picks)
+  claim favors_owners(children, coats, worn, winter)
+
+  fair_is_wearable(children, coats, worn, winter.year, bonds, winter.picks)
+  prove every other: List<Pick> {
+    if is_wearable(children, coats, winter.year, other) { clothed(other) <= clothed(winter.picks) }
+  } by {
+    fair_is_wearable(children, coats, worn, winter.year, bonds, other)
+  }
+}

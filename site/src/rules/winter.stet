@@ -1,0 +1,122 @@
+// One winter's matching of a family's coats to its children, who are known here by their positions.
+import ./auction { Pick, is_sharing }
+import ./child { Child }
+import ./coat { Coat }
+import ./growth { reading_on }
+import ./matching { Bond, clothed }
+import ./season { Year, first_day, first_winter, last_day, last_winter }
+
+part proofs/winter
+
+// The least and the greatest height that a child has in a winter.
+pub data Span { low: Int, high: Int }
+
+// `needs` and `picks` have an item for each child. A need is none if they're unborn or grown up.
+pub data Winter { year: Year, needs: List<Span?>, picks: List<Pick> }
+
+// The child's height is in this range on every day of the winter that they're alive for.
+spec fn stays_within(child: Child, year: Year, low: Int, high: Int) -> Bool {
+  every day in first_day(year)..=last_day(year) {
+    day < child.birth_day() or low <= reading_on(child, day).height() <= high
+  }
+}
+
+pub spec fn can_wear(child: Child, coat: Coat, year: Year) -> Bool {
+  coat.first_winter <= year
+    and child.birth_day() <= last_day(year)
+    and year <= last_winter(child)
+    and stays_within(child, year, coat.low, coat.high)
+}
+
+// No coat has two wearers, and each fits its wearer all winter long.
+pub spec fn is_wearable(children: [Child], coats: [Coat], year: Year, picks: [Pick]) -> Bool {
+  is_sharing(picks, children.size, coats.size) and every at, pick in picks {
+    if pick is some(coat) { can_wear(children[at], coats[coat], year) }
+  }
+}
+
+pub spec fn clothes_the_most(children: [Child], coats: [Coat], year: Year, picks: [Pick]) -> Bool {
+  opaque
+
+  is_wearable(children, coats, year, picks) and every other: List<Pick> {
+    if is_wearable(children, coats, year, other) { clothed(other) <= clothed(picks) }
+  }
+}
+
+spec fn true_bond(child: Child, coat: Coat, year: Year, wore_it: Bool) -> Bond {
+  if not can_wear(child, coat, year) { return :unfit }
+  if coat.first_winter == year and coat.owner == child.id { return :gift }
+  if wore_it { :own } else { :fits }
+}
+
+// `worn` is what each child wore the winter before.
+pub spec fn favors_owners(children: [Child], coats: [Coat], worn: [Pick], winter: Winter) -> Bool {
+  opaque
+
+  any bonds: List<List<Bond>> {
+    are_true_bonds(children, coats, worn, winter.year, bonds)
+      and matching.is_best(bonds, coats.size, winter.picks)
+  }
+}
+
+spec fn are_true_bonds(
+  children: [Child],
+  coats: [Coat],
+  worn: [Pick],
+  year: Year,
+  bonds: [List<Bond>],
+) -> Bool {
+  worn.size == children.size and bonds.size == children.size and every child, row in bonds {
+    row.size == coats.size and every coat, bond in row {
+      bond == true_bond(children[child], coats[coat], year, worn[child] == some(coat))
+    }
+  }
+}
+
+pub fn Winter.new(children: [Child], coats: [Coat], year: Year, worn: [Pick]) -> Winter {
+  require worn.size == children.size
+  claim result.year == year
+  claim clothes_the_most(children, coats, year, result.picks)
+  claim favors_owners(children, coats, worn, result)
+
+  needs = children.map(child => need_of(child, year))
+  bonds =
+    List.filled_by(children.size, at => bonds_of(children[at], needs[at], worn[at], coats, year))
+  winter = Winter { year, needs, picks: matching.match_coats(bonds, coats.size) }
+  proof best_match_keeps_the_rules(children, coats, worn, bonds, winter)
+  winter
+}
+
+spec fn is_need(child: Child, year: Year, need: Span?) -> Bool {
+  span = need else return child.birth_day() > last_day(year) or year > last_winter(child)
+  child.birth_day() <= last_day(year) and year <= last_winter(child) and every low: Int {
+    every high: Int {
+      stays_within(child, year, low, high) == (low <= span.low and span.high <= high)
+    }
+  }
+}
+
+// Every day is tried, since a child's marks needn't go up.
+fn need_of(child: Child, year: Year) -> Span? {
+  claim is_need(child, year, result)
+
+  if child.birth_day() > last_day(year) or year > last_winter(child) { return none }
+  start = max(first_day(year), child.birth_day())
+  heights =
+    List.filled_by(last_day(year) + 1 - start, days => reading_on(child, start + days).height())
+  Span { low: try heights.min(), high: try heights.max() }
+}
+
+fn bonds_of(child: Child, need: Span?, worn: Pick, coats: [Coat], year: Year) -> List<Bond> {
+  proved require is_need(child, year, need)
+  claim result.size == coats.size
+  claim every at, bond in result { bond == true_bond(child, coats[at], year, worn == some(at)) }
+
+  List.filled_by(coats.size, at => {
+    coat = coats[at]
+    span = need else return Bond.unfit
+    if coat.first_winter > year or span.low < coat.low or span.high > coat.high { return :unfit }
+    if coat.first_winter == year and coat.owner == child.id { return :gift }
+    if worn == some(at) { :own } else { :fits }
+  })
+}
