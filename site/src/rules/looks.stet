@@ -45,7 +45,7 @@ pub table Skin | label: Str | paint: Literal {
   deep         | "Deep"     | "#8f5b3a"
 }
 
-// A child's `color` is that of their sweater, their marks and their line on the chart.
+// A child's `color` is that of their shirt, their marks and their line on the chart.
 pub data Look {
   color: Color = :red,
   hair: Hair = :short,

@@ -1,0 +1,6 @@
+.flakes { stroke: #f4f7fb; stroke-linecap: round }
+.roof { fill: none; stroke-width: 13; stroke-linecap: round; stroke-linejoin: round }
+.frame { fill: #fffdf7; stroke: #cdbf9f; stroke-width: 2 }
+.panel { fill: #f8efdc; stroke: #dccdab; stroke-width: 2 }
+.ruler path { stroke: #6a5b48; stroke-width: 1.5 }
+.ruler text { fill: #6a5b48; font-size: 14px; text-anchor: end }

@@ -1,0 +1,16 @@
+// Phrases that several parts of the page use.
+import time { Date }
+import ./rules/child { Child }
+import ./rules/season { Year }
+
+// Their age on New Year's Day.
+pub fn age_in_winter(child: Child, year: Year) -> Text {
+  if year < season.first_winter(child) { return "not born yet" }
+  age_on(child, Date.from_day_number(season.new_years_day(year)))
+}
+
+pub fn age_on(child: Child, date: Date) -> Text {
+  months = child.profile.born.months_until(date)
+  if months < 1 { return "newborn" }
+  if months < 24 { months.with_noun("month", "months") } else { "age {months / 12}" }
+}
