@@ -39,8 +39,8 @@ pub table HairColor | label: Str | paint: Literal {
 }
 
 pub table Skin | label: Str | paint: Literal {
-  fair         | "Fair"     | "#f7d7bf"
-  golden       | "Golden"   | "#e8b88c"
+  fair         | "Fair"     | "#f3cbae"
+  golden       | "Golden"   | "#e3b083"
   tan          | "Tan"      | "#c68b5e"
   deep         | "Deep"     | "#8f5b3a"
 }

@@ -3,14 +3,15 @@
 // A whole `year` is New Year's Day in the winter that starts in that year.
 pub data Instant { year: F64 }
 
-const seconds_per_year = 1.6
+// How long a year takes to go by.
+pub const step_time = 1600ms
 
 pub fn Instant.within(self, first: Int, last: Int) -> Instant {
   Instant { ..self, year: @year.clamp(F64(first), F64(last)) }
 }
 
-pub fn Instant.toward(self, goal: Instant, seconds: F64) -> Instant {
-  Instant { year: approach(@year, goal.year, seconds / seconds_per_year) }
+pub fn Instant.toward(self, goal: Instant, milliseconds: F64) -> Instant {
+  Instant { year: approach(@year, goal.year, milliseconds / F64(step_time.ms())) }
 }
 
 // It hurries while there's more than one to go, so that only the last year plays out in full.

@@ -1,6 +1,8 @@
 // The parts of the scene that never move: the night, the attic, the hall and the doorframe.
 import ../rules/length { Unit }
-import ./layout { Layout, centimeters, door_left, floor_y, house_height, lintel_y }
+import ./layout {
+  Layout, centimeters, door_left, floor_y, house_height, lintel_y, rail_y, window_y,
+}
 
 const attic_floor_y = 170.0
 
@@ -8,6 +10,7 @@ pub view House(layout: Layout, unit: Unit) {
   <g aria-hidden="true">
     <Night width={layout.width}/>
     <Attic width={layout.width}/>
+    <Hangers layout={layout}/>
     <Hall width={layout.width}/>
     <Doorway layout={layout}/>
     <Ruler layout={layout} unit={unit}/>
@@ -37,10 +40,11 @@ view Attic(width: F64) {
     <path d="M{width - 236.0} 50v-34h38v40z" fill="#9c4a38"/>
     <path d="M{width - 238.0} 15h42" class="flakes" stroke-width="8"/>
     <path d={roof} fill="url(#boards)"/>
+    <path d="M96 {rail_y}H{width - 96.0}" stroke="#8a5b3d" stroke-width="4"/>
     <path d={roof} class="roof" stroke="#f4f7fb" transform="translate(0 -8)"/>
     <path d={roof} class="roof" stroke="#6b4130"/>
-    <circle cx={middle} cy="49" r="14" fill="#243552" stroke="#8a5b3d" stroke-width="4"/>
-    <path d="M{middle - 14.0} 49h28M{middle} 35v28" stroke="#8a5b3d" stroke-width="2"/>
+    <circle cx={middle} cy={window_y} r="14" fill="#243552" stroke="#8a5b3d" stroke-width="4"/>
+    <path d="M{middle - 14.0} {window_y}h28m-14-14v28" stroke="#8a5b3d" stroke-width="2"/>
     <g transform="translate(66 {attic_floor_y})">
       <path d="M0 0v-22q0-10 10-10h36q10 0 10 10v22z" fill="#7b5a8c"/>
       <path d="M0-20h56M12-32v32M44-32v32M28-23v8" stroke="#e2bf6a" stroke-width="3"/>
@@ -50,6 +54,15 @@ view Attic(width: F64) {
       <path d="M26-24v9M21-42v7" stroke="#f0e0bd" stroke-width="6"/>
     </g>
   </g>
+}
+
+view Hangers(layout: Layout) {
+  for coat in 0..layout.hangers {
+    <path
+      class="hanger"
+      d="M{layout.hanger_x(coat)} {rail_y + 11.0}l-12 9h24l-12-9v-7a4 4 0 1 0-4-4"
+    />
+  }
 }
 
 view Hall(width: F64) {
@@ -91,7 +104,7 @@ view Ruler(layout: Layout, unit: Unit) {
     <text x={door_left - 24.0} y={floor_y - 6.0}>{unit.symbol}</text>
     for tick in 1..=layout.tallest / (step * unit.whole()) {
       y = layout.y_of(centimeters(tick * step * unit.whole()))
-      <path d="M{door_left} {y}h{if tick % 2 == 0 { -18 } else { -10 }}"/>
+      <line x1={door_left} x2={door_left - if tick % 2 == 0 { 18.0 } else { 10.0 }} y1={y} y2={y}/>
       if tick % 2 == 0 {
         <text x={door_left - 24.0} y={y + 5.0}>"{tick * step}"</text>
       }

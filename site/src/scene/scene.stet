@@ -1,9 +1,12 @@
-// The house, with the cousins in its doorway.
+// The house, with the cousins in its doorway and the coats on their way between them.
+import ../art/coat_shape { CoatShape }
 import ../art/figure { Body, Build, Head }
 import ../rules/season
+import ../state/following
 import ../state/playhead
 import ../state/saved
 import ../words
+import ./flight { Room }
 import ./house { House }
 import ./lane { HeightTag, NamePlate, PencilMarks }
 import ./layout { Layout, floor_y, house_height }
@@ -21,33 +24,85 @@ pub view Scene() {
       aria-label="The cousins in the doorway, in the winter of {season.label(playhead.year)}"
     >
       <House layout={@layout} unit={saved.unit}/>
-      for lane, child in saved.plan.children {
-        stance = @stances[lane]
-        look = child.profile.look
-        <g class="cousin">
-          <PencilMarks
-            child={child}
-            lane={lane}
-            day={stance.day}
-            layout={@layout}
-            unit={saved.unit}
-          />
-          <NamePlate
-            name={child.profile.name}
-            note={words.age_in_winter(child, playhead.year)}
-            x={@layout.standing_x(lane)}
-          />
-          if stance.presence > 0.0 {
-            <g transform={standing(@layout, lane, stance)}>
-              <Body look={look} build={Build(stance.height)}/>
-              <Head look={look} build={Build(stance.height)}/>
-            </g>
-            <HeightTag stance={stance} lane={lane} layout={@layout} unit={saved.unit}/>
-          }
-        </g>
-      }
+      <Lanes/>
+      <Trails/>
+      <Bodies/>
+      <Coats/>
+      <Heads/>
     </svg>
   </div>
+}
+
+view Lanes() {
+  for lane, child in saved.plan.children {
+    <PencilMarks
+      child={child}
+      lane={lane}
+      day={@stances[lane].day}
+      layout={@layout}
+      unit={saved.unit}
+    />
+    <NamePlate
+      name={child.profile.name}
+      note={words.age_in_winter(child, playhead.year)}
+      x={@layout.standing_x(lane)}
+    />
+  }
+}
+
+view Trails() {
+  room = Room(saved.plan, @layout, @stances, playhead.instant)
+
+  for at, coat in saved.plan.coats {
+    <g
+      class="trails"
+      data-coat={coat.id}
+      class.dimmed={following.is_dimmed(coat)}
+      color={coat.color.paint}
+    >
+      for trail in room.trails_of(at, following.is_followed(coat)) {
+        <path d={trail.outline} opacity={trail.opacity}/>
+      }
+    </g>
+  }
+}
+
+view Bodies() {
+  for lane, child in saved.plan.children {
+    stance = @stances[lane]
+    if stance.presence == 0.0 { continue }
+    <g class="body" transform={standing(@layout, lane, stance)}>
+      <Body look={child.profile.look} build={Build(stance.height)}/>
+    </g>
+  }
+}
+
+view Coats() {
+  room = Room(saved.plan, @layout, @stances, playhead.instant)
+
+  for at, coat in saved.plan.coats {
+    <g
+      class="coat"
+      class.followed={following.is_followed(coat)}
+      data-coat={coat.id}
+      transform={room.pose_of(at).transform()}
+      on.click={following.toggle(coat.id)}
+    >
+      <title>"{coat.name}, {saved.unit.exact_range(coat.low, coat.high)}"</title>
+      <CoatShape cut={coat.cut} color={coat.color}/>
+    </g>
+  }
+}
+
+view Heads() {
+  for lane, child in saved.plan.children {
+    stance = @stances[lane]
+    if stance.presence == 0.0 { continue }
+    <g transform={standing(@layout, lane, stance)}>
+      <Head look={child.profile.look} build={Build(stance.height)}/>
+    </g>
+    <HeightTag stance={stance} lane={lane} layout={@layout} unit={saved.unit}/>
+  }
 }
 
 fn standing(layout: Layout, lane: Int, stance: Stance) -> Text {

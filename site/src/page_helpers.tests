@@ -1,0 +1,17 @@
+// A test's clock starts on 1 March 2027, so the coming winter is 2027–28.
+import test_tabs { BrowserTab, css, open_blank_tab }
+
+// Nothing glides in this tab, so a test needn't wait for the drawings.
+pub fn open_still() -> BrowserTab {
+  tab = open_blank_tab()
+  tab.set_reduced_motion(true)
+  tab.visit("/")
+  tab
+}
+
+// Returns the numbers in an attribute, such as a transform or a path.
+pub fn numbers_in(tab: BrowserTab, selector: Str, attribute: Str) -> List<F64> {
+  var text = tab.attribute(css(selector), attribute) else panic("there's no such attribute")
+  for separator in ["(", ")", ",", "M", "L", "H", "C", "z"] { text = text.replace(separator, " ") }
+  text.words().list().filter_map(word => word.to_float())
+}

@@ -1,0 +1,77 @@
+import test_tabs { BrowserTab, css, open_tab, wait }
+import ../page_helpers { numbers_in, open_still }
+
+with test_tabs
+
+test "the doorway has each cousin's age and height on New Year's Day" {
+  tab = open_still()
+  tab.type("Winter", "2026")
+  expect tab.texts(css(".name-plate .name")) == ["Ada", "Ben", "Cleo", "Dev", "Effie"]
+  expect tab.texts(css(".name-plate .note")) == ["age 10", "age 8", "age 7", "age 5", "age 2"]
+  expect tab.texts(css(".height-tag:not(.estimated)")) == ["145 cm", "120.5 cm", "90 cm"]
+  expect tab.count(css(".height-tag.estimated")) == 2
+}
+
+test "children and their marks appear as their days come" {
+  tab = open_still()
+  tab.type("Winter", "2018")
+  expect tab.count(css(".height-tag")) == 2
+  expect tab.count(css(".pencil line")) == 2
+  expect tab.texts(css(".name-plate .note"))[..3] == ["age 2", "10 months", "not born yet"]
+}
+
+// Works out from the drawing alone who has a coat on. The five lanes are 154 wide, from x = 116.
+fn drawn_on(tab: BrowserTab, coat: Int) -> Text {
+  [x, y, _, scale, _] = numbers_in(tab, ".scene .coat[data-coat='{coat}']", "transform") else {
+    panic("not a pose")
+  }
+
+  if scale == 0.0 { return "unseen" }
+  if y == 89.0 { return "attic" }
+  lane = [207.0, 361.0, 515.0, 669.0, 823.0].find(x) else return "in the air"
+  ["Ada", "Ben", "Cleo", "Dev", "Effie"][lane]
+}
+
+test "each coat is drawn on its wearer, or in the attic, once it has come" {
+  tab = open_still()
+  tab.type("Winter", "2026")
+  expect List.filled_by(8, at => drawn_on(tab, at + 1))
+    == ["attic", "Effie", "attic", "Dev", "Cleo", "Ben", "attic", "Ada"]
+
+  tab.type("Winter", "2018")
+  expect List.filled_by(4, at => drawn_on(tab, at + 1)) == ["Ben", "attic", "Ada", "unseen"]
+}
+
+test "heads and pencil marks are drawn at their heights on the ruler" {
+  tab = open_still()
+  tab.type("Winter", "2026")
+  y_at_90 = numbers_in(tab, ".ruler line:nth-of-type(9)", "y1")[0]
+  y_at_145 = 556.0 - (556.0 - y_at_90) * 145.0 / 90.0
+  expect (numbers_in(tab, ".height-tag:nth-last-child(1)", "transform")[1] - y_at_90).abs() < 0.01
+  expect (numbers_in(tab, ".pencil g:nth-of-type(9) line", "y1")[0] - y_at_145).abs() < 0.01
+}
+
+test "a coat leaps to its next wearer, and leaves a ribbon between them" {
+  tab = open_tab("/")
+  wait(2s)
+  expect drawn_on(tab, 5) == "Cleo"
+  tab.click("Next winter")
+  wait(800ms)
+  expect drawn_on(tab, 5) == "in the air"
+  wait(1s)
+  expect drawn_on(tab, 5) == "Dev"
+  outline = numbers_in(tab, ".trails[data-coat='5'] path", "d")
+  expect (outline[0] - 515.0).abs() < 5.0 and (outline[outline.size / 2] - 669.0).abs() < 5.0
+}
+
+test "a coat that's clicked trails its whole journey, until it's clicked again" {
+  tab = open_still()
+  ribbons = css(".trails[data-coat='3'] path")
+  expect tab.count(ribbons) == 1
+  tab.click(css(".scene .coat[data-coat='3']"))
+
+  // It went to Ada, the attic, Ben, Cleo, Dev, the attic and Effie.
+  expect tab.count(ribbons) == 7
+  tab.click(css(".scene .coat[data-coat='3']"))
+  expect tab.count(ribbons) == 1
+}
