@@ -32,9 +32,16 @@ hgroup p { color: var(--muted-foreground) }
   box-shadow: 0 1px 3px #5a3c1414;
 }
 
-.stage { display: grid; grid-template-columns: minmax(0, 1fr) 21.5rem; gap: 1.25rem }
+.stage { display: grid; grid-template-columns: minmax(0, 1fr) 23rem; gap: 1.25rem }
 .theater { overflow: hidden; align-self: start }
+
+/* The house sets the height of the row, so the page doesn't jump as the winters play. */
+.sidebar { contain: size; overflow-y: auto; padding: 1rem }
+
+/* Every estimate is in italics, after a ≈. */
+.estimate { color: var(--muted-foreground); font-style: italic; white-space: nowrap }
 
 @media (max-width: 960px) {
   .stage { grid-template-columns: minmax(0, 1fr) }
+  .sidebar { contain: none }
 }

@@ -1,3 +1,4 @@
+import ./panels/winter_panel { WinterPanel }
 import ./scene/scene { Scene }
 import ./timeline { Timeline }
 
@@ -14,6 +15,7 @@ view Page() {
         <Scene/>
         <Timeline/>
       </div>
+      <div class="sheet sidebar"><WinterPanel/></div>
     </div>
   </main>
 }

@@ -14,6 +14,8 @@ pub data Span { low: Int, high: Int }
 // `needs` and `picks` have an item for each child. A need is none if they're unborn or grown up.
 pub data Winter { year: Year, needs: List<Span?>, picks: List<Pick> }
 
+pub fn Span.is_within(self, coat: Coat) -> Bool { coat.low <= @low and @high <= coat.high }
+
 // The child's height is in this range on every day of the winter that they're alive for.
 spec fn stays_within(child: Child, year: Year, low: Int, high: Int) -> Bool {
   every day in first_day(year)..=last_day(year) {
@@ -115,7 +117,7 @@ fn bonds_of(child: Child, need: Span?, worn: Pick, coats: [Coat], year: Year) ->
   List.filled_by(coats.size, at => {
     coat = coats[at]
     span = need else return Bond.unfit
-    if coat.first_winter > year or span.low < coat.low or span.high > coat.high { return :unfit }
+    if coat.first_winter > year or not span.is_within(coat) { return :unfit }
     if coat.first_winter == year and coat.owner == child.id { return :gift }
     if worn == some(at) { :own } else { :fits }
   })

@@ -1,0 +1,100 @@
+// The chosen winter in words: who wears what, and what's resting.
+import ../art/figure { Portrait }
+import ../rules/child { Child }
+import ../rules/plan { Plan }
+import ../rules/season
+import ../rules/story
+import ../rules/winter { Span, Winter }
+import ../state/playhead
+import ../state/saved
+import ./coat_button { CoatButton }
+
+live winter = saved.plan.winters[playhead.position]
+
+pub view WinterPanel() {
+  <section class="winter" aria-label="The chosen winter">
+    <header>
+      <h2>"Winter {season.label(@winter.year)}"</h2>
+      if @winter.year == saved.this_winter {
+        <span class="badge primary">"This winter"</span>
+      } else {
+        <button class="link" on.click={playhead.go_to_year(saved.this_winter)}>
+          "This winter"
+        </button>
+      }
+    </header>
+    <p class="summary" role="status">{summary(@winter)}</p>
+    <ul class="wearers">
+      for at, child in saved.plan.children {
+        need = @winter.needs[at] else continue
+        <Wearer child={child} need={need} pick={@winter.picks[at]}/>
+      }
+    </ul>
+    <Resting/>
+  </section>
+}
+
+view Wearer(child: Child, need: Span, pick: Size?) {
+  <li>
+    <Portrait look={child.profile.look}/>
+    <div class="who">
+      <strong>{child.profile.name}</strong>
+      <small class="estimate">{saved.unit.rough_range(need.low, need.high)}</small>
+    </div>
+    if pick is some(coat) {
+      <CoatButton coat={saved.plan.coats[coat]} note={origin(saved.plan, coat, playhead.position)}/>
+    } else {
+      <div class="cold">
+        <span>"Needs a coat"</span>
+        <small>{why_cold(saved.plan, need, @winter.year)}</small>
+      </div>
+    }
+  </li>
+}
+
+view Resting() {
+  (plan, now) = (saved.plan, playhead.position)
+  resting = List
+    .filled_by(plan.coats.size, coat => coat)
+    .filter(coat => story.place_of(plan, coat, now) == :attic)
+
+  if resting.is_empty() { return }
+  <h3>"In the attic"</h3>
+  <ul class="resting">
+    for coat in resting key plan.coats[coat].id {
+      <li><CoatButton coat={plan.coats[coat]} note={prospect(plan, coat, now)}/></li>
+    }
+  </ul>
+}
+
+fn summary(winter: Winter) -> Text {
+  children = winter.needs.count(need => need is not none)
+  clothed = winter.picks.count(pick => pick is not none)
+  match (clothed, children) {
+    (_, 0) => "Nobody needs a child’s coat this winter."
+    (0, _) => "Nobody has a coat."
+    _ if clothed == children => "Everyone has a coat."
+    (1, _) => "1 of {children} cousins has a coat."
+    _ => "{clothed} of {children} cousins have a coat."
+  }
+}
+
+fn origin(plan: Plan, coat: Size, at: Size) -> Text {
+  before = story.place_before(plan, coat, at)
+  if before == story.place_of(plan, coat, at) { return "kept on" }
+  match before {
+    :not_yet => "new this winter"
+    :attic => "from the attic"
+    :worn(child) => "from {plan.children[child].profile.name}"
+  }
+}
+
+fn why_cold(plan: Plan, need: Span, year: Int) -> Str {
+  one_fits = plan.coats.any(coat => coat.first_winter <= year and need.is_within(coat))
+  if one_fits { "all that fit are taken" } else { "none fits all winter" }
+}
+
+fn prospect(plan: Plan, coat: Size, at: Size) -> Text {
+  (year, child) = story.next_wearer(plan, coat, at) else return "no one’s next"
+  "{plan.children[child].profile.name} in {season.label(year)}"
+}
