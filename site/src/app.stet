@@ -1,3 +1,4 @@
+import ./charts/ribbon_chart { RibbonChart }
 import ./panels/winter_panel { WinterPanel }
 import ./scene/scene { Scene }
 import ./timeline { Timeline }
@@ -17,5 +18,6 @@ view Page() {
       </div>
       <div class="sheet sidebar"><WinterPanel/></div>
     </div>
+    <RibbonChart/>
   </main>
 }

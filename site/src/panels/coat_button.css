@@ -1,6 +1,7 @@
 .coat-button {
   display: flex;
   align-items: center;
+  justify-content: start;
   gap: 0.4rem;
   min-width: 0;
   padding: 0.25rem 0.4rem;

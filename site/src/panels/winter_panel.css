@@ -1,5 +1,6 @@
-header { display: flex; align-items: center; justify-content: space-between; gap: 0.5rem }
+header { display: flex; margin: 0; align-items: center; justify-content: space-between; gap: 0.5rem }
 .summary { margin-block: 0.15rem 0.5rem; color: var(--muted-foreground) }
+h2 { margin: 0 }
 ul { margin: 0; padding: 0; list-style: none }
 h3 { margin-block: 0.75rem 0.25rem; font-size: 1.1rem }
 

@@ -95,6 +95,6 @@ fn why_cold(plan: Plan, need: Span, year: Int) -> Str {
 }
 
 fn prospect(plan: Plan, coat: Size, at: Size) -> Text {
-  (year, child) = story.next_wearer(plan, coat, at) else return "no one’s next"
+  (year, child) = story.next_wearer(plan, coat, at) else return "no more turns"
   "{plan.children[child].profile.name} in {season.label(year)}"
 }

@@ -1,0 +1,35 @@
+.scroller { display: flex; align-items: end; overflow-x: auto; --portrait-size: 1.9rem; --coat-size: 1.7rem }
+
+.row-names { position: sticky; left: 0; z-index: 3; align-self: stretch; align-content: end; flex: none; background: var(--card) }
+.row-names div { display: flex; align-items: center; gap: 0.4rem; max-width: 8rem; padding-inline-end: 0.6rem }
+.row-names span { overflow: hidden; font-weight: 600; text-overflow: ellipsis; white-space: nowrap }
+
+.plot { position: relative; display: grid; flex: 1 0 auto; grid-auto-columns: minmax(3.15rem, 1fr); grid-auto-flow: column }
+.column { display: grid; grid-template-columns: minmax(0, 1fr); gap: 0; padding: 0; border: 0; border-radius: 8px; outline-offset: -2px }
+.column:hover { background: var(--secondary) }
+.column[aria-pressed="true"] { background: var(--lamplight) }
+
+.year { padding-block: 0.45rem; color: var(--muted-foreground); font-size: 0.7rem; letter-spacing: -0.02em; text-align: center; white-space: nowrap }
+.present .year { color: var(--primary-text); font-weight: 700 }
+.attic { background: #c9a06038 }
+.cell { display: grid; place-items: center; border-top: 1px solid transparent }
+.growing { border-color: var(--border); background: #c9a06012 }
+.bead { z-index: 2; display: grid; transition: opacity 0.3s }
+.snowflake { z-index: 2; display: grid; color: var(--frost) }
+
+.ribbons { position: absolute; inset: auto 0 0; width: 100%; pointer-events: none }
+
+.ribbons path {
+  fill: currentcolor;
+  stroke: currentcolor;
+  stroke-width: 1.5;
+  vector-effect: non-scaling-stroke;
+  opacity: 0.72;
+  cursor: pointer;
+  pointer-events: painted;
+  transition: opacity 0.3s;
+}
+
+.ribbons path:hover { opacity: 1 }
+.ribbons .dimmed, .bead.dimmed { opacity: 0.14 }
+.legend { display: flex; flex-wrap: wrap; gap: 0.25rem; margin: 0; padding: 0; list-style: none }

@@ -1,0 +1,105 @@
+// Every winter at once, with each coat as a ribbon that winds through the family.
+import icons { Icon }
+import ../art/coat_shape { CoatIcon }
+import ../art/figure { Portrait }
+import ../panels/coat_button { CoatButton }
+import ../rules/season
+import ../rules/story
+import ../rules/winter { Winter }
+import ../state/following
+import ../state/playhead
+import ../state/saved
+import ./ribbon_path { attic_height, column_width, ribbon_outline, row_height }
+
+pub view RibbonChart() {
+  <section class="sheet chapter">
+    <hgroup>
+      <h2>"Every coat’s journey"</h2>
+      <p>
+        "Pick a coat to follow its ribbon, or a winter to visit it. A snowflake is a cousin with no coat."
+      </p>
+    </hgroup>
+    <div class="scroller">
+      <RowNames/>
+      <div class="plot">
+        for at, winter in saved.plan.winters key winter.year { <Column winter={winter} at={at}/> }
+        <Ribbons/>
+      </div>
+    </div>
+    <ul class="legend">
+      for at, coat in saved.plan.coats {
+        served = story.winters_served(saved.plan, at)
+        <li><CoatButton coat={coat} note={served.with_noun("winter", "winters")}/></li>
+      }
+    </ul>
+  </section>
+}
+
+view RowNames() {
+  <div class="row-names">
+    <div style.height="{attic_height(saved.plan)}px"><span>"Attic"</span></div>
+    for child in saved.plan.children {
+      <div style.height="{row_height}px">
+        <Portrait look={child.profile.look}/>
+        <span>{child.profile.name}</span>
+      </div>
+    }
+  </div>
+}
+
+view Column(winter: Winter, at: Size) {
+  <button
+    class="plain column"
+    class.present={winter.year == saved.this_winter}
+    aria-label="Visit winter {season.label(winter.year)}"
+    aria-pressed={winter.year == playhead.year}
+    on.click={playhead.go_to_year(winter.year)}
+  >
+    <span class="year">{season.label(winter.year)}</span>
+    <span class="attic" style.height="{attic_height(saved.plan)}px"></span>
+    for row, child in saved.plan.children {
+      <span
+        class="cell"
+        class.growing={winter.needs[row] is not none}
+        style.height="{row_height}px"
+      >
+        if winter.picks[row] is some(pick) {
+          coat = saved.plan.coats[pick]
+          <span
+            class="bead"
+            class.dimmed={following.is_dimmed(coat)}
+            title="{child.profile.name}: {coat.name}"
+          >
+            <CoatIcon cut={coat.cut} color={coat.color}/>
+          </span>
+        } else if winter.needs[row] is not none {
+          <span class="snowflake" title="{child.profile.name}: no coat">
+            <Icon name={icons.snowflake}/>
+          </span>
+        }
+      </span>
+    }
+  </button>
+}
+
+view Ribbons() {
+  plan = saved.plan
+  height = attic_height(plan) + row_height * plan.children.size
+
+  <svg
+    class="ribbons"
+    viewBox="0 0 {column_width * plan.winters.size} {height}"
+    preserveAspectRatio="none"
+    style.height="{height}px"
+    aria-hidden="true"
+  >
+    for at, coat in plan.coats {
+      <path
+        class.dimmed={following.is_dimmed(coat)}
+        d={ribbon_outline(plan, at)}
+        color={coat.color.paint}
+        on.click={following.toggle(coat.id)}
+      />
+    }
+  </svg>
+}
