@@ -48,6 +48,30 @@ hgroup p { color: var(--muted-foreground) }
 /* Every estimate is in italics, after a ≈. */
 .estimate { color: var(--muted-foreground); font-style: italic; white-space: nowrap }
 
+.chapter > header { display: flex; flex-wrap: wrap; align-items: center; justify-content: space-between; gap: 0.75rem; margin: 0 }
+.tools { --gap: 0.35rem }
+
+/* The cards of the cousins and the coats. */
+.tiles { display: grid; grid-template-columns: repeat(auto-fill, minmax(var(--tile-width, 13.5rem), 1fr)); gap: 0.75rem; margin: 0; padding: 0; list-style: none; outline: none }
+.tiles > li { display: flex; flex-direction: column; gap: 0.6rem; padding: 0.75rem; border-radius: 12px; background: var(--paper); overflow-wrap: anywhere }
+.tiles header { display: flex; align-items: center; gap: 0.6rem; --portrait-size: 3rem; --coat-size: 3.25rem }
+.tiles h3 { margin: 0; font-size: 1.2rem }
+.tiles small { color: var(--muted-foreground); font-size: 0.8rem }
+.tiles footer { display: flex; gap: 0.35rem; margin-top: auto }
+
+/* The forms. */
+dialog { width: min(32rem, 100vw - 1rem); max-width: none }
+.form-title { display: flex; align-items: center; justify-content: start; gap: 0.75rem; --portrait-size: 4rem; --coat-size: 4rem }
+.form-title h2 { margin: 0; font-size: 1.45rem; overflow-wrap: anywhere }
+.pair, .trio { display: grid; align-items: start; gap: 0.75rem }
+.pair { grid-template-columns: repeat(auto-fit, minmax(9.5rem, 1fr)) }
+.trio { grid-template-columns: repeat(auto-fit, minmax(8.75rem, 1fr)) }
+.remove { margin-inline-end: auto }
+.swatches { display: flex; flex-flow: row wrap; gap: 0.4rem; margin: 0; padding: 0; border: 0 }
+.swatches legend { font-size: 1rem; font-weight: 500 }
+.swatch { appearance: none; width: 1.8rem; height: 1.8rem; margin: 0; border: 1px solid #0003; border-radius: 50%; background-image: none; cursor: pointer }
+.swatch:checked { box-shadow: inset 0 0 0 3px var(--popover), 0 0 0 2px var(--foreground) }
+
 @media (max-width: 960px) {
   .stage { grid-template-columns: minmax(0, 1fr) }
   .sidebar { contain: none }

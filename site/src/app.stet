@@ -1,16 +1,16 @@
+import widgets/toasts
+import widgets/tooltips
 import ./charts/ribbon_chart { RibbonChart }
+import ./forms/open_form { OpenForm }
+import ./masthead { Masthead }
+import ./panels/cousins { Cousins }
 import ./panels/winter_panel { WinterPanel }
 import ./scene/scene { Scene }
 import ./timeline { Timeline }
 
 view Page() {
   <main>
-    <header class="masthead">
-      <hgroup>
-        <h1>"The Coat and Five Cousins"</h1>
-        <p>"Who’ll fit which coat, winter after winter."</p>
-      </hgroup>
-    </header>
+    <Masthead/>
     <div class="stage">
       <div class="sheet theater">
         <Scene/>
@@ -19,5 +19,9 @@ view Page() {
       <div class="sheet sidebar"><WinterPanel/></div>
     </div>
     <RibbonChart/>
+    <Cousins/>
+    <OpenForm/>
+    <toasts.ToastList/>
+    <tooltips.Tooltips/>
   </main>
 }

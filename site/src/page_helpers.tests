@@ -15,3 +15,7 @@ pub fn numbers_in(tab: BrowserTab, selector: Str, attribute: Str) -> List<F64> {
   for separator in ["(", ")", ",", "M", "L", "H", "C", "z"] { text = text.replace(separator, " ") }
   text.words().list().filter_map(word => word.to_float())
 }
+
+pub fn problem_in(tab: BrowserTab) -> Text { tab.texts(css("dialog [role=alert]")).join("") }
+
+pub fn cousin_names(tab: BrowserTab) -> List<Text> { tab.texts(css(".cousin-card h3")) }

@@ -1,16 +1,81 @@
-// The family that the page shows, and the plan that follows from it.
+// The family, which is saved in the browser, and the plan that follows from it.
 import locale
+import storage
+import extra/undo
+import widgets/toasts
 import ../rules/child { Day }
 import ../rules/example { example_family }
+import ../rules/family { Change, Family }
 import ../rules/plan { Plan }
 import ../rules/season
 
 pub var today = current_day()
 
-pub live family = example_family()
+var history = undo.History<Family>.new(max_steps: 100)
+
+// Undoing after another tab's change would erase that tab's work.
+live store = storage.slot("coat-and-cousins", example_family(), on.outside_change: forget_history())
+
+pub live family = @store.value
 pub live unit = @family.unit
 pub live this_winter = season.winter_of(@today)
 pub live plan = Plan(@family, @this_winter)
+pub live can_undo = @history.can_undo()
+pub live can_redo = @history.can_redo()
+
+pub fn apply(change: Change) {
+  before = @store.change(latest => {
+    unchanged = copy latest
+    latest.apply(change)
+    unchanged
+  })
+
+  record(before)
+}
+
+// Makes a change that removes something, and offers to put it back.
+pub fn remove(change: Change, notice: Str) {
+  // If another tab has removed it first, there's nothing left to do.
+  apply(change) catch _ { return }
+  offer_undo(notice)
+}
+
+pub fn undo_last() {
+  var earlier = copy @family
+  if @history.undo(edit earlier) { @store.set(earlier) }
+  offer_undo.stop()
+}
+
+pub fn redo_last() {
+  var later = copy @family
+  if @history.redo(edit later) { @store.set(later) }
+}
+
+// An offer of Undo is withdrawn at the next change, since it would then undo the wrong one.
+fn record(before: Family) {
+  if before == @family { return }
+  offer_undo.stop()
+  @history.record(before)
+}
+
+fn forget_history() {
+  offer_undo.stop()
+  @history.clear()
+}
+
+action offer_undo(notice: Text) {
+  restart if running
+
+  if await toasts.show_with_button(notice, "Undo") { undo_last() }
+}
+
+// A tab may be left open for days.
+task follow_the_calendar {
+  loop {
+    await sleep(1m)
+    @today = current_day()
+  }
+}
 
 fn current_day() -> Day {
   date = locale.local_date(Clock.now()) else panic("the clock is out of range")

@@ -1,0 +1,121 @@
+import time { Date }
+import unicode
+import widgets/dialog
+import ../art/figure { Portrait }
+import ../rules/child { Child, Profile }
+import ../rules/family { Change, Gone }
+import ../rules/looks { Hair, HairColor, Look, Skin, fresh_color }
+import ../rules/typical { Chart }
+import ../state/editing
+import ../state/saved
+import ./parts { ColorField, Problem, ProblemNote, Swatch, gone_message, past_day, refuse }
+
+pub view CousinForm(child: Child?) {
+  var name = child?.profile.name else ""
+  var born: Date? = child?.profile.born
+  var chart = child?.profile.chart else Chart.either
+  var look = child?.profile.look else fresh_look()
+  var problem: Text? = none
+
+  fn submit() {
+    save(child, @name, @born, @chart, @look) catch Problem(found) {
+      @problem = found.message
+      return
+    }
+
+    editing.close()
+  }
+
+  title = if child is none { "Add a cousin" } else { "Edit a cousin" }
+
+  <dialog.AlertDialog aria-label={title} on.close={editing.close()}>
+    <form on.submit={submit()}>
+      <header class="form-title"><Portrait look={@look}/> <h2>{title}</h2></header>
+      <div class="pair">
+        <label>
+          "Name" <input autofocus maxlength="40" autocomplete="off" value={edit @name}/>
+        </label>
+        <label>"Birthday" <input type="date" value={edit @born}/></label>
+      </div>
+      <label>
+        "Grows like"
+        <select value={edit @chart}>
+          for choice in Chart.all { <option value={choice.name}>{choice.label}</option> }
+        </select>
+        <small>"This picks the growth curve that their estimates follow."</small>
+      </label>
+      <LookFields look={edit @look}/>
+      <ProblemNote problem={@problem}/>
+      <footer>
+        if child is some(known) {
+          <button type="button" class="ghost danger remove" on.click={remove(known)}>
+            "Remove"
+          </button>
+        }
+        <button type="button" on.click={editing.close()}>"Cancel"</button>
+        <button class="primary">"Save"</button>
+      </footer>
+    </form>
+  </dialog.AlertDialog>
+}
+
+view LookFields(edit look: Look) {
+  <div class="trio">
+    <label>
+      "Hair"
+      <select value={edit @look.hair}>
+        for choice in Hair.all { <option value={choice.name}>{choice.label}</option> }
+      </select>
+    </label>
+    <fieldset class="swatches">
+      <legend>"Hair color"</legend>
+      for choice in HairColor.all {
+        <Swatch
+          group="hair"
+          label="{choice.label} hair"
+          paint={choice.paint}
+          is_chosen={@look.hair_color == choice}
+          on.choose={@look.hair_color = choice}
+        />
+      }
+    </fieldset>
+    <fieldset class="swatches">
+      <legend>"Skin"</legend>
+      for choice in Skin.all {
+        <Swatch
+          group="skin"
+          label="{choice.label} skin"
+          paint={choice.paint}
+          is_chosen={@look.skin == choice}
+          on.choose={@look.skin = choice}
+        />
+      }
+    </fieldset>
+  </div>
+  <ColorField legend="Shirt and pencil" color={edit @look.color}/>
+}
+
+fn fresh_look() -> Look {
+  Look { color: fresh_color(saved.family.children.map(child => child.profile.look.color)) }
+}
+
+fn save(child: Child?, typed_name: Str, born: Date?, chart: Chart, look: Look) {
+  name = unicode.trim(typed_name)
+  if name.is_empty() { refuse("Give this cousin a name.") }
+  profile = Profile { name, born: past_day(born, "The birthday"), chart, look }
+  change: Change = if child is some(known) {
+    :edit_child(known.id, profile)
+  } else {
+    :add_child(profile)
+  }
+
+  saved.apply(change) catch failure {
+    if failure is Gone(_) { refuse(gone_message) }
+    refuse("{name} has a height from before that birthday. Check the date, or remove that height.")
+  }
+}
+
+fn remove(child: Child) {
+  editing.close()
+  saved.remove(:remove_child(child.id), "Removed {child.profile.name}.")
+}

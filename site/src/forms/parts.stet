@@ -1,0 +1,51 @@
+// Pieces that the forms share.
+import time { Date }
+import ../rules/child { Day }
+import ../rules/looks { Color }
+import ../state/saved
+
+// Why a form can't be saved, as a sentence for the person.
+pub data Problem { message: Text }
+
+pub const gone_message = "That cousin or coat has been removed in another tab."
+
+pub fn refuse(message: Str) -> never { fail Problem { message } }
+
+// `what` names the date in a sentence, as in "The birthday".
+pub fn past_day(date: Date?, what: Str) -> Day {
+  given = date else refuse("{what} is missing.")
+  if given > saved.today { refuse("{what} can’t be in the future.") }
+  Day.of(given) else refuse("{what} is too long ago. Check its year.")
+}
+
+pub view ProblemNote(problem: Text?) {
+  if problem is some(message) { <p class="alert danger" role="alert">{message}</p> }
+}
+
+pub view ColorField(legend: Str, edit color: Color) {
+  <fieldset class="swatches">
+    <legend>{legend}</legend>
+    for choice in Color.all {
+      <Swatch
+        group="color"
+        label={choice.label}
+        paint={choice.paint}
+        is_chosen={@color == choice}
+        on.choose={@color = choice}
+      />
+    }
+  </fieldset>
+}
+
+pub view Swatch(group: HtmlName, label: Str, paint: Literal, is_chosen: Bool, on.choose) {
+  <input
+    type="radio"
+    class="swatch"
+    name={group}
+    aria-label={label}
+    title={label}
+    style.background-color={paint}
+    checked={is_chosen}
+    on.change={on.choose()}
+  />
+}

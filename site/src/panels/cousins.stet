@@ -1,0 +1,44 @@
+// A card for each cousin.
+import icons { Icon }
+import locale
+import ../art/figure { Portrait }
+import ../rules/child { Child }
+import ../state/editing
+import ../state/saved
+import ../words
+
+pub view Cousins() {
+  <section class="sheet chapter">
+    <header>
+      <hgroup>
+        <h2>"The cousins"</h2>
+        <p>"Each height that you add makes the estimates better."</p>
+      </hgroup>
+      <button on.click={editing.open(:cousin(none))}>
+        <Icon name={icons.plus}/> "Add a cousin"
+      </button>
+    </header>
+    <ul class="tiles" tabindex="-1">
+      for child in saved.plan.children { <CousinCard child={child}/> }
+    </ul>
+  </section>
+}
+
+view CousinCard(child: Child) {
+  (name, born) = (child.profile.name, child.profile.born)
+
+  <li class="cousin-card">
+    <header>
+      <Portrait look={child.profile.look}/>
+      <div>
+        <h3>{name}</h3>
+        <small>"{locale.date(born)} · {words.age_on(child, saved.today)}"</small>
+      </div>
+    </header>
+    <footer>
+      <button class="small ghost" aria-label="Edit {name}" on.click={editing.open(:cousin(child))}>
+        "Edit"
+      </button>
+    </footer>
+  </li>
+}
