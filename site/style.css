@@ -57,6 +57,7 @@ hgroup p { color: var(--muted-foreground) }
 .tiles header { display: flex; align-items: center; gap: 0.6rem; --portrait-size: 3rem; --coat-size: 3.25rem }
 .tiles h3 { margin: 0; font-size: 1.2rem }
 .tiles small { color: var(--muted-foreground); font-size: 0.8rem }
+.tiles p { margin: 0 }
 .tiles footer { display: flex; gap: 0.35rem; margin-top: auto }
 
 /* The forms. */
@@ -66,6 +67,8 @@ dialog { width: min(32rem, 100vw - 1rem); max-width: none }
 .pair, .trio { display: grid; align-items: start; gap: 0.75rem }
 .pair { grid-template-columns: repeat(auto-fit, minmax(9.5rem, 1fr)) }
 .trio { grid-template-columns: repeat(auto-fit, minmax(8.75rem, 1fr)) }
+.new-mark { display: flex; flex-wrap: wrap; align-items: end; gap: 0.75rem }
+.new-mark label { flex: 1 1 8.5rem; min-width: 0 }
 .remove { margin-inline-end: auto }
 .swatches { display: flex; flex-flow: row wrap; gap: 0.4rem; margin: 0; padding: 0; border: 0 }
 .swatches legend { font-size: 1rem; font-weight: 500 }

@@ -14,3 +14,8 @@ pub fn age_on(child: Child, date: Date) -> Text {
   if months < 1 { return "newborn" }
   if months < 24 { months.with_noun("month", "months") } else { "age {months / 12}" }
 }
+
+pub fn years_and_months(months: Int) -> Text {
+  if months < 12 { return "{months} mo" }
+  if months % 12 == 0 { "{months / 12} yr" } else { "{months / 12} yr {months % 12} mo" }
+}

@@ -23,7 +23,12 @@ pub view CousinForm(child: Child?) {
       return
     }
 
-    editing.close()
+    // A new cousin's heights are the next thing to enter.
+    if child is none and saved.family.children.last() is some(added) {
+      editing.open(:heights(added.id))
+    } else {
+      editing.close()
+    }
   }
 
   title = if child is none { "Add a cousin" } else { "Edit a cousin" }

@@ -9,6 +9,7 @@ test "a new cousin takes their place by age, and is still there after a reload" 
   tab.type("Name", "  Zoë ")
   tab.type("Birthday", "2019-01-05")
   tab.click("Save")
+  expect tab.is_visible("Zoë’s heights")
   tab.reload()
   expect cousin_names(tab) == ["Ada", "Ben", "Zoë", "Cleo", "Dev", "Effie"]
   expect tab.texts(css(".cousin-card header small"))[2] == "Jan 5, 2019 · age 8"

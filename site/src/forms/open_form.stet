@@ -1,10 +1,15 @@
 import ../state/editing
+import ../state/saved
 import ./cousin_form { CousinForm }
+import ./heights_form { HeightsForm }
 
 pub view OpenForm() {
   form = editing.form else return
 
   match form {
     :cousin(child) => <CousinForm key={child?.id else 0} child={child}/>
+    :heights(id) => if saved.family.child(id) is some(child) {
+      <HeightsForm key={id} child={child}/>
+    }
   }
 }

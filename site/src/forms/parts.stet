@@ -1,6 +1,7 @@
 // Pieces that the forms share.
 import time { Date }
 import ../rules/child { Day }
+import ../rules/length { Height, Unit }
 import ../rules/looks { Color }
 import ../state/saved
 
@@ -16,6 +17,11 @@ pub fn past_day(date: Date?, what: Str) -> Day {
   given = date else refuse("{what} is missing.")
   if given > saved.today { refuse("{what} can’t be in the future.") }
   Day.of(given) else refuse("{what} is too long ago. Check its year.")
+}
+
+pub fn likely_height(typed: Str, unit: Unit, what: Str) -> Height {
+  amount = unit.read(typed) else refuse("{what} has to be a number, such as 104, 98.25 or 41 1/2.")
+  unit.height(amount) else refuse("{what} has to be from {unit.limits}.")
 }
 
 pub view ProblemNote(problem: Text?) {

@@ -3,6 +3,7 @@ import icons { Icon }
 import locale
 import ../art/figure { Portrait }
 import ../rules/child { Child }
+import ../rules/growth { reading_on }
 import ../state/editing
 import ../state/saved
 import ../words
@@ -35,10 +36,37 @@ view CousinCard(child: Child) {
         <small>"{locale.date(born)} · {words.age_on(child, saved.today)}"</small>
       </div>
     </header>
+    <LatestHeights child={child}/>
     <footer>
+      <button
+        class="small"
+        aria-label="Heights of {name}"
+        on.click={editing.open(:heights(child.id))}
+      >
+        <Icon name={icons.ruler}/>
+        "Heights"
+      </button>
       <button class="small ghost" aria-label="Edit {name}" on.click={editing.open(:cousin(child))}>
         "Edit"
       </button>
     </footer>
   </li>
+}
+
+view LatestHeights(child: Child) {
+  today = reading_on(child, max(saved.today.day_number(), child.birth_day()))
+
+  <div class="latest">
+    if child.marks.last() is some(mark) {
+      <p>
+        <strong>{saved.unit.exact(mark.height)}</strong> " "
+        <small>"on {locale.date(mark.date)}"</small>
+      </p>
+    } else {
+      <p>"Not measured yet"</p>
+    }
+    if today is :estimated(_) {
+      <p><span class="estimate">{today.text(saved.unit)}</span> " " <small>"today"</small></p>
+    }
+  </div>
 }

@@ -14,6 +14,19 @@ pub table Unit | symbol: Str | label: Str    | hundredth: Int | limits: Str {
 
 pub Unit is Json
 
+const fractions = [(" 1/4", ".25"), (" 1/2", ".5"), (" 3/4", ".75")]
+
+// Reads "104.5", "104,5", "104 1/2" or "104.5 cm". Anything finer than a hundredth is refused,
+// since it would have to be rounded.
+pub fn Unit.read(self, typed: Str) -> Amount? {
+  number = (typed.trim().strip_suffix(@symbol) else typed).trim()
+  for (fraction, decimals) in fractions {
+    if number.strip_suffix(fraction) is some(whole) { return Amount.read("{whole}{decimals}") }
+  }
+
+  Amount.read(number.replace(",", "."))
+}
+
 pub fn Unit.height(self, amount: Amount) -> Height? {
   // A height reads back just as it was typed.
   claim if result is some(height) { @amount(height) == amount }
@@ -56,6 +69,8 @@ fn Unit.tenth(self) -> Int { @hundredth * 10 }
 
 fn tenths_text(tenths: Int) -> Text { "{tenths / 10}.{tenths % 10}" }
 
+expect Unit.centimeters.read(each("104.5", " 104,50 ", "104 1/2", "104.5 cm")) == 104.5
+expect Unit.centimeters.read(each("", "tall", "104.125", "41 in", "4.5 1/2", "41 1/8")) is none
 expect Unit.centimeters.height(112.5) == 1_125_000
 expect Unit.inches.height(44.25) == 1_123_950
 expect Unit.centimeters.height(11.25) is none

@@ -2,7 +2,7 @@
 import ../rules/child { Child }
 
 // A form starts from a copy of what it edits, which is none for something new.
-pub type Form = cousin(Child?)
+pub type Form = cousin(Child?) | heights(child_id: Int)
 
 pub var form: Form? = none
 

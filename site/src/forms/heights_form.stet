@@ -1,0 +1,123 @@
+// One cousin's measured heights, and a form to add another.
+import fields
+import icons { Icon }
+import locale
+import time { Date }
+import extra/data_table
+import widgets/dialog
+import ../art/figure { Portrait }
+import ../rules/child { Child, Mark, Refusal }
+import ../state/editing
+import ../state/saved
+import ../words
+import ./parts { Problem, ProblemNote, gone_message, likely_height, past_day, refuse }
+
+data MarkRow { date: Date, months: Int, height: Int }
+MarkRow is fields.Fields
+
+const columns = [
+  data_table.column("date", "Date"),
+  data_table.column("months", "Age", sortable: false),
+  data_table.column("height", "Height"),
+  data_table.actions_column("Remove"),
+]
+
+pub view HeightsForm(child: Child) {
+  var date: Date? = saved.today
+  var height = ""
+  var problem: Text? = none
+
+  fn add() -> Bool {
+    add_mark(child, @date, @height) catch Problem(found) {
+      @problem = found.message
+      return false
+    }
+
+    (@height, @problem) = ("", none)
+    Window.focus("mark-date")
+    true
+  }
+
+  <dialog.AlertDialog aria-label="{child.profile.name}’s heights" on.close={editing.close()}>
+    <form on.submit={_ = add()}>
+      <header class="form-title">
+        <Portrait look={child.profile.look}/>
+        <h2>"{child.profile.name}’s heights"</h2>
+      </header>
+      <div class="new-mark">
+        <label>"Measured on" <input id="mark-date" type="date" value={edit @date}/></label>
+        <label>
+          "Height in {saved.unit.symbol}"
+          <input autofocus inputmode="decimal" autocomplete="off" value={edit @height}/>
+        </label>
+        <button class="primary">"Add mark"</button>
+      </div>
+      <ProblemNote problem={@problem}/>
+      <MarksTable child={child}/>
+      <footer>
+        // A height that's been typed and not yet added would otherwise be lost.
+        <button type="button" on.click={if @height.is_blank() or add() { editing.close() }}>
+          "Done"
+        </button>
+      </footer>
+    </form>
+  </dialog.AlertDialog>
+}
+
+view MarksTable(child: Child) {
+  live rows = child.marks.map(mark => MarkRow {
+    date: mark.date,
+    months: child.profile.born.months_until(mark.date),
+    height: mark.height,
+  })
+
+  live table =
+    data_table.table(@rows, row => "{row.date}", columns, default_sort: "-date", is_paged: false)
+
+  <data_table.Table
+    table={@table}
+    label="Measured heights"
+    empty="No marks yet, so {child.profile.name} is drawn at a typical height."
+    cards={false}
+    style.max-height="38vh"
+  >
+    view cell(row, field) {
+      match field {
+        "date" => "{locale.date(row.date)}"
+        "months" => "{words.years_and_months(row.months)}"
+        "height" => <strong>{saved.unit.exact(row.height)}</strong>
+        else => <RemoveButton id={child.id} mark={Mark { date: row.date, height: row.height }}/>
+      }
+    }
+  </data_table.Table>
+}
+
+view RemoveButton(id: Int, mark: Mark) {
+  day = locale.date(mark.date)
+
+  <button
+    type="button"
+    class="ghost icon small"
+    aria-label="Remove the mark of {day}"
+    on.click={saved.remove(:remove_mark(id, mark), "Removed the mark of {day}.")}
+  >
+    <Icon name={icons.x}/>
+  </button>
+}
+
+fn add_mark(child: Child, date: Date?, height: Str) {
+  mark = Mark {
+    date: past_day(date, "The date"),
+    height: likely_height(height, saved.unit, "The height"),
+  }
+
+  saved.apply(:add_mark(child.id, mark)) catch failure {
+    match failure {
+      Refusal(:before_birth) =>
+        refuse("{child.profile.name} wasn’t born until {locale.date(child.profile.born)}.")
+      Refusal(:already_marked) =>
+        refuse("That day already has a mark. To correct it, remove it first.")
+      else => refuse(gone_message)
+    }
+  }
+}
