@@ -3,6 +3,7 @@ import widgets/tooltips
 import ./charts/ribbon_chart { RibbonChart }
 import ./forms/open_form { OpenForm }
 import ./masthead { Masthead }
+import ./panels/coats { Coats }
 import ./panels/cousins { Cousins }
 import ./panels/winter_panel { WinterPanel }
 import ./scene/scene { Scene }
@@ -20,6 +21,7 @@ view Page() {
     </div>
     <RibbonChart/>
     <Cousins/>
+    <Coats/>
     <OpenForm/>
     <toasts.ToastList/>
     <tooltips.Tooltips/>

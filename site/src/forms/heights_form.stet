@@ -34,12 +34,11 @@ pub view HeightsForm(child: Child) {
     }
 
     (@height, @problem) = ("", none)
-    Window.focus("mark-date")
     true
   }
 
   <dialog.AlertDialog aria-label="{child.profile.name}’s heights" on.close={editing.close()}>
-    <form on.submit={_ = add()}>
+    <form on.submit={if add() { Window.focus("mark-date") }}>
       <header class="form-title">
         <Portrait look={child.profile.look}/>
         <h2>"{child.profile.name}’s heights"</h2>

@@ -1,5 +1,6 @@
 import ../state/editing
 import ../state/saved
+import ./coat_form { CoatForm }
 import ./cousin_form { CousinForm }
 import ./heights_form { HeightsForm }
 
@@ -8,6 +9,8 @@ pub view OpenForm() {
 
   match form {
     :cousin(child) => <CousinForm key={child?.id else 0} child={child}/>
+    :coat(coat) => <CoatForm key={coat.id} coat={coat}/>
+    :new_coat(wish) => <CoatForm key={wish} wish={wish}/>
     :heights(id) => if saved.family.child(id) is some(child) {
       <HeightsForm key={id} child={child}/>
     }

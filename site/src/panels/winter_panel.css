@@ -15,5 +15,5 @@ h3 { margin-block: 0.75rem 0.25rem; font-size: 1.1rem }
 
 .who, .cold { display: grid; line-height: 1.25; overflow-wrap: anywhere }
 small { font-size: 0.8rem }
-.cold { padding-inline-start: 0.5rem; color: var(--primary-text); font-size: 0.9rem }
+.cold { padding-inline-start: 0.5rem; justify-items: start; color: var(--muted-foreground); font-size: 0.9rem }
 .resting { display: grid; grid-template-columns: repeat(auto-fill, minmax(9.5rem, 1fr)) }

@@ -5,6 +5,7 @@ import ../rules/plan { Plan }
 import ../rules/season
 import ../rules/story
 import ../rules/winter { Span, Winter }
+import ../state/editing { Wish }
 import ../state/playhead
 import ../state/saved
 import ./coat_button { CoatButton }
@@ -45,7 +46,13 @@ view Wearer(child: Child, need: Span, pick: Size?) {
       <CoatButton coat={saved.plan.coats[coat]} note={origin(saved.plan, coat, playhead.position)}/>
     } else {
       <div class="cold">
-        <span>"Needs a coat"</span>
+        <button
+          class="link"
+          aria-label="Add a coat for {child.profile.name}"
+          on.click={editing.open(:new_coat(Wish { child_id: child.id, year: @winter.year, need }))}
+        >
+          "Needs a coat…"
+        </button>
         <small>{why_cold(saved.plan, need, @winter.year)}</small>
       </div>
     }

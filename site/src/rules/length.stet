@@ -46,7 +46,7 @@ pub fn Unit.exact_range(self, low: Height, high: Height) -> Text {
   "{@exact_number(low)}–{@exact(high)}"
 }
 
-fn Unit.exact_number(self, height: Height) -> Text {
+pub fn Unit.exact_number(self, height: Height) -> Text {
   hundredths = @amount(height).units
   if hundredths % 100 == 0 { return "{hundredths / 100}" }
   if hundredths % 10 == 0 { tenths_text(hundredths / 10) } else { "{@amount(height)}" }
@@ -60,6 +60,12 @@ pub fn Unit.roughly(self, length: Int) -> Text {
 // The ends are rounded outward, so a coat that covers the range as it's shown really does fit.
 pub fn Unit.rough_range(self, low: Int, high: Int) -> Text {
   "≈ {tenths_text(low / @tenth())}–{tenths_text(high.ceil_div(@tenth()))} {@symbol}"
+}
+
+// Returns the whole centimeters or inches that a coat should fit, to cover these heights and about
+// a year's growth beyond them.
+pub fn Unit.with_room_to_grow(self, low: Int, high: Int) -> (Int, Int) {
+  ((low - 20_000) / @whole(), (high + 80_000).ceil_div(@whole()))
 }
 
 // The length of one centimeter or inch.
@@ -78,5 +84,6 @@ expect Unit.centimeters.exact(1_120_000) == "112 cm"
 expect Unit.centimeters.exact(1_120_500) == "112.05 cm"
 expect Unit.inches.exact(1_123_950) == "44.25 in"
 expect Unit.centimeters.exact_range(985_000, 1_100_000) == "98.5–110 cm"
+expect Unit.inches.with_room_to_grow(1_016_000, 1_030_000) == (39, 44)
 expect Unit.centimeters.roughly(1_119_600) == "≈ 112.0 cm"
 expect Unit.centimeters.rough_range(1_109_900, 1_120_100) == "≈ 110.9–112.1 cm"

@@ -1,0 +1,76 @@
+// A card for each coat, with the turns that it could take.
+import icons { Icon }
+import ../art/coat_shape { CoatIcon }
+import ../rules/coat { Coat }
+import ../rules/plan { Plan }
+import ../rules/season
+import ../rules/story { Turn }
+import ../state/editing
+import ../state/saved
+
+pub view Coats() {
+  <section class="sheet chapter">
+    <header>
+      <hgroup>
+        <h2>"The coats"</h2>
+        <p>
+          "A coat stays with its owner, unless it’s outgrown or moving it clothes one more cousin."
+        </p>
+      </hgroup>
+      <button on.click={editing.open(:new_coat(none))}>
+        <Icon name={icons.plus}/> "Add a coat"
+      </button>
+    </header>
+    <ul class="tiles coats" tabindex="-1">
+      for at, coat in saved.plan.coats { <CoatCard coat={coat} at={at}/> }
+    </ul>
+  </section>
+}
+
+view CoatCard(coat: Coat, at: Size) {
+  <li class="coat-card">
+    <header>
+      <CoatIcon cut={coat.cut} color={coat.color}/>
+      <div>
+        <h3>{coat.name}</h3>
+        <small>"Fits {saved.unit.exact_range(coat.low, coat.high)}"</small>
+      </div>
+      <button
+        class="small ghost edit"
+        aria-label="Edit {coat.name}"
+        on.click={editing.open(:coat(coat))}
+      >
+        "Edit"
+      </button>
+    </header>
+    <p class="service">{service(saved.plan, at)}</p>
+    <ol class="turns" style.border-color={coat.color.paint}>
+      for turn in story.turns_of(saved.plan, at) key turn.first {
+        <li class.rest={turn.place == :attic}>
+          <span>{holder(saved.plan, turn)}</span>
+          " "
+          <small>{span_of(turn)}</small>
+        </li>
+      }
+    </ol>
+  </li>
+}
+
+fn service(plan: Plan, coat: Size) -> Text {
+  winters = story.winters_served(plan, coat)
+  if winters == 0 {
+    return "It stays in the attic. Whoever needs a coat is the wrong height for it."
+  }
+
+  wearers = story.wearer_count(plan, coat).with_noun("cousin", "cousins")
+  "Could serve {winters.with_noun("winter", "winters")}, on {wearers}"
+}
+
+fn holder(plan: Plan, turn: Turn) -> Text {
+  if turn.place is :worn(child) { plan.children[child].profile.name } else { "Attic" }
+}
+
+fn span_of(turn: Turn) -> Text {
+  first = season.label(turn.first)
+  if turn.first == turn.last { first } else { "{first} to {season.label(turn.last)}" }
+}
