@@ -43,7 +43,9 @@ hgroup p { color: var(--muted-foreground) }
 .theater { overflow: hidden; align-self: start }
 
 /* The house sets the height of the row, so the page doesn't jump as the winters play. */
-.sidebar { contain: size; overflow-y: auto; padding: 1rem }
+.sidebar { contain: size; overflow-y: auto; padding: 0.25rem 1rem 0.5rem }
+.sidebar [role=tab] { flex: 1; justify-content: center }
+.sidebar [role=tabpanel] { margin: 0; padding: 0.75rem 0 0 }
 
 /* Every estimate is in italics, after a ≈. */
 .estimate { color: var(--muted-foreground); font-style: italic; white-space: nowrap }

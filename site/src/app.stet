@@ -5,7 +5,7 @@ import ./forms/open_form { OpenForm }
 import ./masthead { Masthead }
 import ./panels/coats { Coats }
 import ./panels/cousins { Cousins }
-import ./panels/winter_panel { WinterPanel }
+import ./panels/sidebar { Sidebar }
 import ./scene/scene { Scene }
 import ./timeline { Timeline }
 
@@ -17,7 +17,7 @@ view Page() {
         <Scene/>
         <Timeline/>
       </div>
-      <div class="sheet sidebar"><WinterPanel/></div>
+      <Sidebar/>
     </div>
     <RibbonChart/>
     <Cousins/>

@@ -1,8 +1,15 @@
-// The controls under the scene.
+// The controls under the scene, which move through the winters or the ages.
 import icons { Icon }
 import ./rules/season
 import ./state/playhead
-import ./state/saved
+
+live noun: Text = if playhead.mode == :by_age { "age" } else { "winter" }
+
+live label = if playhead.mode == :by_age {
+  "Age {playhead.age}"
+} else {
+  season.label(playhead.year)
+}
 
 pub view Timeline() {
   <div class="timeline">
@@ -15,37 +22,36 @@ pub view Timeline() {
         "Play"
       }
     </button>
-    <WinterSlider/>
+    <input
+      type="range"
+      key={playhead.mode}
+      aria-label={if playhead.mode == :by_age { "Age" } else { "Winter" }}
+      aria-valuetext={@label}
+      min={playhead.first_step}
+      max={playhead.last_step}
+      value={playhead.step}
+      on.input={playhead.go_to_step(value)}
+    />
+    <Stepper/>
   </div>
 }
 
-view WinterSlider() {
-  (first, last) = (saved.plan.first_year(), saved.plan.last_year())
-
-  <input
-    type="range"
-    aria-label="Winter"
-    aria-valuetext={season.label(playhead.year)}
-    min={first}
-    max={last}
-    value={Int(playhead.year)}
-    on.input={playhead.go_to_year(value)}
-  />
+view Stepper() {
   <div class="stepper">
     <button
       class="ghost icon"
-      aria-label="Previous winter"
-      disabled={playhead.year == first}
-      on.click={playhead.go_to_year(playhead.year - 1)}
+      aria-label="Previous {@noun}"
+      disabled={playhead.step == playhead.first_step}
+      on.click={playhead.go_to_step(playhead.step - 1)}
     >
       <Icon name={icons.chevron_left}/>
     </button>
-    <output>{season.label(playhead.year)}</output>
+    <output>{@label}</output>
     <button
       class="ghost icon"
-      aria-label="Next winter"
-      disabled={playhead.year == last}
-      on.click={playhead.go_to_year(playhead.year + 1)}
+      aria-label="Next {@noun}"
+      disabled={playhead.step == playhead.last_step}
+      on.click={playhead.go_to_step(playhead.step + 1)}
     >
       <Icon name={icons.chevron_right}/>
     </button>

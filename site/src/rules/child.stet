@@ -36,6 +36,11 @@ pub fn Child.new(id: Int, profile: Profile) -> Child { Child { id, profile, mark
 
 pub fn Child.birth_day(self) -> Int { @profile.born.day_number() }
 
+// Someone who was born on 29 February has most of their birthdays on the 28th.
+pub fn Child.birthday(self, age: Int) -> Date {
+  @profile.born.plus_months(12 * age) else panic("nobody lives that long")
+}
+
 pub fn Child.add_mark(edit self, mark: Mark) {
   claim succeeds == (mark.day() >= @birth_day() and (old @marks).all(it => it.day() != mark.day()))
   claim if succeeds { is_permutation(@marks, old @marks + [mark]) } else { @marks == old @marks }

@@ -17,7 +17,16 @@ pub fn Room.new(plan: read Plan, layout: Layout, stances: [Stance], instant: Ins
   Room { plan, layout, stances, instant }
 }
 
+// Children who are aligned by age are in different years, so their coats go up to the attic.
 pub fn Room.pose_of(self, coat: Size) -> Pose {
+  pose = @pose_by_winter(coat)
+  is_down = pose.across > 0.0 and pose != @hanging(coat)
+  if not is_down or @instant.alignment == 0.0 { return pose }
+  if @instant.alignment == 1.0 { return @hanging(coat) }
+  Leap { from: pose, to: @hanging(coat) }.pose_at(@instant.aligned())
+}
+
+fn Room.pose_by_winter(self, coat: Size) -> Pose {
   now = @winter()
   if @leap_into(coat, now + 1) is some(leap) { return leap.pose_at(@progress(coat)) }
   @pose_in(place_of(@plan, coat, now), coat)
@@ -31,7 +40,8 @@ pub fn Room.trails_of(self, coat: Size, is_followed: Bool) -> List<Trail> {
   for winter in (if is_followed { 0 } else { now })..=now + 1 {
     leap = @leap_into(coat, winter) else continue
     progress = if winter > now { @progress(coat) } else { 1.0 }
-    opacity = if is_followed or winter > now { 1.0 } else { 1.0 - ease(@year_gone(), 0.0, 0.5) }
+    freshness = if is_followed or winter > now { 1.0 } else { 1.0 - ease(@year_gone(), 0.0, 0.5) }
+    opacity = freshness * (1.0 - @instant.aligned())
     if progress > 0.0 {
       trails.push(Trail { winter, outline: leap.ribbon(progress), opacity })
     }

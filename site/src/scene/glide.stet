@@ -1,7 +1,8 @@
-// How the drawings move from one winter to another.
+// How the drawings move from one winter or age to another.
 
-// A whole `year` is New Year's Day in the winter that starts in that year.
-pub data Instant { year: F64 }
+// A whole `year` is New Year's Day in the winter that starts in that year, and a whole `age` is a
+// birthday. `alignment` runs from 0, where the year is drawn, to 1, where the age is.
+pub data Instant { year: F64, age: F64, alignment: F64 }
 
 // How long a year takes to go by.
 pub const step_time = 1600ms
@@ -11,8 +12,15 @@ pub fn Instant.within(self, first: Int, last: Int) -> Instant {
 }
 
 pub fn Instant.toward(self, goal: Instant, milliseconds: F64) -> Instant {
-  Instant { year: approach(@year, goal.year, milliseconds / F64(step_time.ms())) }
+  step = milliseconds / F64(step_time.ms())
+  Instant {
+    year: approach(@year, goal.year, step),
+    age: approach(@age, goal.age, step),
+    alignment: approach(@alignment, goal.alignment, 1.5 * step),
+  }
 }
+
+pub fn Instant.aligned(self) -> F64 { ease(@alignment, 0.0, 1.0) }
 
 // It hurries while there's more than one to go, so that only the last year plays out in full.
 fn approach(from: F64, to: F64, step: F64) -> F64 {

@@ -15,13 +15,18 @@ import ./stance { Stance }
 live layout = Layout(saved.plan)
 live stances = saved.plan.children.map(child => Stance(child, playhead.instant))
 
+live when = match playhead.mode {
+  :by_winter => "in the winter of {season.label(playhead.year)}"
+  :by_age => "all at age {playhead.age}"
+}
+
 pub view Scene() {
   <div class="scene">
     <svg
       viewBox="0 0 {@layout.width} {house_height}"
       style.min-width="{@layout.width / 3.0}px"
       role="img"
-      aria-label="The cousins in the doorway, in the winter of {season.label(playhead.year)}"
+      aria-label="The cousins in the doorway, {@when}"
     >
       <House layout={@layout} unit={saved.unit}/>
       <Lanes/>
@@ -44,7 +49,10 @@ view Lanes() {
     />
     <NamePlate
       name={child.profile.name}
-      note={words.age_in_winter(child, playhead.year)}
+      note={match playhead.mode {
+        :by_winter => words.age_in_winter(child, playhead.year)
+        :by_age => "in {child.birthday(playhead.age).year}"
+      }}
       x={@layout.standing_x(lane)}
     />
   }
