@@ -1,5 +1,6 @@
 import widgets/toasts
 import widgets/tooltips
+import ./charts/growth_chart { GrowthChart }
 import ./charts/ribbon_chart { RibbonChart }
 import ./forms/open_form { OpenForm }
 import ./masthead { Masthead }
@@ -20,6 +21,7 @@ view Page() {
       <Sidebar/>
     </div>
     <RibbonChart/>
+    <GrowthChart/>
     <Cousins/>
     <Coats/>
     <OpenForm/>
