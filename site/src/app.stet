@@ -1,3 +1,4 @@
+import widgets/dialog
 import widgets/toasts
 import widgets/tooltips
 import ./charts/growth_chart { GrowthChart }
@@ -6,8 +7,10 @@ import ./forms/open_form { OpenForm }
 import ./masthead { Masthead }
 import ./panels/coats { Coats }
 import ./panels/cousins { Cousins }
+import ./panels/keeping { Keeping }
 import ./panels/sidebar { Sidebar }
 import ./scene/scene { Scene }
+import ./state/saved
 import ./timeline { Timeline }
 
 view Page() {
@@ -20,11 +23,13 @@ view Page() {
       </div>
       <Sidebar/>
     </div>
-    <RibbonChart/>
+    if not saved.family.children.is_empty() { <RibbonChart/> }
     <GrowthChart/>
     <Cousins/>
     <Coats/>
+    <Keeping/>
     <OpenForm/>
+    <dialog.ConfirmDialog/>
     <toasts.ToastList/>
     <tooltips.Tooltips/>
   </main>

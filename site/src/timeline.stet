@@ -13,7 +13,11 @@ live label = if playhead.mode == :by_age {
 
 pub view Timeline() {
   <div class="timeline">
-    <button class="primary play" on.click={playhead.toggle_playing()}>
+    <button
+      class="primary play"
+      disabled={playhead.first_step == playhead.last_step}
+      on.click={playhead.toggle_playing()}
+    >
       if playhead.is_playing {
         <Icon name={icons.pause}/>
         "Pause"

@@ -86,11 +86,11 @@ view FitFields(edit draft: Draft) {
   <div>
     <div class="pair">
       <label>
-        "Fits from, in {@draft.unit.symbol}"
+        "Fits from ({@draft.unit.symbol})"
         <input inputmode="decimal" autocomplete="off" value={edit @draft.low}/>
       </label>
       <label>
-        "Fits up to, in {@draft.unit.symbol}"
+        "Fits up to ({@draft.unit.symbol})"
         <input inputmode="decimal" autocomplete="off" value={edit @draft.high}/>
       </label>
     </div>

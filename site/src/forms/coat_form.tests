@@ -4,8 +4,8 @@ import ../page_helpers { problem_in }
 with test_tabs
 
 fn set_range(tab: BrowserTab, low: Str, high: Str) {
-  tab.type("Fits from, in cm", low)
-  tab.type("Fits up to, in cm", high)
+  tab.type("Fits from (cm)", low)
+  tab.type("Fits up to (cm)", high)
   tab.click("Save")
 }
 
@@ -29,7 +29,7 @@ test "a missing coat can be added from its gap, and then fills it" {
   tab = open_tab("/")
   tab.click("Next winter")
   tab.click("Add a coat for Ada")
-  expect (tab.value("Fits from, in cm"), tab.value("Fits up to, in cm")) == ("154", "166")
+  expect (tab.value("Fits from (cm)"), tab.value("Fits up to (cm)")) == ("154", "166")
   expect (tab.value("First winter"), tab.value("Who has it then")) == ("2028", "1")
   tab.click("Save")
   expect tab.texts(css(".wearers .coat-button"))[0] == "Orange duffle new this winter"

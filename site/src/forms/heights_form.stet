@@ -46,7 +46,7 @@ pub view HeightsForm(child: Child) {
       <div class="new-mark">
         <label>"Measured on" <input id="mark-date" type="date" value={edit @date}/></label>
         <label>
-          "Height in {saved.unit.symbol}"
+          "Height ({saved.unit.symbol})"
           <input autofocus inputmode="decimal" autocomplete="off" value={edit @height}/>
         </label>
         <button class="primary">"Add mark"</button>

@@ -5,7 +5,7 @@ with test_tabs
 
 fn add(tab: BrowserTab, date: Str, height: Str) {
   tab.type("Measured on", date)
-  tab.type("Height in cm", height)
+  tab.type("Height (cm)", height)
   tab.click("Add mark")
 }
 
@@ -17,7 +17,7 @@ test "a mark is listed just as it was typed, newest first" {
   add(tab, "2026-02-20", "80.25")
   expect heights(tab) == ["90 cm", "86 cm", "80.25 cm", "74.5 cm"]
   expect tab.texts(css("dialog td"))[8..10] == ["Feb 20, 2026", "1 yr 6 mo"]
-  expect tab.value("Height in cm") == ""
+  expect tab.value("Height (cm)") == ""
   tab.click("Remove the mark of Aug 15, 2026")
   expect heights(tab) == ["90 cm", "80.25 cm", "74.5 cm"]
   tab.click("Undo")
@@ -41,10 +41,10 @@ test "a mark that can't be right is refused, and alters nothing" {
 test "Done adds a height that was typed, and stays open for one that isn't a number" {
   tab = open_tab("/")
   tab.click("Heights of Effie")
-  tab.type("Height in cm", "ninety")
+  tab.type("Height (cm)", "ninety")
   tab.click("Done")
   expect problem_in(tab) == "The height has to be a number, such as 104, 98.25 or 41 1/2."
-  tab.type("Height in cm", "92")
+  tab.type("Height (cm)", "92")
   tab.click("Done")
   expect tab.count(css("dialog")) == 0
   expect tab.texts(css(".latest"))[4] == "92 cm on Mar 1, 2027"

@@ -14,13 +14,14 @@ pub view Coats() {
       <hgroup>
         <h2>"The coats"</h2>
         <p>
-          "A coat stays with its owner, unless it’s outgrown or moving it clothes one more cousin."
+          "Each winter they clothe as many cousins as they can, and otherwise stay with their owners."
         </p>
       </hgroup>
       <button on.click={editing.open(:new_coat(none))}>
         <Icon name={icons.plus}/> "Add a coat"
       </button>
     </header>
+    if saved.plan.coats.is_empty() { <p class="muted">"The attic is empty so far."</p> }
     <ul class="tiles coats" tabindex="-1">
       for at, coat in saved.plan.coats { <CoatCard coat={coat} at={at}/> }
     </ul>

@@ -19,6 +19,7 @@ pub view Cousins() {
         <Icon name={icons.plus}/> "Add a cousin"
       </button>
     </header>
+    if saved.plan.children.is_empty() { <p class="muted">"Nobody has been added yet."</p> }
     <ul class="tiles" tabindex="-1">
       for child in saved.plan.children { <CousinCard child={child}/> }
     </ul>

@@ -6,6 +6,7 @@ import widgets/toasts
 import ../rules/child { Day }
 import ../rules/example { example_family }
 import ../rules/family { Change, Family }
+import ../rules/length { Unit }
 import ../rules/plan { Plan }
 import ../rules/season
 
@@ -20,6 +21,7 @@ pub live family = @store.value
 pub live unit = @family.unit
 pub live this_winter = season.winter_of(@today)
 pub live plan = Plan(@family, @this_winter)
+pub live is_unreadable = @store.is_unreadable
 pub live can_undo = @history.can_undo()
 pub live can_redo = @history.can_redo()
 
@@ -38,6 +40,16 @@ pub fn remove(change: Change, notice: Str) {
   // If another tab has removed it first, there's nothing left to do.
   apply(change) catch _ { return }
   offer_undo(notice)
+}
+
+pub fn set_unit(wanted: Unit) {
+  apply(:set_unit(wanted)) catch _ { panic("a unit is never refused") }
+}
+
+pub fn replace_with(other: Family) {
+  before = copy @family
+  @store.set(other)
+  record(before)
 }
 
 pub fn undo_last() {
