@@ -6,7 +6,7 @@
   --font-heading: "Iowan Old Style", "Palatino Linotype", Palatino, Georgia, "Liberation Serif", serif;
   --font-size: 16px;
   --radius: 10px;
-  --paper: light-dark(#f7f1e5, #171a22);
+  --paper: light-dark(#f7f1e5, #100e0c);
   --paper-edge: light-dark(#e3d8c2, #34363d);
   --lamplight: light-dark(#fbe6c0, #4a3b22);
   --frost: light-dark(#5b83ad, #86a9cf);
@@ -43,7 +43,7 @@ hgroup p { color: var(--muted-foreground) }
 .theater { overflow: hidden; align-self: start }
 
 /* The house sets the height of the row, so the page doesn't jump as the winters play. */
-.sidebar { contain: size; overflow-y: auto; padding: 0.25rem 1rem 0.5rem }
+.sidebar { contain: size; min-height: 30rem; overflow-y: auto; padding: 0.25rem 1rem 0.5rem }
 .sidebar [role=tab] { flex: 1; justify-content: center }
 .sidebar [role=tabpanel] { margin: 0; padding: 0.75rem 0 0 }
 
@@ -55,6 +55,7 @@ hgroup p { color: var(--muted-foreground) }
 
 /* The cards of the cousins and the coats. */
 .tiles { display: grid; grid-template-columns: repeat(auto-fill, minmax(var(--tile-width, 13.5rem), 1fr)); gap: 0.75rem; margin: 0; padding: 0; list-style: none; outline: none }
+.tiles:empty { display: none }
 .tiles > li { display: flex; flex-direction: column; gap: 0.6rem; padding: 0.75rem; border-radius: 12px; background: var(--paper); overflow-wrap: anywhere }
 .tiles header { display: flex; align-items: center; gap: 0.6rem; --portrait-size: 3rem; --coat-size: 3.25rem }
 .tiles h3 { margin: 0; font-size: 1.2rem }
@@ -71,6 +72,7 @@ dialog { width: min(32rem, 100vw - 1rem); max-width: none }
 .trio { grid-template-columns: repeat(auto-fit, minmax(8.75rem, 1fr)) }
 .new-mark { display: flex; flex-wrap: wrap; align-items: end; gap: 0.75rem }
 .new-mark label { flex: 1 1 8.5rem; min-width: 0 }
+.hint { display: block; margin-top: 0.4rem }
 .remove { margin-inline-end: auto }
 .swatches { display: flex; flex-flow: row wrap; gap: 0.4rem; margin: 0; padding: 0; border: 0 }
 .swatches legend { font-size: 1rem; font-weight: 500 }
@@ -79,5 +81,15 @@ dialog { width: min(32rem, 100vw - 1rem); max-width: none }
 
 @media (max-width: 960px) {
   .stage { grid-template-columns: minmax(0, 1fr) }
+  .sidebar { contain: none; min-height: 0 }
+}
+
+@media (max-width: 600px) {
+  .dated { display: grid; line-height: 1.2 }
+}
+
+@media print {
   .sidebar { contain: none }
+  .tools, .timeline, .keeping, .tiles button, .chapter > header button { display: none !important }
+  .sheet { break-inside: avoid }
 }

@@ -9,7 +9,7 @@ import ./panels/coats { Coats }
 import ./panels/cousins { Cousins }
 import ./panels/keeping { Keeping }
 import ./panels/sidebar { Sidebar }
-import ./scene/scene { Scene }
+import ./scene/scene { Scene, SceneKey }
 import ./state/saved
 import ./timeline { Timeline }
 
@@ -20,6 +20,7 @@ view Page() {
       <div class="sheet theater">
         <Scene/>
         <Timeline/>
+        <SceneKey/>
       </div>
       <Sidebar/>
     </div>

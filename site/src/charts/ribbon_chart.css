@@ -4,7 +4,7 @@
 .row-names div { display: flex; align-items: center; gap: 0.4rem; max-width: 8rem; padding-inline-end: 0.6rem }
 .row-names span { overflow: hidden; font-weight: 600; text-overflow: ellipsis; white-space: nowrap }
 
-.plot { position: relative; display: grid; flex: 1 0 auto; grid-auto-columns: minmax(3.15rem, 1fr); grid-auto-flow: column }
+.plot { position: relative; display: grid; flex: 1 0 auto; grid-auto-columns: minmax(50px, 1fr); grid-auto-flow: column }
 .column { display: grid; grid-template-columns: minmax(0, 1fr); gap: 0; padding: 0; border: 0; border-radius: 8px; outline-offset: -2px }
 .column:hover { background: var(--secondary) }
 .column[aria-pressed="true"] { background: var(--lamplight) }
@@ -16,6 +16,7 @@
 .growing { border-color: var(--border); background: #c9a06012 }
 .bead { z-index: 2; display: grid; transition: opacity 0.3s }
 .snowflake { z-index: 2; display: grid; color: var(--frost) }
+.past .snowflake { opacity: 0.4 }
 
 .ribbons { position: absolute; inset: auto 0 0; width: 100%; pointer-events: none }
 

@@ -11,7 +11,16 @@ import ../state/playhead
 import ../state/saved
 import ./ribbon_path { attic_height, column_width, ribbon_outline, row_height }
 
+// This is the least width of a column, in pixels, as the style sheet has it.
+const narrowest_column = 50
+
 pub view RibbonChart() {
+  // If the chart doesn't fit, as on a phone, it opens at this winter.
+  task show_this_winter {
+    await next_draw()
+    Window.scroll("journeys", narrowest_column * (saved.plan.position_of(saved.this_winter) - 1), 0)
+  }
+
   <section class="sheet chapter">
     <hgroup>
       <h2>"Every coat’s journey"</h2>
@@ -19,7 +28,7 @@ pub view RibbonChart() {
         "Pick a coat to follow its ribbon, or a winter to visit it. A snowflake is a cousin with no coat."
       </p>
     </hgroup>
-    <div class="scroller">
+    <div class="scroller" id="journeys">
       <RowNames/>
       <div class="plot">
         for at, winter in saved.plan.winters key winter.year { <Column winter={winter} at={at}/> }
@@ -50,6 +59,7 @@ view RowNames() {
 view Column(winter: Winter, at: Size) {
   <button
     class="plain column"
+    class.past={winter.year < saved.this_winter}
     class.present={winter.year == saved.this_winter}
     aria-label="Visit winter {season.label(winter.year)}"
     aria-pressed={winter.year == playhead.year}

@@ -94,7 +94,7 @@ view FitFields(edit draft: Draft) {
         <input inputmode="decimal" autocomplete="off" value={edit @draft.high}/>
       </label>
     </div>
-    <small class="muted">"The child’s height, from rolled-up sleeves to bare wrists."</small>
+    <small class="muted hint">"The child’s height, from rolled-up sleeves to bare wrists."</small>
   </div>
 }
 

@@ -17,7 +17,6 @@ MarkRow is fields.Fields
 
 const columns = [
   data_table.column("date", "Date"),
-  data_table.column("months", "Age", sortable: false),
   data_table.column("height", "Height"),
   data_table.actions_column("Remove"),
 ]
@@ -82,8 +81,10 @@ view MarksTable(child: Child) {
   >
     view cell(row, field) {
       match field {
-        "date" => "{locale.date(row.date)}"
-        "months" => "{words.years_and_months(row.months)}"
+        "date" => <span class="dated">
+          "{locale.date(row.date)} "
+          <small class="muted">"at {words.years_and_months(row.months)}"</small>
+        </span>
         "height" => <strong>{saved.unit.exact(row.height)}</strong>
         else => <RemoveButton id={child.id} mark={Mark { date: row.date, height: row.height }}/>
       }

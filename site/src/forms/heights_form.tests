@@ -16,7 +16,7 @@ test "a mark is listed just as it was typed, newest first" {
   tab.click("Heights of Effie")
   add(tab, "2026-02-20", "80.25")
   expect heights(tab) == ["90 cm", "86 cm", "80.25 cm", "74.5 cm"]
-  expect tab.texts(css("dialog td"))[8..10] == ["Feb 20, 2026", "1 yr 6 mo"]
+  expect tab.texts(css("dialog td"))[6] == "Feb 20, 2026 at 1 yr 6 mo"
   expect tab.value("Height (cm)") == ""
   tab.click("Remove the mark of Aug 15, 2026")
   expect heights(tab) == ["90 cm", "80.25 cm", "74.5 cm"]

@@ -24,7 +24,7 @@ pub view Scene() {
   <div class="scene">
     <svg
       viewBox="0 0 {@layout.width} {house_height}"
-      style.min-width="{@layout.width / 3.0}px"
+      style.--house-width="{@layout.width}px"
       role="img"
       aria-label="The cousins in the doorway, {@when}"
     >
@@ -36,6 +36,19 @@ pub view Scene() {
       <Heads/>
     </svg>
   </div>
+}
+
+pub view SceneKey() {
+  <p class="key">
+    <span class="measured">"measured"</span>
+    <span class="guessed">"≈ estimated"</span>
+    <span>
+      match playhead.mode {
+        :by_winter => "Drawn on New Year’s Day. A coat has to fit from December to February."
+        :by_age => "Drawn on each one’s own birthday, while the coats wait in the attic."
+      }
+    </span>
+  </p>
 }
 
 view Lanes() {

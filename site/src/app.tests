@@ -1,0 +1,71 @@
+import json
+import test_tabs { BrowserTab, css, open_tab, wait }
+import time { Date }
+import ./rules/child { Mark, Profile }
+import ./rules/coat { Coat }
+import ./rules/family { Family }
+import ./rules/looks { Color, Cut, Hair, Look }
+
+with test_tabs
+
+// Sixteen cousins, born half a year apart, compete for thirty coats that overlap.
+fn big_family() -> Family {
+  var family = Family()
+  for at in 0..16 {
+    born = Date { year: 2016 + at / 2, month: 1 + at % 2 * 6, day: 9 }
+    look = Look { color: Color.all[at % 12], hair: Hair.all[at % 5] }
+    family.apply(:add_child(Profile { name: "Wilhelmina-Rose {at}", born, look }))
+    family.apply(:add_mark(at + 1, Mark {
+      date: Date { ..born, year: born.year + 2 },
+      height: 860_000,
+    }))
+  }
+
+  for at in 0..30 {
+    low = 600_000 + at / 3 * 110_000
+    family.apply(:add_coat(Coat {
+      name: "Great-aunt Philippa’s best coat {at}",
+      low,
+      high: low + 150_000,
+      first_winter: 2016 + at / 3,
+      owner: 1 + at % 3,
+      color: Color.all[at % 12],
+      cut: Cut.all[at % 4],
+    }))
+  }
+
+  family
+}
+
+fn open_big_family() -> BrowserTab {
+  tab = open_tab("/")
+  tab.store(:local, "coat-and-cousins", json.encode(big_family()))
+  tab.reload()
+  tab
+}
+
+test "a big family with long names fits a phone" {
+  tab = open_big_family()
+  tab.resize(360, 740)
+  expect tab.count(css(".wearers li")) == 16
+  expect not tab.overflows_horizontally(css("html"))
+}
+
+test "on a phone, the journeys open at this winter, and a mark's button is in reach" {
+  tab = open_tab("/")
+  tab.resize(360, 740)
+  tab.reload()
+  wait(1s)
+  present = tab.bounding_box(css(".column.present"))
+  expect 0.0 < present.x and present.x + present.width < 360.0
+  tab.click("Heights of Ada")
+  button = tab.bounding_box("Remove the mark of Jan 1, 2027")
+  expect button.x + button.width < 345.0
+}
+
+test "whatever is pressed, the page doesn't break" {
+  set_time_limit(120s)
+  tab = open_tab("/")
+  tab.set_frame_rate(4)
+  tab.run_random_steps(150)
+}
