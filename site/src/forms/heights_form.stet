@@ -7,12 +7,13 @@ import extra/data_table
 import widgets/dialog
 import ../art/figure { Portrait }
 import ../rules/child { Child, Mark, Refusal }
+import ../rules/growth
 import ../state/editing
 import ../state/saved
 import ../words
 import ./parts { Problem, ProblemNote, gone_message, likely_height, past_day, refuse }
 
-data MarkRow { date: Date, months: Int, height: Int }
+data MarkRow { date: Date, months: Int, height: Int, is_unusual: Bool }
 MarkRow is fields.Fields
 
 const columns = [
@@ -67,6 +68,7 @@ view MarksTable(child: Child) {
     date: mark.date,
     months: child.profile.born.months_until(mark.date),
     height: mark.height,
+    is_unusual: growth.is_unusual(child, mark),
   })
 
   live table =
@@ -85,7 +87,10 @@ view MarksTable(child: Child) {
           "{locale.date(row.date)} "
           <small class="muted">"at {words.years_and_months(row.months)}"</small>
         </span>
-        "height" => <strong>{saved.unit.exact(row.height)}</strong>
+        "height" => <span class="dated">
+          if row.is_unusual { <small class="warning">"Unusual for the age "</small> }
+          <strong>{saved.unit.exact(row.height)}</strong>
+        </span>
         else => <RemoveButton id={child.id} mark={Mark { date: row.date, height: row.height }}/>
       }
     }

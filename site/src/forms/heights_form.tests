@@ -67,3 +67,12 @@ test "a card has the last mark, and an estimate for today" {
   expect open_tab("/").texts(css(".cousin-card:nth-child(4) .latest p"))
     == ["108.5 cm on Jun 8, 2026", "≈ 112.8 cm today"]
 }
+
+test "inches typed as centimeters are kept, but pointed out" {
+  tab = open_tab("/")
+  tab.click("Heights of Effie")
+  expect tab.count(css("dialog .warning")) == 0
+  add(tab, "2027-03-01", "36")
+  expect heights(tab)[0] == "36 cm"
+  expect tab.texts(css("dialog .warning")) == ["Unusual for the age"]
+}

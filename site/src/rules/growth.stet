@@ -39,6 +39,12 @@ pub fn reading_on(child: Child, day: Int) -> Reading {
   })
 }
 
+// A mark that's over a quarter away from typical is likely to be in the wrong unit or the wrong year.
+pub fn is_unusual(child: Child, mark: Mark) -> Bool {
+  typical = typical_on(child, mark.day())
+  (mark.height - typical).abs() > typical / 4
+}
+
 // The growth from one mark to the next is spread out as a typical child's would be, or evenly for
 // someone who's too old for the chart.
 fn between(child: Child, earlier: Mark, later: Mark, day: Int) -> Int {
