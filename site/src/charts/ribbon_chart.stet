@@ -106,6 +106,7 @@ view Ribbons() {
     for at, coat in plan.coats {
       <path
         class.dimmed={following.is_dimmed(coat)}
+        role="presentation"
         d={ribbon_outline(plan, at)}
         color={coat.color.paint}
         on.click={following.toggle(coat.id)}

@@ -69,3 +69,13 @@ test "a coat can be changed, and removed while it's being followed" {
   tab.click("Remove")
   expect tab.count(css(".coat-card")) == 7 and tab.count(css(".dimmed")) == 0
 }
+
+test "a new coat isn't followed in place of one that was removed" {
+  tab = open_tab("/")
+  tab.click("Teal duffle kept on")
+  tab.click("Edit Teal duffle")
+  tab.click("Remove")
+  tab.click("Add a coat")
+  set_range(tab, "110", "125")
+  expect tab.count(css(".dimmed")) == 0
+}

@@ -98,12 +98,14 @@ view Bodies() {
   }
 }
 
+// A click on a coat is a shortcut. The keyboard follows one by its button in the sidebar.
 view Coats() {
   room = Room(saved.plan, @layout, @stances, playhead.instant)
 
   for at, coat in saved.plan.coats {
     <g
       class="coat"
+      role="presentation"
       class.followed={following.is_followed(coat)}
       data-coat={coat.id}
       transform={room.pose_of(at).transform()}

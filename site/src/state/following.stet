@@ -14,3 +14,10 @@ pub fn toggle(id: Int) {
 pub fn is_followed(coat: Coat) -> Bool { @followed == coat.id }
 
 pub fn is_dimmed(coat: Coat) -> Bool { @followed is some(id) and id != coat.id }
+
+// A later coat may be given the removed one's id.
+task forget_removed {
+  run while @chosen is not none and @followed is none
+
+  @chosen = none
+}
