@@ -1,3 +1,6 @@
+import time { Date }
+import ./child { Mark }
+import ./length { Height }
 import ./helpers { coat, family_of, girl, mark }
 
 // She's typical: 85.7 cm at New Year 2022, and then 95.1, 102.7, 109.4 and 115.1.
@@ -49,4 +52,43 @@ test "with nobody in it, a plan still has this winter" {
 test "the earliest and the latest birthdays can be planned together" {
   plan = Plan(family_of([girl("1900-01-01"), girl("2200-12-31")], [coat(25, 230, 1899)]), 2026)
   expect (plan.first_year(), plan.last_year()) == (1899, 2218)
+}
+
+type Days = Int where 0 <= it <= 8000
+
+data DrawnChild { born: Days, marks: [(Days, Height); 2] }
+
+fn drawn_child(drawn: DrawnChild) -> Child {
+  born = Date.from_day_number(15_000 + drawn.born)
+  var child = girl("{born}")
+  for (age, height) in drawn.marks {
+    date = Date.from_day_number(born.day_number() + age)
+    child.add_mark(Mark { date, height }) catch :already_marked { continue }
+  }
+
+  child
+}
+
+// The proofs say nothing of a plan that panics, so this makes some from wild marks.
+test "any family can be planned, and no coat is worn at a measured height that it doesn't fit" (
+  children: [DrawnChild; 2],
+  ranges: [(Height, Height); 2],
+) {
+  coats = ranges.map(((a, b)) => Coat {
+    name: "Coat",
+    low: min(a, b),
+    high: max(a, b),
+    first_winter: 2000,
+  })
+
+  plan = Plan(family_of(children.map(drawn_child), coats), 2026)
+  for at, child in plan.children {
+    for each_mark in child.marks {
+      date = each_mark.date
+      if 3 <= date.month <= 11 { continue }
+      year = if date.month == 12 { date.year } else { date.year - 1 }
+      pick = plan.winters.first_where(it => it.year == year)?.picks[at] else continue
+      expect plan.coats[pick].low <= each_mark.height <= plan.coats[pick].high
+    }
+  }
 }
