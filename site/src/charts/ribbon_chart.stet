@@ -31,7 +31,7 @@ pub view RibbonChart() {
     <div class="scroller" id="journeys">
       <RowNames/>
       <div class="plot">
-        for at, winter in saved.plan.winters key winter.year { <Column winter={winter} at={at}/> }
+        for winter in saved.plan.winters key winter.year { <Column winter={winter}/> }
         <Ribbons/>
       </div>
     </div>
@@ -56,7 +56,7 @@ view RowNames() {
   </div>
 }
 
-view Column(winter: Winter, at: Size) {
+view Column(winter: Winter) {
   <button
     class="plain column"
     class.past={winter.year < saved.this_winter}

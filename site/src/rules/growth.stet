@@ -39,7 +39,8 @@ pub fn reading_on(child: Child, day: Int) -> Reading {
   })
 }
 
-// A mark that's over a quarter away from typical is likely to be in the wrong unit or the wrong year.
+// A mark that's over a quarter away from typical is likely to be in the wrong unit or the wrong
+// year.
 pub fn is_unusual(child: Child, mark: Mark) -> Bool {
   typical = typical_on(child, mark.day())
   (mark.height - typical).abs() > typical / 4
