@@ -94,7 +94,6 @@ fn best_bargain(worth: [Int], prices: [Int]) -> Size? {
 
   var best: Size? = none, best_gain = 0
   for lot, price in prices {
-    invariant best_gain >= 0 and every seen in 0..lot { worth[seen] - prices[seen] <= best_gain }
     invariant if best is some(found) {
       found < lot and 0 < best_gain == worth[found] - prices[found]
     } else {

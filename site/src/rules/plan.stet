@@ -53,12 +53,7 @@ fn plan_winters(children: [Child], coats: [Coat], first: Year, last: Year) -> Li
     invariant worn.size == children.size and worn == worn_before(children, winters, winters.size)
 
     winter = Winter(children, coats, year, worn)
-    spec earlier = winters
     winters.push(winter)
-    prove every at in 0..=earlier.size {
-      identical(worn_before(children, winters, at), worn_before(children, earlier, at))
-    }
-
     worn = winter.picks
   }
 

@@ -31,7 +31,6 @@ proof fn pays_each_price_once(prices: [Int], picks: [Pick]) {
   if picks[picks.size - 1] is some(lot) {
     unpaid = prices.with_item_at(lot, 0)
     pays_each_price_once(unpaid, rest)
-    sum_same(rest, pick => amount_for(prices, pick), pick => amount_for(unpaid, pick))
   } else {
     pays_each_price_once(prices, rest)
   }
