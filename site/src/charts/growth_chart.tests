@@ -34,5 +34,6 @@ test "aligning by age brings everyone's fifth birthday to the same place" {
   wait(2s)
   five = numbers_in(tab, ".ticks text:nth-of-type(6)", "x")[0]
   expect is_near(dot(tab, 1, 4).0, five) and is_near(dot(tab, 4, 4).0, five)
+  expect is_near(numbers_in(tab, ".cursor", "transform")[0], five)
   expect tab.is_visible("Everyone at 5")
 }

@@ -39,6 +39,7 @@ test "a column has each cousin's coat or a snowflake, and visits its winter" {
   tab = open_tab("/")
   tab.click("Visit winter 2019–20")
   expect tab.texts(css(".winter h2")) == ["Winter 2019–20"]
+  expect tab.texts(css(".present .year")) == ["2027–28"]
   chosen = ".column[aria-pressed=true]"
   expect tab.count(css("{chosen} [title]")) == 3
   for title in ["Ada: Red duffle", "Ben: Toffee duffle", "Cleo: no coat"] {

@@ -16,6 +16,7 @@ test "aligned by age, each cousin is as they were on the same birthday" {
   expect tab.texts(css(".name-plate .note"))
     == ["in 2019", "in 2021", "in 2022", "in 2024", "in 2027"]
   expect tab.texts(css(".ages strong")) == ["Dev", "Ada", "Effie", "Ben", "Cleo"]
+  expect tab.texts(css(".ages strong + small"))[..2] == ["Jun 8, 2024", "Apr 12, 2019"]
   expect tab.texts(css(".reading b")) == ["97.5 cm", "96.5 cm", "93.5 cm"]
   expect tab.texts(css(".reading .estimate")) == ["≈ 95.9 cm", "≈ 95.4 cm"]
 

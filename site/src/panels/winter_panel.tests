@@ -43,3 +43,11 @@ test "the unborn and the grown up aren't counted" {
   tab.click("This winter")
   expect tab.texts(css(".winter h2")) == ["Winter 2027–28"]
 }
+
+test "a coat that hasn't come yet isn't said to be taken" {
+  tab = open_tab("/")
+  tab.click("Edit Teal duffle")
+  tab.type("First winter", "2028")
+  tab.click("Save")
+  expect tab.texts(css(".cold small")) == ["none fits all winter", "all that fit are taken"]
+}

@@ -121,7 +121,7 @@ view Heads() {
   for lane, child in saved.plan.children {
     stance = @stances[lane]
     if stance.presence == 0.0 { continue }
-    <g transform={standing(@layout, lane, stance)}>
+    <g class="head" transform={standing(@layout, lane, stance)}>
       <Head look={child.profile.look} build={Build(stance.height)}/>
     </g>
     <HeightTag stance={stance} lane={lane} layout={@layout} unit={saved.unit}/>

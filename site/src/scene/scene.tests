@@ -75,3 +75,15 @@ test "a coat that's clicked trails its whole journey, until it's clicked again" 
   tab.click(css(".scene .coat[data-coat='3']"))
   expect tab.count(ribbons) == 1
 }
+
+test "a figure is as tall as its label says, on a ruler that's numbered truly" {
+  tab = open_still()
+  tab.type("Winter", "2026")
+  expect tab.texts(css(".ruler text"))[..4] == ["cm", "20", "40", "60"]
+  line = tab.bounding_boxes(css(".height-tag path"))[0]
+  hair = tab.bounding_boxes(css(".head"))[0]
+  expect (hair.y - line.y).abs() < 2.0
+  tab.click("Inches")
+  expect tab.texts(css(".ruler text"))[..4] == ["in", "12", "24", "36"]
+  expect tab.texts(css(".height-tag"))[0] == "57.09 in"
+}
