@@ -20,7 +20,7 @@ pub view WinterPanel() {
         <span class="badge primary">"This winter"</span>
       } else {
         <button class="link" on.click={playhead.go_to_year(saved.this_winter)}>
-          "This winter"
+          "Back to now"
         </button>
       }
     </header>

@@ -40,7 +40,7 @@ test "the unborn and the grown up aren't counted" {
   tab.type("Winter", "2036")
   expect tab.texts(css(".wearers strong")) == ["Cleo", "Dev", "Effie"]
   expect tab.texts(css(".summary")) == ["Nobody has a coat."]
-  tab.click("This winter")
+  tab.click("Back to now")
   expect tab.texts(css(".winter h2")) == ["Winter 2027–28"]
 }
 
