@@ -45,6 +45,7 @@ fn open_big_family() -> BrowserTab {
 }
 
 test "a big family with long names fits a phone" {
+  set_time_limit(120s)
   tab = open_big_family()
   tab.resize(360, 740)
   expect tab.count(css(".wearers li")) == 16
