@@ -1,8 +1,10 @@
 import json
-import test_tabs { BrowserTab, css, open_tab }
+import test_tabs { BrowserTab, css, open_blank_tab }
+import time { Date }
 import ../rules/child { Child, Mark, Profile }
 import ../rules/coat { Coat }
 import ../rules/helpers { family_of, girl, mark }
+import ../rules/season { Year }
 
 with test_tabs
 
@@ -17,9 +19,9 @@ fn ivy() -> Child { cousin("Ivy", "2012-06-01", [mark("2026-06-01", 160)]) }
 fn parka() -> Coat { Coat { ..helpers.coat(155, 170, 2026), name: "Navy parka" } }
 
 fn open_family(children: [Child], coats: [Coat]) -> BrowserTab {
-  tab = open_tab("/")
+  tab = open_blank_tab()
   tab.store(:local, "coat-and-cousins", json.encode(family_of(children, coats)))
-  tab.reload()
+  tab.visit("/")
   tab
 }
 
@@ -64,4 +66,100 @@ test "a cousin who changes coats is on both cards" {
 test "a card doesn't end with the attic" {
   expect card(open_family([ivy()], [Coat { ..parka(), high: 1_627_000 }]), 0)
     == ["Could serve 2 winters, on 1 cousin", "Ivy 2026–27 to 2027–28"]
+}
+
+const names: List<Text> = ["Ivy", "Jo", "Kit"]
+
+// The cousins are born within six years, so that they compete for coats and the plan is short.
+type Days = Int where 0 <= it <= 2200
+type Centimeters = Int where 50 <= it <= 170
+type Room = Int where 5 <= it <= 60
+type FirstWinter = Int where 2010 <= it <= 2032
+
+data DrawnCoat { low: Centimeters, room: Room, first_winter: FirstWinter }
+
+// A winter's label, and the name of whoever wears the coat in it.
+data Wearing { winter: Text, name: Text }
+
+fn year_of(label: Str) -> Year { label[..4].to_int() else panic("not a winter") }
+
+// Spells a card's turns out a winter at a time, with the rests in the attic.
+fn listed_winters(turns: [Text]) -> List<Wearing> {
+  turns.flat_map(turn => {
+    words = turn.words().list()
+    (first, last) = (year_of(words[1]), year_of(words[words.size - 1]))
+    List.filled_by(last + 1 - first, at => Wearing {
+      winter: season.label(first + at),
+      name: words[0],
+    })
+  })
+}
+
+fn in_journeys(tab: BrowserTab, coat_name: Str) -> List<Wearing> {
+  var found = List<Wearing>()
+  for winter in tab.texts(css(".column .year")) {
+    bead = css("[aria-label='Visit winter {winter}'] [title$=': {coat_name}']")
+    if tab.count(bead) == 0 { continue }
+    title = tab.attribute(bead, "title") else panic("a bead has a title")
+    found.push(Wearing { winter, name: title.cut(':').0 })
+  }
+
+  found
+}
+
+// Returns each row of each winter's own list, with the winter's label.
+fn winters_lists(tab: BrowserTab) -> List<(Text, Text)> {
+  tab.texts(css(".column .year")).flat_map(winter => {
+    tab.type("Winter", "{year_of(winter)}")
+    tab.texts(css(".wearers li")).map(row => (winter, row))
+  })
+}
+
+// This has to read the page, since only a page test runs the rules as the JavaScript that's
+// shipped.
+test "every card agrees with the journeys, each winter's list and its own counts" (
+  births: [Days?; 3],
+  drawn_coats: [DrawnCoat; 3],
+) {
+  set_time_limit(120s)
+  var children = List<Child>(), coats = List<Coat>()
+  for at, birth in births {
+    days = birth else continue
+    children.push(cousin(names[at], "{Date.from_day_number(15_000 + days)}"))
+  }
+
+  for at, it in drawn_coats {
+    coats.push(Coat {
+      ..helpers.coat(it.low, it.low + it.room, it.first_winter),
+      name: "Coat {at}",
+    })
+  }
+
+  tab = open_family(children, coats)
+  rows = winters_lists(tab)
+  for at, each_coat in coats {
+    lines = card(tab, at)
+    listed = listed_winters(lines[1..])
+    worn = listed.filter(it => it.name != "Attic")
+    expect worn == in_journeys(tab, each_coat.name)
+    expect worn
+      == rows
+        .filter(((_, row)) => row.contains(each_coat.name))
+        .map(((winter, row)) => Wearing { winter, name: row.cut(' ').0 })
+
+    if worn.is_empty() {
+      expect lines == ["It stays in the attic. Whoever needs a coat is the wrong height for it."]
+      continue
+    }
+
+    winters = worn.size.with_noun("winter", "winters")
+    cousins = Set.of(worn.map(it => it.name)).size.with_noun("cousin", "cousins")
+    expect lines[0] == "Could serve {winters}, on {cousins}"
+
+    // The list runs from the first wearer to the last, and no winter is skipped or repeated.
+    expect (listed.first(), listed.last()) == (worn.first(), worn.last())
+    for next in 1..listed.size {
+      expect year_of(listed[next].winter) == year_of(listed[next - 1].winter) + 1
+    }
+  }
 }
