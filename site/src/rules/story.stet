@@ -47,7 +47,8 @@ pub fn turns_of(plan: Plan, coat: Size) -> List<Turn> {
     }
   }
 
-  if turns.last()?.place == some(:attic) { turns.pop() }
+  // Stet 56's JavaScript takes `== some(:attic)` to be true of any place, so this is a pattern.
+  if turns.last()?.place is some(:attic) { turns.pop() }
   turns
 }
 
