@@ -9,7 +9,8 @@ pub table Chart | label: Str {
 
 pub Chart is Json
 
-// Heights in millimeters, which are close to the medians of the usual growth charts.
+// Heights in millimeters. They're the usual growth charts' medians from memory, and haven't been
+// checked against a published table.
 data Point { months: Int, girl: Int, boy: Int }
 
 const points: List<Point> = [
