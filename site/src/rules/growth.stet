@@ -1,6 +1,8 @@
 // How tall a child is on any day.
+import time { DayNumber }
 import ./child { Child, Mark }
 import ./length { Height, Unit }
+import ./typical
 
 pub type Reading = measured(Height) | estimated(Int)
 
@@ -18,8 +20,16 @@ pub fn Reading.text(self, unit: Unit) -> Text {
   }
 }
 
-// `day` is a date's day number, and isn't before the child's birth.
-pub fn reading_on(child: Child, day: Int) -> Reading {
+spec fn is_between(a: Mark, b: Mark, height: Int) -> Bool {
+  min(a.height, b.height) <= height <= max(a.height, b.height)
+}
+
+pub fn reading_on(child: Child, day: DayNumber) -> Reading {
+  require child.birth_day() <= day
+  claim never panics
+  claim terminates
+  claim result.height() > 0
+
   // A day that has a mark gives exactly that mark, and no other day passes for measured.
   claim every mark in child.marks {
     if mark.day() == day { result == :measured(mark.height) }
@@ -28,6 +38,19 @@ pub fn reading_on(child: Child, day: Int) -> Reading {
   claim if result is :measured(_) {
     any mark in child.marks { mark.day() == day }
   }
+
+  // An estimate never strays outside the marks on either side of it.
+  claim every at in 1..child.marks.size {
+    (earlier, later) = (child.marks[at - 1], child.marks[at])
+    if earlier.day() < day < later.day() { is_between(earlier, later, result.height()) }
+  }
+
+  // Nobody is taken to shrink, before their first mark or after their last.
+  claim if child.marks.first() is some(first) and day < first.day() {
+    result.height() <= first.height
+  }
+
+  claim if child.marks.last() is some(last) and day > last.day() { result.height() >= last.height }
 
   next = child.marks.partition_point(mark => mark.day() < day)
   if child.marks.get(next) is some(mark) and mark.day() == day { return :measured(mark.height) }
@@ -48,7 +71,12 @@ pub fn is_unusual(child: Child, mark: Mark) -> Bool {
 
 // The growth from one mark to the next is spread out as a typical child's would be, or evenly for
 // someone who's too old for the chart.
-fn between(child: Child, earlier: Mark, later: Mark, day: Int) -> Int {
+fn between(child: Child, earlier: Mark, later: Mark, day: DayNumber) -> Int {
+  proved require child.birth_day() <= earlier.day() < day < later.day()
+  claim is_between(earlier, later, result)
+
+  proof grows_typically(child, earlier.day(), day)
+  proof grows_typically(child, day, later.day())
   rise = later.height - earlier.height
   start = typical_on(child, earlier.day())
   typical_rise = typical_on(child, later.day()) - start
@@ -60,10 +88,24 @@ fn between(child: Child, earlier: Mark, later: Mark, day: Int) -> Int {
 }
 
 // A child who was a twentieth taller than is typical at the nearest mark is taken to stay so.
-fn beyond(child: Child, nearest: Mark, day: Int) -> Int {
+fn beyond(child: Child, nearest: Mark, day: DayNumber) -> Int {
+  proved require child.birth_day() <= min(day, nearest.day())
+  claim if day < nearest.day() { 0 < result <= nearest.height } else { result >= nearest.height }
+
+  proof grows_typically(child, min(day, nearest.day()), max(day, nearest.day()))
   nearest.height * typical_on(child, day) / typical_on(child, nearest.day())
 }
 
-fn typical_on(child: Child, day: Int) -> Int {
+fn typical_on(child: Child, day: DayNumber) -> Int {
+  require child.birth_day() <= day
+  claim never panics
+
   child.profile.chart.height_at(day - child.birth_day())
+}
+
+proof fn grows_typically(child: Child, earlier: DayNumber, later: DayNumber) {
+  require child.birth_day() <= earlier <= later
+  claim typical_on(child, earlier) <= typical_on(child, later)
+
+  typical.never_shrinks(child.profile.chart, earlier - child.birth_day(), later - child.birth_day())
 }

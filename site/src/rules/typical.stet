@@ -42,12 +42,20 @@ const points: List<Point> = [
 // Returns the typical height at an age in days. It rises every day until 18, and then stays level.
 pub fn Chart.height_at(self, age: Int) -> Int {
   require age >= 0
+  claim never panics
+  claim terminates
+  claim 491_000 <= result <= 1_761_000
 
   next = points.partition_point(point => point.age() <= age)
   from = points[next - 1]
   to = points.get(next) else return @height_of(from)
   rise = @height_of(to) - @height_of(from)
   @height_of(from) + rise * (age - from.age()) / (to.age() - from.age())
+}
+
+pub proof fn never_shrinks(chart: Chart, younger: Int, older: Int) {
+  require 0 <= younger <= older
+  claim chart.height_at(younger) <= chart.height_at(older)
 }
 
 // Four years have 48 months, and 1,461 days.

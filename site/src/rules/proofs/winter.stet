@@ -31,5 +31,6 @@ proof fn best_match_keeps_the_rules(
     if is_wearable(children, coats, winter.year, other) { clothed(other) <= clothed(winter.picks) }
   } by {
     fair_is_wearable(children, coats, worn, winter.year, bonds, other)
+    prove matching.is_fair(bonds, coats.size, other)
   }
 }
