@@ -38,6 +38,9 @@ pub fn Child.birth_day(self) -> Int { @profile.born.day_number() }
 
 // Someone who was born on 29 February has most of their birthdays on the 28th.
 pub fn Child.birthday(self, age: Int) -> Date {
+  require 0 <= age <= 1000
+  claim never panics
+
   @profile.born.plus_months(12 * age) else panic("nobody lives that long")
 }
 

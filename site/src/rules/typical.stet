@@ -9,9 +9,13 @@ pub table Chart | label: Str {
 
 pub Chart is Json
 
-// Heights in millimeters. They're the usual growth charts' medians from memory, and haven't been
-// checked against a published table.
-data Point { months: Int, girl: Int, boy: Int }
+// With these limits, a proof can tell that no sum over the table overflows.
+type Months = Int where 0 <= it <= 216
+type Millimeters = Int where 250 <= it <= 2300
+
+// The heights are the usual growth charts' medians from memory, and haven't been checked against a
+// published table.
+data Point { months: Months, girl: Millimeters, boy: Millimeters }
 
 const points: List<Point> = [
   Point { months: 0, girl: 491, boy: 499 },

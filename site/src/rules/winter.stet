@@ -24,6 +24,8 @@ spec fn stays_within(child: Child, year: Year, low: Int, high: Int) -> Bool {
 }
 
 pub spec fn can_wear(child: Child, coat: Coat, year: Year) -> Bool {
+  opaque
+
   coat.first_winter <= year
     and child.birth_day() <= last_day(year)
     and year <= last_winter(child)
@@ -89,13 +91,22 @@ pub fn Winter.new(children: [Child], coats: [Coat], year: Year, worn: [Pick]) ->
   winter
 }
 
-spec fn is_need(child: Child, year: Year, need: Span?) -> Bool {
-  span = need else return child.birth_day() > last_day(year) or year > last_winter(child)
-  child.birth_day() <= last_day(year) and year <= last_winter(child) and every low: Int {
-    every high: Int {
-      stays_within(child, year, low, high) == (low <= span.low and span.high <= high)
-    }
+spec fn reaches(child: Child, year: Year, height: Int) -> Bool {
+  any day in first_day(year)..=last_day(year) {
+    day >= child.birth_day() and reading_on(child, day).height() == height
   }
+}
+
+// The span has every height that the child has in the winter, and they reach both of its ends.
+pub spec fn is_need(child: Child, year: Year, need: Span?) -> Bool {
+  opaque
+
+  is_growing = child.birth_day() <= last_day(year) and year <= last_winter(child)
+  span = need else return not is_growing
+  is_growing
+    and stays_within(child, year, span.low, span.high)
+    and reaches(child, year, span.low)
+    and reaches(child, year, span.high)
 }
 
 // Every day is tried, since a child's marks needn't go up.
@@ -106,6 +117,10 @@ fn need_of(child: Child, year: Year) -> Span? {
   start = max(first_day(year), child.birth_day())
   heights =
     List.filled_by(last_day(year) + 1 - start, days => reading_on(child, start + days).height())
+  prove every days, height in heights {
+    reading_on(child, start + days).height() == height and reaches(child, year, height)
+  }
+
   Span { low: try heights.min(), high: try heights.max() }
 }
 
@@ -113,6 +128,13 @@ fn bonds_of(child: Child, need: Span?, worn: Pick, coats: [Coat], year: Year) ->
   proved require is_need(child, year, need)
   claim result.size == coats.size
   claim every at, bond in result { bond == true_bond(child, coats[at], year, worn == some(at)) }
+
+  prove every coat in coats {
+    can_wear(child, coat, year)
+      == (coat.first_winter <= year and need is some(span) and span.is_within(coat))
+  } by {
+    need_decides_the_fit(child, coat, year, need)
+  }
 
   List.filled_by(coats.size, at => {
     coat = coats[at]

@@ -34,3 +34,12 @@ proof fn best_match_keeps_the_rules(
     prove matching.is_fair(bonds, coats.size, other)
   }
 }
+
+pub proof fn need_decides_the_fit(child: Child, coat: Coat, year: Year, need: Span?) {
+  require is_need(child, year, need)
+  claim can_wear(child, coat, year)
+    == (coat.first_winter <= year
+      and need is some(span)
+      and coat.low <= span.low
+      and span.high <= coat.high)
+}
