@@ -4,7 +4,9 @@ import ./child { Child }
 import ./coat { Coat }
 import ./family { Family }
 import ./season { Year }
-import ./winter { Winter, clothes_the_most, favors_owners }
+import ./winter { Winter, clothes_the_most, favors_owners, has_true_needs, is_idle, wastes_no_coat }
+
+part proofs/plan
 
 // A plan looks at least this far ahead, to show which coats are still to be found.
 const least_winters_ahead = 3
@@ -15,10 +17,16 @@ pub type Plan {
   pub readonly winters: List<Winter>,
 }
   claim @winters.size > 0 and are_planned(@children, @coats, @winters[0].year, @winters)
+  // No winter is left out in which anyone could wear any coat.
+  claim every year: Year {
+    @winters[0].year <= year < @winters[0].year + @winters.size or is_idle(@children, @coats, year)
+  }
 
 spec fn are_planned(children: [Child], coats: [Coat], first: Int, winters: [Winter]) -> Bool {
   every at, winter in winters {
     winter.year == first + at
+      and has_true_needs(children, winter)
+      and wastes_no_coat(children, coats, winter)
       and clothes_the_most(children, coats, winter.year, winter.picks)
       and favors_owners(children, coats, worn_before(children, winters, at), winter)
   }
@@ -31,6 +39,13 @@ spec fn worn_before(children: [Child], winters: [Winter], at: Int) -> [Pick] {
 pub fn Plan.new(family: Family, this_winter: Year) -> Plan {
   claim is_permutation(result.children, family.children) and result.coats == family.coats
 
+  // It has this winter, and each that anyone needs a coat in until three winters from now.
+  claim result.first_year() <= this_winter <= result.last_year()
+  claim every child in result.children {
+    result.first_year() <= season.first_winter(child)
+      and result.last_year() >= min(season.last_winter(child), this_winter + 3)
+  }
+
   children = family.eldest_first()
   first = min(this_winter, children.map(season.first_winter).min() else this_winter)
   last = max(this_winter, children.map(season.last_winter).max() else this_winter)
@@ -38,6 +53,19 @@ pub fn Plan.new(family: Family, this_winter: Year) -> Plan {
 
   // One winter is kept after the last that has a coat in it, to show that coat going to the attic.
   last_worn = winters.find_last_where(winter => winter.picks.any(pick => pick is not none)) else 0
+  proof idle_outside_childhood(children, family.coats, first, last)
+  prove every at, winter in winters {
+    if at > last_worn { is_idle(children, family.coats, winter.year) }
+  } by {
+    idle_if_unworn(children, family.coats, winter)
+  }
+
+  prove every year: Year {
+    if first + last_worn < year <= last {
+      winters[year - first].year == year and is_idle(children, family.coats, year)
+    }
+  }
+
   winters.truncate(max(last_worn + 1, this_winter - first + least_winters_ahead) + 1)
   Plan { children, coats: family.coats, winters }
 }

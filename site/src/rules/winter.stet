@@ -77,11 +77,40 @@ spec fn are_true_bonds(
   }
 }
 
+pub spec fn has_true_needs(children: [Child], winter: Winter) -> Bool {
+  winter.needs.size == children.size
+    and every at, need in winter.needs { is_need(children[at], winter.year, need) }
+}
+
+// Nobody could wear any of the coats in this winter.
+pub spec fn is_idle(children: [Child], coats: [Coat], year: Year) -> Bool {
+  opaque
+
+  every child in children {
+    every coat in coats { not can_wear(child, coat, year) }
+  }
+}
+
+// No child goes cold while a coat that they could wear hangs in the attic.
+pub spec fn wastes_no_coat(children: [Child], coats: [Coat], winter: Winter) -> Bool {
+  opaque
+
+  winter.picks.size == children.size and every child, pick in winter.picks {
+    every at, coat in coats {
+      if pick is none and can_wear(children[child], coat, winter.year) {
+        winter.picks.has(some(at))
+      }
+    }
+  }
+}
+
 pub fn Winter.new(children: [Child], coats: [Coat], year: Year, worn: [Pick]) -> Winter {
   require worn.size == children.size
   claim result.year == year
   claim clothes_the_most(children, coats, year, result.picks)
   claim favors_owners(children, coats, worn, result)
+  claim has_true_needs(children, result)
+  claim wastes_no_coat(children, coats, result)
 
   needs = children.map(child => need_of(child, year))
   bonds =
