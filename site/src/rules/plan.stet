@@ -37,6 +37,7 @@ spec fn worn_before(children: [Child], winters: [Winter], at: Int) -> [Pick] {
 }
 
 pub fn Plan.new(family: Family, this_winter: Year) -> Plan {
+  claim terminates
   claim is_permutation(result.children, family.children) and result.coats == family.coats
 
   // It has this winter, and each that anyone needs a coat in until three winters from now.
