@@ -2,6 +2,7 @@
 // plan.
 import ./plan { Plan }
 import ./season { Year }
+import ./winter { can_wear }
 
 pub type Place = not_yet | attic | worn(child: Size)
 
@@ -16,6 +17,13 @@ pub fn place_of(plan: Plan, coat: Size, at: Size) -> Place {
     (pick == some(coat)) == (result == :worn(child))
   }
 
+  claim if result is :worn(child) {
+    child < plan.children.size
+      and can_wear(plan.children[child], plan.coats[coat], plan.winters[at].year)
+  }
+
+  claim (result == :not_yet) == (plan.winters[at].year < plan.coats[coat].first_winter)
+
   winter = plan.winters[at]
   if winter.picks.find(some(coat)) is some(child) { return :worn(child) }
   if winter.year < plan.coats[coat].first_winter { :not_yet } else { :attic }
@@ -27,18 +35,86 @@ pub fn place_before(plan: Plan, coat: Size, at: Size) -> Place {
   if plan.coats[coat].first_winter < plan.first_year() { :attic } else { :not_yet }
 }
 
+spec fn is_worn(plan: Plan, coat: Size, at: Size) -> Bool {
+  require coat < plan.coats.size and at < plan.winters.size
+
+  place_of(plan, coat, at) is :worn(_)
+}
+
+spec fn ever_wears(plan: Plan, coat: Size, child: Int) -> Bool {
+  require coat < plan.coats.size
+
+  any at in 0..plan.winters.size {
+    place_of(plan, coat, at) is :worn(wearer) and wearer == child
+  }
+}
+
 pub fn winters_served(plan: Plan, coat: Size) -> Int {
+  require coat < plan.coats.size
+  claim result == range_list(0, plan.winters.size).count(at => is_worn(plan, coat, at))
+
   plan.winters.count(winter => winter.picks.has(some(coat)))
 }
 
 pub fn wearer_count(plan: Plan, coat: Size) -> Int {
-  Set.of(plan.winters.filter_map(winter => winter.picks.find(some(coat)))).size
+  require coat < plan.coats.size
+  claim result == range_list(0, plan.children.size).count(child => ever_wears(plan, coat, child))
+
+  var wearers = 0
+  for child in 0..plan.children.size {
+    invariant wearers == range_list(0, child).count(earlier => ever_wears(plan, coat, earlier))
+
+    if plan.winters.any(winter => winter.picks[child] == some(coat)) { wearers += 1 }
+  }
+
+  wearers
+}
+
+// The coat is in the turn's place in every one of its winters.
+spec fn is_true_turn(plan: Plan, coat: Size, turn: Turn) -> Bool {
+  require coat < plan.coats.size
+
+  plan.first_year() <= turn.first <= turn.last <= plan.last_year()
+    and turn.place != :not_yet
+    and every at, winter in plan.winters {
+      if turn.first <= winter.year <= turn.last { place_of(plan, coat, at) == turn.place }
+    }
+}
+
+// Each turn begins in the winter after the one before it ends, and in another place.
+spec fn follow_on(turns: [Turn]) -> Bool {
+  every at in 1..turns.size {
+    turns[at].first == turns[at - 1].last + 1 and turns[at].place != turns[at - 1].place
+  }
+}
+
+spec fn covers(turns: [Turn], year: Year) -> Bool {
+  turns.size > 0 and turns[0].first <= year <= turns[turns.size - 1].last
 }
 
 // Returns a coat's turns, from its first wearer to its last.
 pub fn turns_of(plan: Plan, coat: Size) -> List<Turn> {
+  require coat < plan.coats.size
+  claim every turn in result { is_true_turn(plan, coat, turn) }
+  claim follow_on(result)
+  claim result.is_empty()
+    or result[0].place is :worn(_) and result[result.size - 1].place is :worn(_)
+
+  // No winter in which it's worn is missed, so nobody gives it away while it has a wearer to come.
+  claim every at, winter in plan.winters {
+    if is_worn(plan, coat, at) { covers(result, winter.year) }
+  }
+
   var turns = List<Turn>()
   for at, winter in plan.winters {
+    invariant every turn in turns { is_true_turn(plan, coat, turn) }
+    invariant follow_on(turns)
+    invariant turns.is_empty()
+      or turns[0].place is :worn(_) and turns[turns.size - 1].last == plan.first_year() + at - 1
+    invariant every earlier in 0..at {
+      if is_worn(plan, coat, earlier) { covers(turns, plan.winters[earlier].year) }
+    }
+
     place = place_of(plan, coat, at)
     if turns.last() is some(turn) and turn.place == place {
       turns[turns.size - 1].last = winter.year
@@ -54,6 +130,19 @@ pub fn turns_of(plan: Plan, coat: Size) -> List<Turn> {
 
 // Returns the first winter, from the one `at` on, in which someone wears the coat, and who that is.
 pub fn next_wearer(plan: Plan, coat: Size, at: Size) -> (Year, Size)? {
+  require coat < plan.coats.size and at < plan.winters.size
+  claim every later in at..plan.winters.size {
+    if is_worn(plan, coat, later) {
+      result is some((year, _)) and year <= plan.winters[later].year
+    }
+  }
+
+  claim if result is some((year, child)) {
+    any later in at..plan.winters.size {
+      plan.winters[later].year == year and place_of(plan, coat, later) == :worn(child)
+    }
+  }
+
   for winter in plan.winters[at..] {
     if winter.picks.find(some(coat)) is some(child) { return (winter.year, child) }
   }
