@@ -3,7 +3,7 @@ import ../art/figure { Portrait }
 import ../rules/child { Child }
 import ../rules/plan { Plan }
 import ../rules/season
-import ../rules/story
+import ../rules/story { Lack }
 import ../rules/winter { Span, Winter }
 import ../state/editing { Wish }
 import ../state/playhead
@@ -28,23 +28,23 @@ pub view WinterPanel() {
     <ul class="wearers">
       for at, child in saved.plan.children {
         need = @winter.needs[at] else continue
-        <Wearer child={child} need={need} pick={@winter.picks[at]}/>
+        <Wearer child={child} at={at} need={need}/>
       }
     </ul>
     <Resting/>
   </section>
 }
 
-view Wearer(child: Child, need: Span, pick: Size?) {
+view Wearer(child: Child, at: Size, need: Span) {
   <li>
     <Portrait look={child.profile.look}/>
     <div class="who">
       <strong>{child.profile.name}</strong>
       <small class="estimate">{saved.unit.rough_range(need.low, need.high)}</small>
     </div>
-    if pick is some(coat) {
+    if @winter.picks[at] is some(coat) {
       <CoatButton coat={saved.plan.coats[coat]} note={origin(saved.plan, coat, playhead.position)}/>
-    } else {
+    } else if story.lack_of(saved.plan, at, playhead.position) is some(lack) {
       <div class="cold">
         <button
           class="link"
@@ -53,7 +53,7 @@ view Wearer(child: Child, need: Span, pick: Size?) {
         >
           "Needs a coat…"
         </button>
-        <small>{why_cold(saved.plan, need, @winter.year)}</small>
+        <small>{why_cold(lack)}</small>
       </div>
     }
   </li>
@@ -96,9 +96,9 @@ fn origin(plan: Plan, coat: Size, at: Size) -> Text {
   }
 }
 
-fn why_cold(plan: Plan, need: Span, year: Int) -> Str {
-  one_fits = plan.coats.any(coat => coat.first_winter <= year and need.is_within(coat))
-  if one_fits { "all that fit are taken" } else { "none fits all winter" }
+table why_cold(lack: Lack) -> Str {
+  :all_taken => "all that fit are taken"
+  :none_fits => "none fits all winter"
 }
 
 fn prospect(plan: Plan, coat: Size, at: Size) -> Text {

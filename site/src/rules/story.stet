@@ -1,13 +1,16 @@
-// A plan as each coat sees it. Coats, children and winters are known by their positions in the
-// plan.
+// A plan as each coat or child sees it. Coats, children and winters are known by their positions in
+// the plan.
 import ./plan { Plan }
 import ./season { Year }
-import ./winter { can_wear }
+import ./winter { can_wear, need_decides_the_fit }
 
 pub type Place = not_yet | attic | worn(child: Size)
 
 // A run of winters that a coat spends in one place.
 pub data Turn { place: Place, first: Year, last: Year }
+
+// Why a child has no coat in a winter.
+pub type Lack = all_taken | none_fits
 
 pub fn place_of(plan: Plan, coat: Size, at: Size) -> Place {
   require coat < plan.coats.size and at < plan.winters.size
@@ -52,6 +55,15 @@ spec fn ever_wears(plan: Plan, coat: Size, child: Int) -> Bool {
 pub fn winters_served(plan: Plan, coat: Size) -> Int {
   require coat < plan.coats.size
   claim result == range_list(0, plan.winters.size).count(at => is_worn(plan, coat, at))
+
+  // A coat that's never worn would be no use to anyone who's ever without one.
+  claim if result == 0 {
+    every winter in plan.winters {
+      every child, pick in winter.picks {
+        pick is not none or not can_wear(plan.children[child], plan.coats[coat], winter.year)
+      }
+    }
+  }
 
   plan.winters.count(winter => winter.picks.has(some(coat)))
 }
@@ -148,4 +160,34 @@ pub fn next_wearer(plan: Plan, coat: Size, at: Size) -> (Year, Size)? {
   }
 
   none
+}
+
+// Returns none if the child has a coat in the winter `at`, or has no need of one.
+pub fn lack_of(plan: Plan, child: Size, at: Size) -> Lack? {
+  require child < plan.children.size and at < plan.winters.size
+  spec year = plan.winters[at].year
+  spec who = plan.children[child]
+  claim (result is not none)
+    == (plan.winters[at].picks[child] is none
+      and season.first_winter(who) <= year <= season.last_winter(who))
+  claim if result is some(lack) {
+    (lack == :all_taken) == any coat in plan.coats { can_wear(who, coat, year) }
+  }
+
+  // Nobody is sent to buy a coat while one that would do is hanging in the attic.
+  claim every position, coat in plan.coats {
+    if result is not none and can_wear(who, coat, year) { is_worn(plan, position, at) }
+  }
+
+  winter = plan.winters[at]
+  need = try winter.needs[child]
+  if winter.picks[child] is not none { return none }
+  prove every coat in plan.coats {
+    can_wear(who, coat, year) == (coat.first_winter <= year and need.is_within(coat))
+  } by {
+    need_decides_the_fit(who, coat, year, need)
+  }
+
+  one_fits = plan.coats.any(coat => coat.first_winter <= winter.year and need.is_within(coat))
+  if one_fits { :all_taken } else { :none_fits }
 }
