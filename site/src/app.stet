@@ -13,6 +13,14 @@ import ./scene/scene { Scene, SceneKey }
 import ./state/saved
 import ./timeline { Timeline }
 
+// What's saved changes only by an edit that the rules have passed, or as a whole.
+claim never uses Storage.set except [
+  saved.apply,
+  saved.replace_with,
+  saved.undo_last,
+  saved.redo_last,
+]
+
 view Page() {
   <main>
     <Masthead/>

@@ -27,6 +27,13 @@ pub type Child {
     every earlier in 0..later { @marks[earlier].day() < @marks[later].day() }
   }
   claim every mark in @marks { @profile.born.day_number() <= mark.day() }
+  // These two cover any method that's added later, too.
+  claim every method except [remove_mark] {
+    every mark in (old self).marks { @marks.has(mark) }
+  }
+  claim every method except [add_mark] {
+    every mark in @marks { (old self).marks.has(mark) }
+  }
 
 pub Child is Json
 

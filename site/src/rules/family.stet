@@ -17,6 +17,10 @@ pub type Family {
   claim every i, a in @coats {
     every j, b in @coats { i == j or a.id != b.id }
   }
+  // Only `apply` can add a child or change one, whatever methods are added later.
+  claim every method except [apply] {
+    every child in @children { (old self).children.has(child) }
+  }
 
 pub Family is Json
 
@@ -44,7 +48,21 @@ spec fn Family.has_mark(self, id: Int, mark: Mark) -> Bool {
   any child in @children { child.id == id and child.marks.has(mark) }
 }
 
+spec fn Family.has_room_for(self, id: Int, mark: Mark) -> Bool {
+  any child in @children {
+    child.id == id
+      and child.profile.born <= mark.date
+      and child.marks.all(it => it.date != mark.date)
+  }
+}
+
+spec fn Family.has_profile(self, id: Int, profile: Profile) -> Bool {
+  any child in @children { child.id == id and child.profile == profile }
+}
+
 pub fn Family.apply(edit self, change: Change) {
+  claim if fails { self == old self }
+
   // A measured height stays just as it is, unless that very mark or its child is removed.
   claim every child in old @children {
     every mark in child.marks {
@@ -59,6 +77,37 @@ pub fn Family.apply(edit self, change: Change) {
     every mark in child.marks {
       (old self).has_mark(child.id, mark) or change == :add_mark(child.id, mark)
     }
+  }
+
+  // A mark is taken just as it's entered, unless its day is before the birth or already marked.
+  claim if change is :add_mark(id, mark) {
+    succeeds == (old self).has_room_for(id, mark) and (fails or @has_mark(id, mark))
+  }
+
+  claim if change is :remove_mark(id, mark) { not @has_mark(id, mark) }
+
+  // The birthdays and the ranges that a plan goes by are the ones that were entered.
+  claim every child in old @children {
+    if change is :edit_child(id, profile) and id == child.id and succeeds {
+      @has_profile(id, profile)
+    } else {
+      @has_profile(child.id, child.profile) or change == :remove_child(child.id)
+    }
+  }
+
+  claim if change is :add_child(profile) { succeeds and @children.last()?.profile == profile }
+  claim every coat in old @coats {
+    if change is :edit_coat(edited) and edited.id == coat.id and succeeds {
+      @coats.has(edited)
+    } else if change is :remove_child(id) and coat.owner == id and succeeds {
+      @coats.has(Coat { ..coat, owner: none })
+    } else {
+      @coats.has(coat) or change == :remove_coat(coat.id)
+    }
+  }
+
+  claim if change is :add_coat(coat) and succeeds {
+    @coats.last() is some(added) and added == Coat { ..coat, id: added.id }
   }
 
   if change is :add_coat(coat) | :edit_coat(coat) and coat.owner is some(owner) {
