@@ -16,6 +16,8 @@ pub fn Reading.height(self) -> Int {
 }
 
 pub fn Reading.text(self, unit: Unit) -> Text {
+  claim result.starts_with("≈") == (self is :estimated(_))
+
   match self {
     :measured(height) => unit.exact(height)
     :estimated(height) => unit.roughly(height)

@@ -36,6 +36,9 @@ pub fn Unit.height(self, amount: Amount) -> Height? {
 }
 
 pub fn Unit.amount(self, height: Height) -> Amount {
+  // It's rounded to the nearest hundredth.
+  claim 2 * (result.units * @hundredth - height).abs() <= @hundredth
+
   Amount.units((height + @hundredth / 2) / @hundredth)
 }
 
@@ -57,14 +60,28 @@ pub fn Unit.roughly(self, length: Int) -> Text {
   "≈ {tenths_text((length + @tenth() / 2) / @tenth())} {@symbol}"
 }
 
-// The ends are rounded outward, so a coat that covers the range as it's shown really does fit.
 pub fn Unit.rough_range(self, low: Int, high: Int) -> Text {
-  "≈ {tenths_text(low / @tenth())}–{tenths_text(high.ceil_div(@tenth()))} {@symbol}"
+  claim result.starts_with("≈ ")
+
+  (from, to) = @tenths_around(low, high)
+  "≈ {tenths_text(from)}–{tenths_text(to)} {@symbol}"
+}
+
+// The ends are rounded outward, so a coat that covers the range as it's shown really does fit.
+fn Unit.tenths_around(self, low: Int, high: Int) -> (Int, Int) {
+  require 0 <= low <= high
+  claim result.0 * @tenth() <= low < (result.0 + 1) * @tenth()
+  claim (result.1 - 1) * @tenth() < high <= result.1 * @tenth()
+
+  (low / @tenth(), high.ceil_div(@tenth()))
 }
 
 // Returns the whole centimeters or inches that a coat should fit, to cover these heights and about
 // a year's growth beyond them.
 pub fn Unit.with_room_to_grow(self, low: Int, high: Int) -> (Int, Int) {
+  require 0 <= low <= high
+  claim result.0 * @whole() <= low and high < result.1 * @whole()
+
   ((low - 20_000) / @whole(), (high + 80_000).ceil_div(@whole()))
 }
 
