@@ -76,7 +76,7 @@ pub fn is_unusual(child: Child, mark: Mark) -> Bool {
 // The growth from one mark to the next is spread out as a typical child's would be, or evenly for
 // someone who's too old for the chart.
 fn between(child: Child, earlier: Mark, later: Mark, day: DayNumber) -> Int {
-  require child.birth_day() <= earlier.day() < day < later.day()
+  proved require child.birth_day() <= earlier.day() < day < later.day()
   claim is_between(earlier, later, result)
 
   proof grows_typically(child, earlier.day(), day)
@@ -93,7 +93,7 @@ fn between(child: Child, earlier: Mark, later: Mark, day: DayNumber) -> Int {
 
 // A child who was a twentieth taller than is typical at the nearest mark is taken to stay so.
 fn beyond(child: Child, nearest: Mark, day: DayNumber) -> Int {
-  require child.birth_day() <= min(day, nearest.day())
+  proved require child.birth_day() <= min(day, nearest.day())
   claim if day < nearest.day() { 0 < result <= nearest.height } else { result >= nearest.height }
 
   proof grows_typically(child, min(day, nearest.day()), max(day, nearest.day()))
@@ -101,8 +101,6 @@ fn beyond(child: Child, nearest: Mark, day: DayNumber) -> Int {
 }
 
 fn typical_on(child: Child, day: DayNumber) -> Int {
-  require child.birth_day() <= day
-
   child.profile.chart.height_at(day - child.birth_day())
 }
 
