@@ -1,10 +1,19 @@
 // A test's clock starts on 1 March 2027, so the coming winter is 2027–28.
+import json
 import test_tabs { BrowserTab, css, open_blank_tab }
+import ./rules/family { Family }
 
 // Nothing glides in this tab, so a test needn't wait for the drawings.
 pub fn open_still() -> BrowserTab {
   tab = open_blank_tab()
   tab.set_reduced_motion(true)
+  tab.visit("/")
+  tab
+}
+
+pub fn open_with(family: Family) -> BrowserTab {
+  tab = open_blank_tab()
+  tab.store(:local, "coat-and-cousins", json.encode(family))
   tab.visit("/")
   tab
 }

@@ -1,6 +1,6 @@
-import json
-import test_tabs { BrowserTab, css, open_blank_tab }
+import test_tabs { BrowserTab, css }
 import time { Date }
+import ../page_helpers { open_with }
 import ../rules/child { Child, Mark, Profile }
 import ../rules/coat { Coat }
 import ../rules/helpers { family_of, girl, mark }
@@ -19,10 +19,7 @@ fn ivy() -> Child { cousin("Ivy", "2012-06-01", [mark("2026-06-01", 160)]) }
 fn parka() -> Coat { Coat { ..helpers.coat(155, 170, 2026), name: "Navy parka" } }
 
 fn open_family(children: [Child], coats: [Coat]) -> BrowserTab {
-  tab = open_blank_tab()
-  tab.store(:local, "coat-and-cousins", json.encode(family_of(children, coats)))
-  tab.visit("/")
-  tab
+  open_with(family_of(children, coats))
 }
 
 // Returns a card's counts, and then its turns.

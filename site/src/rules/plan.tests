@@ -1,6 +1,8 @@
 import time { Date }
 import ./child { Mark }
 import ./length { Height }
+import ./drawn { drawn_family }
+import ./model { Choices, Outfits }
 import ./helpers { coat, family_of, girl, mark }
 
 // She's typical: 85.7 cm at New Year 2022, and then 95.1, 102.7, 109.4 and 115.1.
@@ -90,5 +92,17 @@ test "any family can be planned, and no coat is worn at a measured height that i
       pick = plan.winters.first_where(it => it.year == year)?.picks[at] else continue
       expect plan.coats[pick].low <= each_mark.height <= plan.coats[pick].high
     }
+  }
+}
+
+// A claim can be wrong, and doesn't reach the JavaScript. This can check both, with `--js`.
+test "a plan does as well as trying every way, in every winter" (seed: u32) {
+  plan = Plan(drawn_family(seed), 2027)
+  nothing: Outfits = plan.children.map(_ => none)
+  var worn = copy nothing
+  for year in 2004..2046 {
+    choices = Choices(plan.children, plan.coats, year, worn)
+    worn = plan.winters.first_where(winter => winter.year == year)?.picks else nothing
+    expect (year, choices.merit_of(worn)) == (year, choices.best_merit())
   }
 }
