@@ -2,10 +2,9 @@
 // hold what it shows to a plain model of the rules.
 import test_tabs { BrowserTab, css }
 import ./page_helpers { open_with }
-import ./rules/child { Child }
-import ./rules/coat { Coat }
 import ./rules/drawn { drawn_family, page_seeds }
 import ./rules/family { Family }
+import ./rules/length { Unit }
 import ./rules/model { Choices, Outfits }
 
 with test_tabs
@@ -36,6 +35,7 @@ fn outfits_in(winters: [Shown], family: Family, year: Int) -> Outfits {
   winters.first_where(winter => winter.year == year)?.outfits else family.children.map(_ => none)
 }
 
+// Each coat fits its one wearer, and no other way clothes more children or favors more owners.
 fn expect_best_matchings(family: Family, winters: [Shown]) {
   first = winters[0].year
   expect winters.map(winter => winter.year) == List.filled_by(winters.size, at => first + at)
@@ -49,9 +49,115 @@ fn expect_best_matchings(family: Family, winters: [Shown]) {
   }
 }
 
-test "each coat that's shown fits, clothes as many as can be, and then stays with its owner" {
+fn label_of(year: Int) -> Text { "{year}–{"{year + 1}"[2..]}" }
+
+// The ends are rounded outward, to tenths.
+fn range_text(heights: (Int, Int), unit: Unit) -> Text {
+  (tenth, symbol) = if unit == :inches { (2540.0, "in") } else { (1000.0, "cm") }
+  (low, high) = ((F64(heights.0) / tenth).floor() / 10.0, (F64(heights.1) / tenth).ceil() / 10.0)
+  "≈ {low.to_fixed(1)}–{high.to_fixed(1)} {symbol}"
+}
+
+fn wearer_of(coat: Size, family: Family, outfits: Outfits) -> Text? {
+  family.children[try outfits.find(some(coat))].profile.name
+}
+
+// Returns none for a child who's unborn or grown up.
+fn expected_row(family: Family, child: Size, winter: Shown, last_winter: Outfits) -> Text? {
+  who = family.children[child]
+  start = "{who.profile.name} {range_text(try model.heights_in(who, winter.year), family.unit)}"
+  at = winter.outfits[child] else {
+    one_fits = family.coats.any(coat => model.fits(who, coat, winter.year))
+    return "{start} Needs a coat… {if one_fits { "all that fit are taken" } else { "none fits all winter" }}"
+  }
+
+  coat = family.coats[at]
+  if coat.first_winter == winter.year { return "{start} {coat.name} new this winter" }
+  if last_winter[child] == at { return "{start} {coat.name} kept on" }
+  "{start} {coat.name} from {wearer_of(at, family, last_winter) else "the attic"}"
+}
+
+fn expected_summary(clothed: Int, children: Int) -> Text {
+  if children == 0 { return "Nobody needs a child’s coat this winter." }
+  if clothed == 0 { return "Nobody has a coat." }
+  if clothed == children { return "Everyone has a coat." }
+  "{clothed} of {children} cousins {if clothed == 1 { "has" } else { "have" }} a coat."
+}
+
+// `winters` begins with the one whose attic this is.
+fn expected_attic(family: Family, winters: [Shown]) -> List<Text> {
+  var attic = List<Text>()
+  for at, coat in family.coats {
+    if coat.first_winter > winters[0].year or winters[0].outfits.has(some(at)) { continue }
+    turns = winters.filter_map(winter => {
+      "{try wearer_of(at, family, winter.outfits)} in {label_of(winter.year)}"
+    })
+
+    attic.push("{coat.name} {turns.first() else "no more turns"}")
+  }
+
+  attic
+}
+
+fn expect_true_words(family: Family, winters: [Shown]) {
+  eldest_first = List
+    .filled_by(family.children.size, child => child)
+    .sorted_by(child => family.children[child].profile.born)
+  for at, winter in winters {
+    last_winter = outfits_in(winters, family, winter.year - 1)
+    rows = eldest_first.filter_map(child => expected_row(family, child, winter, last_winter))
+    clothed = winter.outfits.count(outfit => outfit is not none)
+    expect winter.rows == rows
+    expect winter.summary
+      == ["Winter {label_of(winter.year)}", expected_summary(clothed, rows.size)]
+    expect winter.attic == expected_attic(family, winters[at..])
+  }
+}
+
+// A card has a line for each run of winters, from the coat's first wearer to its last.
+fn expected_turns(coat: Size, family: Family, winters: [Shown]) -> List<Text> {
+  holders = winters.map(winter => wearer_of(coat, family, winter.outfits))
+  var start = holders.find_where(holder => holder is not none) else return []
+  last = holders.find_last_where(holder => holder is not none) else return []
+  var turns = List<Text>()
+  for at in start..=last {
+    if at < last and holders[at + 1] == holders[at] { continue }
+    until = if at > start { " to {label_of(winters[at].year)}" } else { "" }
+    turns.push("{holders[at] else "Attic"} {label_of(winters[start].year)}{until}")
+    start = at + 1
+  }
+
+  turns
+}
+
+fn expect_true_cards_and_journeys(tab: BrowserTab, family: Family, winters: [Shown]) {
+  for at, coat in family.coats {
+    expect tab.texts(css(".coat-card:nth-child({at + 1}) .turns li"))
+      == expected_turns(at, family, winters)
+    served = winters.count(winter => winter.outfits.has(some(at)))
+    expect tab.texts(css(".legend li"))[at] == "{coat.name} {served.with_noun("winter", "winters")}"
+  }
+
+  for winter in winters {
+    column = "[aria-label='Visit winter {label_of(winter.year)}']"
+    var titles = List<Text>()
+    for at, child in family.children {
+      if model.heights_in(child, winter.year) is none { continue }
+      outfit = if winter.outfits[at] is some(coat) { family.coats[coat].name } else { "no coat" }
+      titles.push("{column} [title='{child.profile.name}: {outfit}']")
+    }
+
+    expect tab.count(css("{column} [title]")) == titles.size
+    expect titles.is_empty() or tab.count(css(titles.join(", "))) == titles.size
+  }
+}
+
+test "each winter shows a best matching, and all that's said about it is true" {
   set_time_limit(120s)
   family = drawn_family(u32(each(0..page_seeds)))
-  winters = read_winters(open_with(family), family)
+  tab = open_with(family)
+  winters = read_winters(tab, family)
   expect_best_matchings(family, winters)
+  expect_true_words(family, winters)
+  expect_true_cards_and_journeys(tab, family, winters)
 }
