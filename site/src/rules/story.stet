@@ -74,8 +74,6 @@ pub fn wearer_count(plan: Plan, coat: Size) -> Int {
 
   var wearers = 0
   for child in 0..plan.children.size {
-    invariant wearers == range_list(0, child).count(earlier => ever_wears(plan, coat, earlier))
-
     if plan.winters.any(winter => winter.picks[child] == some(coat)) { wearers += 1 }
   }
 

@@ -146,10 +146,6 @@ fn need_of(child: Child, year: Year) -> Span? {
   start = max(first_day(year), child.birth_day())
   heights =
     List.filled_by(last_day(year) + 1 - start, days => reading_on(child, start + days).height())
-  prove every days, height in heights {
-    reading_on(child, start + days).height() == height and reaches(child, year, height)
-  }
-
   Span { low: try heights.min(), high: try heights.max() }
 }
 
@@ -157,13 +153,6 @@ fn bonds_of(child: Child, need: Span?, worn: Pick, coats: [Coat], year: Year) ->
   proved require is_need(child, year, need)
   claim result.size == coats.size
   claim every at, bond in result { bond == true_bond(child, coats[at], year, worn == some(at)) }
-
-  prove every coat in coats {
-    can_wear(child, coat, year)
-      == (coat.first_winter <= year and need is some(span) and span.is_within(coat))
-  } by {
-    need_decides_the_fit(child, coat, year, need)
-  }
 
   List.filled_by(coats.size, at => {
     coat = coats[at]

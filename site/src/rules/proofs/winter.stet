@@ -26,12 +26,14 @@ proof fn best_match_keeps_the_rules(
   claim clothes_the_most(children, coats, winter.year, winter.picks)
   claim favors_owners(children, coats, worn, winter)
 
+  // The best match is fair, so it's wearable.
   fair_is_wearable(children, coats, worn, winter.year, bonds, winter.picks)
+
+  // Any other wearable way is fair too, so it's among those that the match does as well as.
   prove every other: List<Pick> {
     if is_wearable(children, coats, winter.year, other) { clothed(other) <= clothed(winter.picks) }
   } by {
     fair_is_wearable(children, coats, worn, winter.year, bonds, other)
-    prove matching.is_fair(bonds, coats.size, other)
   }
 }
 
