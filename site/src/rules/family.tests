@@ -29,3 +29,19 @@ test "a family reads back as it was saved" (changes: List<Change>) {
 
   expect json.try_decode<Family>(json.encode(family)) == family
 }
+
+test "a saved family that breaks a rule isn't read" {
+  children = [girl("2020-01-01", [mark("2022-01-01", 86)]), girl("2021-01-01")]
+  saved = json.encode(family_of(children, [coat(90, 100, 2022), coat(110, 120, 2023)]))
+  expect json.try_decode<Family>(saved) is not none
+  (right, wrong) = each(
+    (`"id":2,"profile"`, `"id":1,"profile"`),
+    (`"id":2,"name"`, `"id":1,"name"`),
+    (`"low":900000`, `"low":1000001`),
+    (`"height":860000`, `"height":249999`),
+    (`"first_winter":2023`, `"first_winter":2221`),
+    ("2021-01-01", "1899-12-31"),
+  )
+
+  expect saved.contains(right) and json.try_decode<Family>(saved.replace(right, wrong)) is none
+}
