@@ -1,4 +1,4 @@
-import test_tabs { BrowserTab, open_tab }
+import test_tabs { BrowserTab, css, open_tab }
 import ../page_helpers { cousin_names, problem_in }
 
 with test_tabs
@@ -45,4 +45,48 @@ test "two tabs keep each other's changes, and neither can undo over the other's"
   first.click("Cancel")
   expect cousin_names(first) == ["Addie", "Cleo", "Dev", "Effie"]
   expect first.is_disabled("Undo the last change")
+}
+
+test "a form that was left open doesn't put back a birthday that another tab has corrected" {
+  (first, second) = (open_tab("/"), open_tab("/"))
+  first.click("Edit Ada")
+  second.click("Edit Ada")
+  second.type("Birthday", "2016-01-12")
+  second.click("Save")
+  first.type("Name", "Addie")
+  first.click("Save")
+  expect second.texts(css(".cousin-card header small"))[0] == "Jan 12, 2016 · age 11"
+}
+
+test "a form that was left open doesn't overwrite or remove someone in a newer family" {
+  (first, second) = (open_tab("/"), open_tab("/"))
+  first.click("Edit Ada")
+  second.click("Start my own family")
+  second.click("Add the first cousin")
+  second.type("Name", "Ivy")
+  second.type("Birthday", "2022-01-01")
+  second.click("Save")
+  first.click(each("Save", "Remove"))
+  expect cousin_names(first) == ["Ivy"]
+}
+
+test "a height that was typed in centimeters isn't saved as inches" {
+  (first, second) = (open_tab("/"), open_tab("/"))
+  first.click("Heights of Effie")
+  first.type("Height (cm)", "89")
+  second.click("Inches")
+  first.click("Done")
+  second.click("Centimeters")
+  expect second.texts(css(".latest strong"))[4] == "89 cm"
+}
+
+test "an open form doesn't take a coat from an owner whom Undo has brought back" {
+  tab = open_tab("/")
+  remove_cousin(tab, "Dev")
+  tab.click("Edit Sky anorak")
+  tab.click("Undo")
+  tab.click("Save")
+  tab.reload()
+  tab.click("Edit Sky anorak")
+  expect tab.value("Who has it then") == "4"
 }
