@@ -1,0 +1,112 @@
+// A form can stay open while another tab changes the family. These tests pair each thing that a
+// form can do with each kind of change.
+import json
+import test_tabs { BrowserTab, css }
+import ../page_helpers { open_with }
+import ../rules/child { Profile }
+import ../rules/coat { Coat }
+import ../rules/family { Change, Family }
+import ../rules/helpers { cm, day, family_of, girl, mark }
+
+with test_tabs
+
+const storage_key = "coat-and-cousins"
+
+fn ivy() -> Profile {
+  Profile { name: "Ivy", born: day("2024-01-01"), chart: :girl }
+}
+
+fn parka() -> Coat { Coat { ..helpers.coat(80, 95, 2027), id: 1, name: "Parka" } }
+
+// Ivy and the parka have the highest ids, so a newcomer would be given theirs.
+fn at_first() -> Family {
+  var family = family_of([girl("2022-01-01")], [parka()])
+  family.apply(:add_child(ivy()))
+  family
+}
+
+type Act = rename_ivy | remove_ivy | measure_ivy | give_ivy_a_coat | rename_parka | remove_parka
+
+type Meanwhile =
+  | unit_switched
+  | others_added
+  | ivy_measured
+  | ivy_corrected
+  | ivy_removed
+  | ivy_replaced
+  | parka_corrected
+  | parka_removed
+  | parka_replaced
+
+// Fills in a form, and returns the button that finishes it, with the change that's meant.
+fn begin(tab: BrowserTab, act: Act) -> (Text, Change) {
+  match act {
+    :rename_ivy | :remove_ivy => {
+      tab.click("Edit Ivy")
+      if act == :remove_ivy { return ("Remove", :remove_child(2)) }
+      tab.type("Name", "Evie")
+      ("Save", :edit_child(2, Profile { ..ivy(), name: "Evie" }))
+    }
+    :measure_ivy => {
+      tab.click("Heights of Ivy")
+      tab.type("Height (cm)", "89")
+      ("Add mark", :add_mark(2, mark("2027-03-01", 89)))
+    }
+    :give_ivy_a_coat => {
+      tab.click("Add a coat")
+      tab.type("Name", "Gift")
+      tab.type("Fits from (cm)", "70")
+      tab.type("Fits up to (cm)", "89")
+      tab.type("Who has it then", "Ivy")
+      tab.click("Red")
+      ("Save", :add_coat(Coat { ..helpers.coat(70, 89, 2027, owner: 2), name: "Gift" }))
+    }
+    :rename_parka | :remove_parka => {
+      tab.click("Edit Parka")
+      if act == :remove_parka { return ("Remove", :remove_coat(1)) }
+      tab.type("Name", "Anorak")
+      ("Save", :edit_coat(Coat { ..parka(), name: "Anorak" }))
+    }
+  }
+}
+
+fn changes_of(meanwhile: Meanwhile) -> List<Change> {
+  (jo, duffle) = (Profile { ..ivy(), name: "Jo" }, Coat { ..parka(), name: "Duffle" })
+  match meanwhile {
+    :unit_switched => [:set_unit(:inches)]
+    :others_added => [:add_child(jo), :add_coat(duffle), :add_mark(1, mark("2026-01-01", 100))]
+    :ivy_measured => [:add_mark(2, mark("2026-01-01", 85))]
+    :ivy_corrected => [:edit_child(2, Profile { ..ivy(), born: day("2024-02-01") })]
+    :ivy_removed => [:remove_child(2)]
+    :ivy_replaced => [:remove_child(2), :add_child(jo)]
+    :parka_corrected => [:edit_coat(Coat { ..parka(), high: cm(99) })]
+    :parka_removed => [:remove_coat(1)]
+    :parka_replaced => [:remove_coat(1), :add_coat(duffle)]
+  }
+}
+
+// Whether the person would be acting on something that they hadn't seen.
+fn clashes(act: Act, meanwhile: Meanwhile) -> Bool {
+  is_about_parka = act is :rename_parka | :remove_parka
+  match meanwhile {
+    :unit_switched | :others_added => false
+    :ivy_measured => act == :remove_ivy
+    :ivy_corrected | :ivy_removed | :ivy_replaced => not is_about_parka
+    :parka_corrected | :parka_removed | :parka_replaced => is_about_parka
+  }
+}
+
+test "a form does just what was meant and keeps the other tab's work, or else says why it can't" {
+  set_time_limit(120s)
+  (act, meanwhile) = (each(Act.all), each(Meanwhile.all))
+  var family = at_first()
+  tab = open_with(family)
+  (button, meant) = begin(tab, act)
+  for change in changes_of(meanwhile) { family.apply(change) }
+  tab.store(:local, storage_key, json.encode(family))
+  tab.click(button)
+
+  if not clashes(act, meanwhile) { family.apply(meant) }
+  expect tab.stored(:local, storage_key) == json.encode(family)
+  expect tab.has_text(css("body"), "That cousin or coat has") == clashes(act, meanwhile)
+}
