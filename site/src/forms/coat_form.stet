@@ -8,7 +8,9 @@ import ../rules/looks { Color, Cut, fresh_color }
 import ../rules/season { Year }
 import ../state/editing { Wish }
 import ../state/saved
-import ./parts { ColorField, Problem, ProblemNote, gone_message, likely_height, refuse }
+import ./parts {
+  ColorField, Problem, ProblemNote, likely_height, refuse, save_change, save_removal,
+}
 
 // What's in the fields. The unit is the one that the form opened in.
 data Draft {
@@ -114,7 +116,7 @@ view OwnerFields(edit draft: Draft) {
       "Who has it then"
       <select value={edit @draft.owner}>
         <option value="">"Whoever it fits"</option>
-        for child in saved.plan.children {
+        for child in editing.seen.eldest_first() {
           <option value="{child.id}">{child.profile.name}</option>
         }
       </select>
@@ -165,7 +167,7 @@ fn save(draft: Draft, known: Coat?) {
   }
 
   change: Change = if known is none { :add_coat(coat) } else { :edit_coat(coat) }
-  saved.apply(change) catch _ { refuse(gone_message) }
+  save_change(change)
 }
 
 // A limit that was entered in the other unit is rounded in its field, so it's kept unless retyped.
@@ -176,5 +178,5 @@ fn limit_of(typed: Str, known: Height?, unit: Unit, what: Str) -> Height {
 
 fn remove(coat: Coat) {
   editing.close()
-  saved.remove(:remove_coat(coat.id), "Removed {coat.name}.")
+  save_removal(:remove_coat(coat.id), "Removed {coat.name}.")
 }

@@ -2,13 +2,15 @@ import time { Date }
 import unicode
 import widgets/dialog
 import ../art/figure { Portrait }
-import ../rules/child { Child, Profile }
-import ../rules/family { Change, Gone }
+import ../rules/child { Child, Profile, Refusal }
+import ../rules/family { Change }
 import ../rules/looks { Hair, HairColor, Look, Skin, fresh_color }
 import ../rules/typical { Chart }
 import ../state/editing
 import ../state/saved
-import ./parts { ColorField, Problem, ProblemNote, Swatch, gone_message, past_day, refuse }
+import ./parts {
+  ColorField, Problem, ProblemNote, Swatch, past_day, refuse, save_change, save_removal,
+}
 
 pub view CousinForm(child: Child?) {
   var name = child?.profile.name else ""
@@ -25,7 +27,7 @@ pub view CousinForm(child: Child?) {
 
     // A new cousin's heights are the next thing to enter.
     if child is none and saved.family.children.last() is some(added) {
-      editing.open(:heights(added.id))
+      editing.open(:heights(added))
     } else {
       editing.close()
     }
@@ -114,13 +116,12 @@ fn save(child: Child?, typed_name: Str, born: Date?, chart: Chart, look: Look) {
     :add_child(profile)
   }
 
-  saved.apply(change) catch failure {
-    if failure is Gone(_) { refuse(gone_message) }
+  save_change(change) catch Refusal(_) {
     refuse("{name} has a height from before that birthday. Check the date, or remove that height.")
   }
 }
 
 fn remove(child: Child) {
   editing.close()
-  saved.remove(:remove_child(child.id), "Removed {child.profile.name}.")
+  save_removal(:remove_child(child.id), "Removed {child.profile.name}.")
 }

@@ -11,7 +11,9 @@ import ../rules/growth
 import ../state/editing
 import ../state/saved
 import ../words
-import ./parts { Problem, ProblemNote, gone_message, likely_height, past_day, refuse }
+import ./parts {
+  Problem, ProblemNote, changed_message, likely_height, past_day, refuse, save_change, save_removal,
+}
 
 data MarkRow { date: Date, months: Int, height: Int, is_unusual: Bool }
 MarkRow is fields.Fields
@@ -26,6 +28,10 @@ pub view HeightsForm(child: Child) {
   var date: Date? = saved.today
   var height = ""
   var problem: Text? = none
+
+  // It has their marks as they are now, and is none if another tab has edited or removed them.
+  live current =
+    saved.family.children.first_where(it => it.id == child.id and it.profile == child.profile)
 
   fn add() -> Bool {
     add_mark(child, @date, @height) catch Problem(found) {
@@ -46,16 +52,23 @@ pub view HeightsForm(child: Child) {
       <div class="new-mark">
         <label>"Measured on" <input id="mark-date" type="date" value={edit @date}/></label>
         <label>
-          "Height ({saved.unit.symbol})"
+          "Height ({editing.seen.unit.symbol})"
           <input autofocus inputmode="decimal" autocomplete="off" value={edit @height}/>
         </label>
         <button class="primary">"Add mark"</button>
       </div>
-      <ProblemNote problem={@problem}/>
-      <MarksTable child={child}/>
+      if @current is some(current) {
+        <ProblemNote problem={@problem}/>
+        <MarksTable child={current}/>
+      } else {
+        <ProblemNote problem={changed_message}/>
+      }
       <footer>
         // A height that's been typed and not yet added would otherwise be lost.
-        <button type="button" on.click={if @height.is_blank() or add() { editing.close() }}>
+        <button
+          type="button"
+          on.click={if @height.is_blank() or @current is none or add() { editing.close() }}
+        >
           "Done"
         </button>
       </footer>
@@ -104,7 +117,7 @@ view RemoveButton(id: Int, mark: Mark) {
     type="button"
     class="ghost icon small"
     aria-label="Remove the mark of {day}"
-    on.click={saved.remove(:remove_mark(id, mark), "Removed the mark of {day}.")}
+    on.click={save_removal(:remove_mark(id, mark), "Removed the mark of {day}.")}
   >
     <Icon name={icons.x}/>
   </button>
@@ -113,16 +126,14 @@ view RemoveButton(id: Int, mark: Mark) {
 fn add_mark(child: Child, date: Date?, height: Str) {
   mark = Mark {
     date: past_day(date, "The date"),
-    height: likely_height(height, saved.unit, "The height"),
+    height: likely_height(height, editing.seen.unit, "The height"),
   }
 
-  saved.apply(:add_mark(child.id, mark)) catch failure {
-    match failure {
-      Refusal(:before_birth) =>
-        refuse("{child.profile.name} wasn’t born until {locale.date(child.profile.born)}.")
-      Refusal(:already_marked) =>
-        refuse("That day already has a mark. To correct it, remove it first.")
-      else => refuse(gone_message)
+  save_change(:add_mark(child.id, mark)) catch Refusal(refusal) {
+    if refusal is :already_marked {
+      refuse("That day already has a mark. To correct it, remove it first.")
     }
+
+    refuse("{child.profile.name} wasn’t born until {locale.date(child.profile.born)}.")
   }
 }

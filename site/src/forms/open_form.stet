@@ -1,5 +1,4 @@
 import ../state/editing
-import ../state/saved
 import ./coat_form { CoatForm }
 import ./cousin_form { CousinForm }
 import ./heights_form { HeightsForm }
@@ -11,8 +10,6 @@ pub view OpenForm() {
     :cousin(child) => <CousinForm key={child?.id else 0} child={child}/>
     :coat(coat) => <CoatForm key={coat.id} coat={coat}/>
     :new_coat(wish) => <CoatForm key={wish} wish={wish}/>
-    :heights(id) => if saved.family.child(id) is some(child) {
-      <HeightsForm key={id} child={child}/>
-    }
+    :heights(child) => <HeightsForm key={child.id} child={child}/>
   }
 }

@@ -2,7 +2,7 @@
 // form can do with each kind of change.
 import json
 import test_tabs { BrowserTab, css }
-import ../page_helpers { open_with }
+import ../page_helpers { open_with, problem_in }
 import ../rules/child { Profile }
 import ../rules/coat { Coat }
 import ../rules/family { Change, Family }
@@ -96,9 +96,8 @@ fn clashes(act: Act, meanwhile: Meanwhile) -> Bool {
   }
 }
 
-test "a form does just what was meant and keeps the other tab's work, or else says why it can't" {
-  set_time_limit(120s)
-  (act, meanwhile) = (each(Act.all), each(Meanwhile.all))
+// The form does just what was meant and keeps the other tab's work, or else says why it can't.
+fn expect_nothing_lost(act: Act, meanwhile: Meanwhile) {
   var family = at_first()
   tab = open_with(family)
   (button, meant) = begin(tab, act)
@@ -109,4 +108,24 @@ test "a form does just what was meant and keeps the other tab's work, or else sa
   if not clashes(act, meanwhile) { family.apply(meant) }
   expect tab.stored(:local, storage_key) == json.encode(family)
   expect tab.has_text(css("body"), "That cousin or coat has") == clashes(act, meanwhile)
+}
+
+test "a cousin's or a coat's form loses nothing that was done meanwhile" {
+  set_time_limit(120s)
+  expect_nothing_lost(each(Act.all.filter(act => act != :measure_ivy)), each(Meanwhile.all))
+}
+
+// This form's table needs Chromium, which would slow the others down.
+test "nor does the form for heights" {
+  set_time_limit(120s)
+  expect_nothing_lost(:measure_ivy, each(Meanwhile.all))
+}
+
+test "the form for heights says at once that it's out of date, and Done then closes it" {
+  tab = open_with(at_first())
+  _ = begin(tab, :measure_ivy)
+  tab.store(:local, storage_key, json.encode(Family()))
+  expect problem_in(tab).starts_with("That cousin or coat has changed")
+  tab.click("Done")
+  expect tab.count(css("dialog")) == 0
 }

@@ -1,16 +1,41 @@
 // Pieces that the forms share.
 import time { Date }
-import ../rules/child { Day }
+import widgets/toasts
+import ../rules/child { Day, Refusal }
+import ../rules/family { Change, Gone }
 import ../rules/length { Height, Unit }
 import ../rules/looks { Color }
+import ../rules/seen { Changed }
+import ../state/editing
 import ../state/saved
 
 // Why a form can't be saved, as a sentence for the person.
 pub data Problem { message: Text }
 
-pub const gone_message = "That cousin or coat has been removed in another tab."
+const gone_message = "That cousin or coat has been removed in another tab."
+
+pub const changed_message =
+  "That cousin or coat has changed since the form was opened. Open it again to see how."
 
 pub fn refuse(message: Str) -> never { fail Problem { message } }
+
+// Makes the open form's change, unless the form is out of date.
+pub fn save_change(change: Change) {
+  saved.apply(change, editing.seen) catch failure {
+    match failure {
+      Gone(_) => refuse(gone_message)
+      Changed(_) => refuse(changed_message)
+      Refusal(refusal) => fail refusal
+    }
+  }
+}
+
+// A form closes as it removes what it was editing, so a refusal is shown in a toast.
+pub fn save_removal(change: Change, notice: Str) {
+  saved.remove(change, editing.seen, notice) catch failure {
+    toasts.show(if failure is Gone(_) { gone_message } else { changed_message }, kind: :error)
+  }
+}
 
 // `what` names the date in a sentence, as in "The birthday".
 pub fn past_day(date: Date?, what: Str) -> Day {

@@ -39,11 +39,7 @@ view CousinCard(child: Child) {
     </header>
     <LatestHeights child={child}/>
     <footer>
-      <button
-        class="small"
-        aria-label="Heights of {name}"
-        on.click={editing.open(:heights(child.id))}
-      >
+      <button class="small" aria-label="Heights of {name}" on.click={editing.open(:heights(child))}>
         <Icon name={icons.ruler}/>
         "Heights"
       </button>

@@ -44,7 +44,7 @@ pub fn Family.child(self, id: Int) -> Child? { @children.first_where(child => ch
 
 pub fn Family.eldest_first(self) -> List<Child> { @children.sorted_by(child => child.birth_day()) }
 
-spec fn Family.has_mark(self, id: Int, mark: Mark) -> Bool {
+pub spec fn Family.has_mark(self, id: Int, mark: Mark) -> Bool {
   any child in @children { child.id == id and child.marks.has(mark) }
 }
 
@@ -56,7 +56,7 @@ spec fn Family.has_room_for(self, id: Int, mark: Mark) -> Bool {
   }
 }
 
-spec fn Family.has_profile(self, id: Int, profile: Profile) -> Bool {
+pub spec fn Family.has_profile(self, id: Int, profile: Profile) -> Bool {
   any child in @children { child.id == id and child.profile == profile }
 }
 

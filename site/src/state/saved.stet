@@ -9,6 +9,7 @@ import ../rules/family { Change, Family }
 import ../rules/length { Unit }
 import ../rules/plan { Plan }
 import ../rules/season
+import ../rules/seen { apply_as_seen }
 
 pub var today = current_day()
 
@@ -25,10 +26,11 @@ pub live is_unreadable = @store.is_unreadable
 pub live can_undo = @history.can_undo()
 pub live can_redo = @history.can_redo()
 
-pub fn apply(change: Change) {
+// `as_seen` is the family by which the person decided on the change.
+pub fn apply(change: Change, as_seen: Family) {
   before = @store.change(latest => {
     unchanged = copy latest
-    latest.apply(change)
+    apply_as_seen(edit latest, as_seen, change)
     unchanged
   })
 
@@ -36,14 +38,13 @@ pub fn apply(change: Change) {
 }
 
 // Makes a change that removes something, and offers to put it back.
-pub fn remove(change: Change, notice: Str) {
-  // If another tab has removed it first, there's nothing left to do.
-  apply(change) catch _ { return }
+pub fn remove(change: Change, as_seen: Family, notice: Str) {
+  apply(change, as_seen)
   offer_undo(notice)
 }
 
 pub fn set_unit(wanted: Unit) {
-  apply(:set_unit(wanted)) catch _ { panic("a unit is never refused") }
+  apply(:set_unit(wanted), @family) catch _ { panic("a unit is never refused") }
 }
 
 pub fn replace_with(other: Family) {

@@ -1,0 +1,58 @@
+// A person decides on a change by the family that they saw as its form opened. Another tab or an
+// Undo may have changed that since, and even given an id to someone else.
+import ./coat { Coat }
+import ./family { Change, Family }
+
+// The child or the coat is no longer as the person saw it.
+pub data Changed {}
+
+pub fn apply_as_seen(edit family: Family, seen: Family, change: Change) {
+  claim if fails { family == old family }
+
+  // Nothing happens to a child whose name or birthday isn't the one that was seen.
+  claim every child in (old family).children {
+    seen.has_profile(child.id, child.profile) or family.children.has(child)
+  }
+
+  // A mark that wasn't seen doesn't go with its child.
+  claim every child in (old family).children {
+    every mark in child.marks {
+      seen.has_mark(child.id, mark)
+        or family.has_mark(child.id, mark)
+        or change == :remove_mark(child.id, mark)
+    }
+  }
+
+  // A coat that isn't as it was seen can only lose its owner, by their being removed.
+  claim every coat in (old family).coats {
+    seen.coats.has(coat)
+      or family.coats.has(coat)
+      or change is :remove_child(_) and family.coats.has(Coat { ..coat, owner: none })
+  }
+
+  if meets_the_unseen(family, seen, change) { fail Changed {} }
+  family.apply(change)
+}
+
+// One that has simply gone is left for `apply` to refuse.
+fn meets_the_unseen(family: Family, seen: Family, change: Change) -> Bool {
+  claim if family == seen { not result }
+
+  match change {
+    :add_child(_) | :set_unit(_) => false
+    :edit_child(id, _) | :add_mark(id, _) | :remove_mark(id, _) => has_new_profile(family, seen, id)
+    :remove_child(id) => family.children.any(it => it.id == id and not seen.children.has(it))
+    :add_coat(coat) => has_new_profile(family, seen, coat.owner)
+    :edit_coat(coat) =>
+      has_new_coat(family, seen, coat.id) or has_new_profile(family, seen, coat.owner)
+    :remove_coat(id) => has_new_coat(family, seen, id)
+  }
+}
+
+fn has_new_profile(family: Family, seen: Family, id: Int?) -> Bool {
+  family.children.any(child => child.id == id and seen.child(child.id)?.profile != child.profile)
+}
+
+fn has_new_coat(family: Family, seen: Family, id: Int) -> Bool {
+  family.coats.any(coat => coat.id == id and not seen.coats.has(coat))
+}
