@@ -33,6 +33,14 @@ test "a coat isn't worn before it comes, and starts with the twin who has it" {
   expect years_worn(plan, 1, 0) == [2023, 2024]
 }
 
+test "a coat that was given to grow into waits for the twin who has it" {
+  // It's too big for both in 2023, and fits both from 2024.
+  owner = each(1, 2)
+  plan = Plan(family_of([ada(), ada()], [coat(105, 125, 2023, owner: owner)]), 2023)
+  expect years_worn(plan, owner - 1, 0) == [2024, 2025, 2026]
+  expect years_worn(plan, 2 - owner, 0).is_empty()
+}
+
 test "one mark outside a coat's range rules it out for that winter" {
   marks = [mark("2023-12-01", 100), mark("2024-01-20", 106), mark("2024-02-29", 101)]
   for high in [105, 106] {
