@@ -42,8 +42,10 @@ fn expect_best_matchings(family: Family, winters: [Shown]) {
   expect first <= 2027 < first + winters.size
 
   // This takes in the winters that the page leaves out, where it shows nobody in a coat.
+  var earlier = List<Outfits>()
   for year in 2000..2050 {
-    choices = Choices(family.children, family.coats, year, outfits_in(winters, family, year - 1))
+    choices = Choices(family.children, family.coats, year, earlier)
+    earlier.push(outfits_in(winters, family, year))
     expect (year, choices.merit_of(outfits_in(winters, family, year)))
       == (year, choices.best_merit())
   }

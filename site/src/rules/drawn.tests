@@ -94,12 +94,12 @@ fn drawn_coat(edit rng: Rng, name: Str, children: [Child], start: Int) -> Coat {
 }
 
 test "the page's families have contests, owners who give way, and coats that only just fit" {
-  var contests = 0, owners_giving_way = 0, exact_fits = 0, near_misses = 0
+  var contests = 0, owners_giving_way = 0, exact_fits = 0, near_misses = 0, grown_into = 0
   for seed in 0..page_seeds {
     plan = Plan(drawn_family(u32(seed)), 2027)
-    var worn: Outfits = plan.children.map(_ => none)
+    var earlier = List<Outfits>()
     for winter in plan.winters {
-      for child, row in Choices(plan.children, plan.coats, winter.year, worn).merits {
+      for child, row in Choices(plan.children, plan.coats, winter.year, earlier).merits {
         need = winter.needs[child] else continue
         for at, coat in plan.coats {
           if need.low + 1 == coat.low or need.high - 1 == coat.high { near_misses += 1 }
@@ -107,12 +107,14 @@ test "the page's families have contests, owners who give way, and coats that onl
           if need.low == coat.low or need.high == coat.high { exact_fits += 1 }
           if winter.picks[child] is none { contests += 1 }
           if merit.1 == 1 and winter.picks[child] != at { owners_giving_way += 1 }
+          if merit.2 == 1 and coat.first_winter < winter.year { grown_into += 1 }
         }
       }
 
-      worn = winter.picks
+      earlier.push(winter.picks)
     }
   }
 
-  expect min(contests, min(exact_fits, near_misses)) >= 50 and owners_giving_way >= 5
+  expect min(contests, min(exact_fits, near_misses)) >= 50
+  expect owners_giving_way >= 5 and grown_into >= 5
 }

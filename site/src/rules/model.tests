@@ -36,13 +36,21 @@ pub fn fits(child: Child, coat: Coat, year: Int) -> Bool {
 // One winter's choices. `merits` says what each coat achieves on each child, if it fits them.
 pub data Choices { merits: List<List<Merit?>> }
 
-pub fn Choices.new(children: [Child], coats: [Coat], year: Int, last_winter: Outfits) -> Choices {
+// `earlier` has what was worn in each winter up to the last.
+pub fn Choices.new(children: [Child], coats: [Coat], year: Int, earlier: [Outfits]) -> Choices {
   Choices {
     merits: List.filled_by(children.size, child => List.filled_by(coats.size, at => {
       coat = coats[at]
       if not fits(children[child], coat, year) { return none }
-      is_new = coat.first_winter == year
-      is_owner = if is_new { coat.owner == children[child].id } else { last_winter[child] == at }
+
+      // A coat belongs to whoever was said to have it, until somebody wears it.
+      is_new = earlier.all(outfits => not outfits.has(some(at)))
+      is_owner = if is_new {
+        coat.owner == children[child].id
+      } else {
+        earlier[earlier.size - 1][child] == at
+      }
+
       some((1, Int(is_owner), Int(is_owner and is_new)))
     })),
   }

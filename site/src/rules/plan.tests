@@ -107,10 +107,11 @@ test "any family can be planned, and no coat is worn at a measured height that i
 test "a plan does as well as trying every way, in every winter" (seed: u32) {
   plan = Plan(drawn_family(seed), 2027)
   nothing: Outfits = plan.children.map(_ => none)
-  var worn = copy nothing
+  var earlier = List<Outfits>()
   for year in 2004..2046 {
-    choices = Choices(plan.children, plan.coats, year, worn)
+    choices = Choices(plan.children, plan.coats, year, earlier)
     worn = plan.winters.first_where(winter => winter.year == year)?.picks else nothing
     expect (year, choices.merit_of(worn)) == (year, choices.best_merit())
+    earlier.push(worn)
   }
 }
