@@ -3,8 +3,8 @@ import ./length { Height }
 import ./looks { Color, Cut }
 import ./season { Year }
 
-// It fits any height from `low` to `high`. `owner` is the id of the child who has it in its first
-// winter. The family gives it an id as it's added.
+// It fits any height from `low` to `high`. `owner` is the id of the child who has it from its first
+// winter until somebody wears it. The family gives it an id as it's added.
 pub data Coat {
   key id: Int = 0,
   name: Text,

@@ -4,7 +4,7 @@ import ./auction { Pick, is_sharing }
 part proofs/matching
 
 // What a coat is to a child. One that they wore last winter is their `own`, and one that they were
-// given this winter is a `gift`, but only if it fits.
+// given, which nobody has worn yet, is a `gift`, but only if it fits.
 pub type Bond = unfit | fits | own | gift
 
 // No coat has two wearers, and each fits its wearer.

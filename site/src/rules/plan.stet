@@ -1,5 +1,4 @@
 // Who wears what in every winter, from the eldest's first until the last coat is outgrown.
-import ./auction { Pick }
 import ./child { Child }
 import ./coat { Coat }
 import ./family { Family }
@@ -28,12 +27,8 @@ spec fn are_planned(children: [Child], coats: [Coat], first: Int, winters: [Wint
       and has_true_needs(children, winter)
       and wastes_no_coat(children, coats, winter)
       and clothes_the_most(children, coats, winter.year, winter.picks)
-      and favors_owners(children, coats, worn_before(children, winters, at), winter)
+      and favors_owners(children, coats, winters[..at], winter)
   }
-}
-
-spec fn worn_before(children: [Child], winters: [Winter], at: Int) -> [Pick] {
-  if winters.get(at - 1) is some(last) { last.picks } else { children.map(_ => none) }
 }
 
 pub fn Plan.new(family: Family, this_winter: Year) -> Plan {
@@ -76,14 +71,11 @@ fn plan_winters(children: [Child], coats: [Coat], first: Year, last: Year) -> Li
   claim result.size == last - first + 1
   claim are_planned(children, coats, first, result)
 
-  var winters = List<Winter>(), worn: List<Pick> = children.map(_ => none)
+  var winters = List<Winter>()
   for year in first..last + 1 {
     invariant winters.size == year - first and are_planned(children, coats, first, winters)
-    invariant worn.size == children.size and worn == worn_before(children, winters, winters.size)
 
-    winter = Winter(children, coats, year, worn)
-    winters.push(winter)
-    worn = winter.picks
+    winters.push(Winter(children, coats, year, winters))
   }
 
   winters

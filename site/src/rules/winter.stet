@@ -47,18 +47,34 @@ pub spec fn clothes_the_most(children: [Child], coats: [Coat], year: Year, picks
   }
 }
 
-spec fn true_bond(child: Child, coat: Coat, year: Year, wore_it: Bool) -> Bond {
+spec fn is_unworn(earlier: [Winter], coat: Int) -> Bool {
+  every winter in earlier {
+    every pick in winter.picks { pick != some(coat) }
+  }
+}
+
+spec fn wore_last(earlier: [Winter], child: Int, coat: Int) -> Bool {
+  earlier.last() is some(last) and last.picks.get(child) is some(some(worn)) and worn == coat
+}
+
+// A coat belongs to whoever was said to have it until somebody wears it, however long that takes.
+spec fn true_bond(child: Child, coat: Coat, year: Year, is_new: Bool, wore_it: Bool) -> Bond {
   if not can_wear(child, coat, year) { return :unfit }
-  if coat.first_winter == year and coat.owner == child.id { return :gift }
+  if is_new and coat.owner == child.id { return :gift }
   if wore_it { :own } else { :fits }
 }
 
-// `worn` is what each child wore the winter before.
-pub spec fn favors_owners(children: [Child], coats: [Coat], worn: [Pick], winter: Winter) -> Bool {
+// `earlier` has the winters up to the one before.
+pub spec fn favors_owners(
+  children: [Child],
+  coats: [Coat],
+  earlier: [Winter],
+  winter: Winter,
+) -> Bool {
   opaque
 
   any bonds: List<List<Bond>> {
-    are_true_bonds(children, coats, worn, winter.year, bonds)
+    are_true_bonds(children, coats, earlier, winter.year, bonds)
       and matching.is_best(bonds, coats.size, winter.picks)
   }
 }
@@ -66,13 +82,19 @@ pub spec fn favors_owners(children: [Child], coats: [Coat], worn: [Pick], winter
 spec fn are_true_bonds(
   children: [Child],
   coats: [Coat],
-  worn: [Pick],
+  earlier: [Winter],
   year: Year,
   bonds: [List<Bond>],
 ) -> Bool {
-  worn.size == children.size and bonds.size == children.size and every child, row in bonds {
+  bonds.size == children.size and every child, row in bonds {
     row.size == coats.size and every coat, bond in row {
-      bond == true_bond(children[child], coats[coat], year, worn[child] == some(coat))
+      bond == true_bond(
+        children[child],
+        coats[coat],
+        year,
+        is_unworn(earlier, coat),
+        wore_last(earlier, child, coat),
+      )
     }
   }
 }
@@ -104,19 +126,23 @@ pub spec fn wastes_no_coat(children: [Child], coats: [Coat], winter: Winter) -> 
   }
 }
 
-pub fn Winter.new(children: [Child], coats: [Coat], year: Year, worn: [Pick]) -> Winter {
-  require worn.size == children.size
+pub fn Winter.new(children: [Child], coats: [Coat], year: Year, earlier: [Winter]) -> Winter {
+  require every winter in earlier { winter.picks.size == children.size }
   claim result.year == year
   claim clothes_the_most(children, coats, year, result.picks)
-  claim favors_owners(children, coats, worn, result)
+  claim favors_owners(children, coats, earlier, result)
   claim has_true_needs(children, result)
   claim wastes_no_coat(children, coats, result)
 
   needs = children.map(child => need_of(child, year))
-  bonds =
-    List.filled_by(children.size, at => bonds_of(children[at], needs[at], worn[at], coats, year))
+  are_new = List.filled_by(coats.size, coat => not earlier.any(it => it.picks.has(some(coat))))
+  worn: List<Pick> = earlier.last()?.picks else children.map(_ => none)
+  bonds = List.filled_by(
+    children.size,
+    at => bonds_of(children[at], needs[at], worn[at], coats, are_new, year),
+  )
   winter = Winter { year, needs, picks: matching.match_coats(bonds, coats.size) }
-  proof best_match_keeps_the_rules(children, coats, worn, bonds, winter)
+  proof best_match_keeps_the_rules(children, coats, earlier, bonds, winter)
   winter
 }
 
@@ -149,16 +175,25 @@ fn need_of(child: Child, year: Year) -> Span? {
   Span { low: try heights.min(), high: try heights.max() }
 }
 
-fn bonds_of(child: Child, need: Span?, worn: Pick, coats: [Coat], year: Year) -> List<Bond> {
-  proved require is_need(child, year, need)
+fn bonds_of(
+  child: Child,
+  need: Span?,
+  worn: Pick,
+  coats: [Coat],
+  are_new: [Bool],
+  year: Year,
+) -> List<Bond> {
+  proved require is_need(child, year, need) and are_new.size == coats.size
   claim result.size == coats.size
-  claim every at, bond in result { bond == true_bond(child, coats[at], year, worn == some(at)) }
+  claim every at, bond in result {
+    bond == true_bond(child, coats[at], year, are_new[at], worn == some(at))
+  }
 
   List.filled_by(coats.size, at => {
     coat = coats[at]
     span = need else return Bond.unfit
     if coat.first_winter > year or not span.is_within(coat) { return :unfit }
-    if coat.first_winter == year and coat.owner == child.id { return :gift }
+    if are_new[at] and coat.owner == child.id { return :gift }
     if worn == some(at) { :own } else { :fits }
   })
 }

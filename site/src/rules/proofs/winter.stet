@@ -5,35 +5,35 @@ part of winter
 proof fn fair_is_wearable(
   children: [Child],
   coats: [Coat],
-  worn: [Pick],
+  earlier: [Winter],
   year: Year,
   bonds: [List<Bond>],
   picks: [Pick],
 ) {
-  require are_true_bonds(children, coats, worn, year, bonds)
+  require are_true_bonds(children, coats, earlier, year, bonds)
   claim matching.is_fair(bonds, coats.size, picks) == is_wearable(children, coats, year, picks)
 }
 
 proof fn best_match_keeps_the_rules(
   children: [Child],
   coats: [Coat],
-  worn: [Pick],
+  earlier: [Winter],
   bonds: List<List<Bond>>,
   winter: Winter,
 ) {
-  require are_true_bonds(children, coats, worn, winter.year, bonds)
+  require are_true_bonds(children, coats, earlier, winter.year, bonds)
   require matching.is_best(bonds, coats.size, winter.picks)
   claim clothes_the_most(children, coats, winter.year, winter.picks)
-  claim favors_owners(children, coats, worn, winter)
+  claim favors_owners(children, coats, earlier, winter)
 
   // The best match is fair, so it's wearable.
-  fair_is_wearable(children, coats, worn, winter.year, bonds, winter.picks)
+  fair_is_wearable(children, coats, earlier, winter.year, bonds, winter.picks)
 
   // Any other wearable way is fair too, so it's among those that the match does as well as.
   prove every other: List<Pick> {
     if is_wearable(children, coats, winter.year, other) { clothed(other) <= clothed(winter.picks) }
   } by {
-    fair_is_wearable(children, coats, worn, winter.year, bonds, other)
+    fair_is_wearable(children, coats, earlier, winter.year, bonds, other)
   }
 }
 
