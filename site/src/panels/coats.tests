@@ -65,6 +65,17 @@ test "a card doesn't end with the attic" {
     == ["Could serve 2 winters, on 1 cousin", "Ivy 2026–27 to 2027–28"]
 }
 
+test "a coat that comes too late isn't said to be the wrong height for a cousin who has none" {
+  // It would fit Ivy now, but she's grown up by the time that it comes.
+  expect card(open_family([ivy()], [Coat { ..parka(), first_winter: 2030 }]), 0)
+    == ["It stays in the attic. From 2030–31 on, it fits no child for a whole winter."]
+}
+
+test "nor is a spare coat, which is just the right height" {
+  expect card(open_family([ivy()], [Coat { ..parka(), owner: 1 }, parka()]), 1)
+    == ["It stays in the attic as a spare. Whoever it fits has another coat."]
+}
+
 const names: List<Text> = ["Ivy", "Jo", "Kit"]
 
 // The cousins are born within six years, so that they compete for coats and the plan is short.
