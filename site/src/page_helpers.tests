@@ -1,7 +1,11 @@
 // A test's clock starts on 1 March 2027, so the coming winter is 2027–28.
 import json
 import test_tabs { BrowserTab, css, open_blank_tab }
+import ./rules/child { Child }
+import ./rules/coat { Coat }
 import ./rules/family { Family }
+import ./rules/model
+import ./rules/season
 
 // Nothing glides in this tab, so a test needn't wait for the drawings.
 pub fn open_still() -> BrowserTab {
@@ -28,3 +32,15 @@ pub fn numbers_in(tab: BrowserTab, selector: Str, attribute: Str) -> List<F64> {
 pub fn problem_in(tab: BrowserTab) -> Text { tab.texts(css("dialog [role=alert]")).join("") }
 
 pub fn cousin_names(tab: BrowserTab) -> List<Text> { tab.texts(css(".cousin-card h3")) }
+
+// What the card of a coat that's never worn should say, going by the model.
+pub fn unworn_line(children: [Child], unworn: Coat) -> Text {
+  for year in 2000..2050 {
+    if children.any(child => model.fits(child, unworn, year)) {
+      return "It stays in the attic as a spare. Whoever it fits has another coat."
+    }
+  }
+
+  from = season.label(unworn.first_winter)
+  "It stays in the attic. From {from} on, it fits no child for a whole winter."
+}

@@ -1,7 +1,7 @@
 // The proofs stop at the source. These tests read the page itself, which runs as JavaScript, and
 // hold what it shows to a plain model of the rules.
 import test_tabs { BrowserTab, css }
-import ./page_helpers { open_with }
+import ./page_helpers { open_with, unworn_line }
 import ./rules/drawn { drawn_family, page_seeds }
 import ./rules/family { Family }
 import ./rules/length { Unit }
@@ -132,10 +132,18 @@ fn expected_turns(coat: Size, family: Family, winters: [Shown]) -> List<Text> {
   turns
 }
 
+fn expected_service(coat: Size, family: Family, winters: [Shown]) -> Text {
+  wearers = winters.filter_map(winter => wearer_of(coat, family, winter.outfits))
+  if wearers.is_empty() { return unworn_line(family.children, family.coats[coat]) }
+  cousins = Set.of(wearers).size.with_noun("cousin", "cousins")
+  "Could serve {wearers.size.with_noun("winter", "winters")}, on {cousins}"
+}
+
 fn expect_true_cards_and_journeys(tab: BrowserTab, family: Family, winters: [Shown]) {
   for at, coat in family.coats {
     expect tab.texts(css(".coat-card:nth-child({at + 1}) .turns li"))
       == expected_turns(at, family, winters)
+    expect tab.texts(css(".service"))[at] == expected_service(at, family, winters)
     served = winters.count(winter => winter.outfits.has(some(at)))
     expect tab.texts(css(".legend li"))[at] == "{coat.name} {served.with_noun("winter", "winters")}"
   }

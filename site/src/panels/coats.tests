@@ -1,6 +1,6 @@
 import test_tabs { BrowserTab, css }
 import time { Date }
-import ../page_helpers { open_with }
+import ../page_helpers { open_with, unworn_line }
 import ../rules/child { Child, Mark, Profile }
 import ../rules/coat { Coat }
 import ../rules/helpers { family_of, girl, mark }
@@ -156,7 +156,7 @@ test "every card agrees with the journeys, each winter's list and its own counts
         .map(((winter, row)) => Wearing { winter, name: row.cut(' ').0 })
 
     if worn.is_empty() {
-      expect lines == ["It stays in the attic. Whoever needs a coat is the wrong height for it."]
+      expect lines == [unworn_line(children, each_coat)]
       continue
     }
 
