@@ -59,12 +59,18 @@ view CoatCard(coat: Coat, at: Size) {
 
 fn service(plan: Plan, coat: Size) -> Text {
   winters = story.winters_served(plan, coat)
-  if winters == 0 {
-    return "It stays in the attic. Whoever needs a coat is the wrong height for it."
-  }
-
+  if winters == 0 { return why_unworn(plan, coat) }
   wearers = story.wearer_count(plan, coat).with_noun("cousin", "cousins")
   "Could serve {winters.with_noun("winter", "winters")}, on {wearers}"
+}
+
+fn why_unworn(plan: Plan, coat: Size) -> Text {
+  if story.fits_anyone(plan, coat) {
+    return "It stays in the attic as a spare. Whoever it fits has another coat."
+  }
+
+  from = season.label(plan.coats[coat].first_winter)
+  "It stays in the attic. From {from} on, it fits no child for a whole winter."
 }
 
 fn holder(plan: Plan, turn: Turn) -> Text {

@@ -2,7 +2,7 @@
 // the plan.
 import ./plan { Plan }
 import ./season { Year }
-import ./winter { can_wear, need_decides_the_fit }
+import ./winter { can_wear, need_decides_the_fit, needs_decide_who_fits }
 
 pub type Place = not_yet | attic | worn(child: Size)
 
@@ -66,6 +66,36 @@ pub fn winters_served(plan: Plan, coat: Size) -> Int {
   }
 
   plan.winters.count(winter => winter.picks.has(some(coat)))
+}
+
+// Whether any child could wear the coat in any winter, even if they wear another.
+pub fn fits_anyone(plan: Plan, coat: Size) -> Bool {
+  require coat < plan.coats.size
+  claim result == any year: Year {
+    any child in plan.children { can_wear(child, plan.coats[coat], year) }
+  }
+
+  wanted = plan.coats[coat]
+  prove every winter in plan.winters {
+    (any child in plan.children { can_wear(child, wanted, winter.year) })
+      == (wanted.first_winter <= winter.year
+        and any need in winter.needs { need is some(span) and span.is_within(wanted) })
+  } by {
+    needs_decide_who_fits(plan.children, wanted, winter)
+  }
+
+  // The plan has every winter in which it could be worn.
+  prove every year: Year {
+    if any child in plan.children { can_wear(child, wanted, year) } {
+      0 <= year - plan.first_year() < plan.winters.size
+        and plan.winters[year - plan.first_year()].year == year
+    }
+  }
+
+  plan.winters.any(
+    winter => wanted.first_winter <= winter.year
+      and winter.needs.any(need => need is some(span) and span.is_within(wanted))
+  )
 }
 
 pub fn wearer_count(plan: Plan, coat: Size) -> Int {

@@ -45,3 +45,17 @@ pub proof fn need_decides_the_fit(child: Child, coat: Coat, year: Year, need: Sp
       and coat.low <= span.low
       and span.high <= coat.high)
 }
+
+pub proof fn needs_decide_who_fits(children: [Child], coat: Coat, winter: Winter) {
+  require has_true_needs(children, winter)
+  claim (any child in children { can_wear(child, coat, winter.year) })
+    == (coat.first_winter <= winter.year
+      and any need in winter.needs { need is some(span) and span.is_within(coat) })
+
+  prove every at, need in winter.needs {
+    can_wear(children[at], coat, winter.year)
+      == (coat.first_winter <= winter.year and need is some(span) and span.is_within(coat))
+  } by {
+    need_decides_the_fit(children[at], coat, winter.year, need)
+  }
+}
