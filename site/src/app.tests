@@ -64,6 +64,18 @@ test "on a phone, the journeys open at this winter, and a mark's button is in re
   expect button.x + button.width < 345.0
 }
 
+fn on_paper(tab: BrowserTab) {
+  tab.resize(700, 1000)
+  tab.set_printing(true)
+}
+
+test "on paper, the journeys reach the last winter" {
+  tab = open_tab("/")
+  on_paper(tab)
+  last = tab.bounding_box("Visit winter 2036–37")
+  expect last.x + last.width < 700.0
+}
+
 test "whatever is pressed, the page doesn't break" {
   set_time_limit(120s)
   tab = open_tab("/")
