@@ -76,6 +76,13 @@ test "on paper, the journeys reach the last winter" {
   expect last.x + last.width < 700.0
 }
 
+test "paper can't be scrolled, so every drawing fits on it, even a big family's" {
+  set_time_limit(120s)
+  tab = if each(false, true) { open_big_family() } else { open_tab("/") }
+  on_paper(tab)
+  expect not tab.overflows_horizontally(css("html, main div, main section"))
+}
+
 test "whatever is pressed, the page doesn't break" {
   set_time_limit(120s)
   tab = open_tab("/")
