@@ -10,3 +10,4 @@ text { fill: var(--muted-foreground); font-size: 13px; text-anchor: middle }
 .key { display: flex; flex-wrap: wrap; gap: 0.25rem 1.25rem; margin: 0; padding: 0; list-style: none }
 .key li { display: flex; align-items: center; gap: 0.4rem; margin: 0; overflow-wrap: anywhere }
 .key span { flex: none; width: 0.75rem; height: 0.75rem; border-radius: 50% }
+@media print { .growth { min-width: 0 } }

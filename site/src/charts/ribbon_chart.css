@@ -34,3 +34,12 @@
 .ribbons path:hover { opacity: 1 }
 .ribbons .dimmed, .bead.dimmed { opacity: 0.14 }
 .legend { display: flex; flex-wrap: wrap; gap: 0.25rem; margin: 0; padding: 0; list-style: none }
+
+/* Paper can't be scrolled, so the columns narrow, and their labels turn to fit. */
+@media print {
+  .plot { flex: 1 1 0; grid-auto-columns: minmax(0, 1fr) }
+  .year { justify-self: center; padding-block: 0; padding-inline: 0.45rem; writing-mode: vertical-rl }
+  .cell { grid-template-columns: minmax(0, 1fr) }
+  .bead, .snowflake { max-width: 100%; grid-template-columns: minmax(0, 1fr); --coat-size: 100% }
+  .bead { width: 1.7rem }
+}

@@ -3,6 +3,7 @@
 /* A big family's house scrolls sideways before it gets too small to read. */
 svg { display: block; width: 100%; min-width: calc(var(--house-width) * 0.58); user-select: none }
 @media (max-width: 600px) { svg { min-width: calc(var(--house-width) * 0.31) } }
+@media print { svg { min-width: 0 } }
 
 .trails { fill: currentcolor; stroke: currentcolor; stroke-width: 1.2; opacity: 0.8; pointer-events: none; transition: opacity 0.3s }
 .trails.dimmed { opacity: 0.12 }
