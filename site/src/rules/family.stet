@@ -60,6 +60,18 @@ pub spec fn Family.has_profile(self, id: Int, profile: Profile) -> Bool {
   any child in @children { child.id == id and child.profile == profile }
 }
 
+spec fn Family.has_child(self, id: Int) -> Bool {
+  any child in @children { child.id == id }
+}
+
+spec fn Family.has_coat(self, id: Int) -> Bool {
+  any coat in @coats { coat.id == id }
+}
+
+spec fn Family.has_owner_of(self, coat: Coat) -> Bool {
+  if coat.owner is some(owner) { @has_child(owner) } else { true }
+}
+
 pub fn Family.apply(edit self, change: Change) {
   claim if fails { self == old self }
 
@@ -109,6 +121,23 @@ pub fn Family.apply(edit self, change: Change) {
   claim if change is :add_coat(coat) and succeeds {
     @coats.last() is some(added) and added == Coat { ..coat, id: added.id }
   }
+
+  // Any other edit is taken too, unless what it names has gone or a birthday would follow a mark.
+  claim match change {
+    :edit_child(id, profile) => succeeds == any child in old @children {
+      child.id == id and child.marks.all(mark => profile.born <= mark.date)
+    }
+    :add_coat(coat) => succeeds == (old self).has_owner_of(coat)
+    :edit_coat(coat) => succeeds == ((old self).has_coat(coat.id) and (old self).has_owner_of(coat))
+    :remove_child(id) => succeeds == (old self).has_child(id) and not @has_child(id)
+    :remove_coat(id) => succeeds == (old self).has_coat(id) and not @has_coat(id)
+    :set_unit(unit) => succeeds and @unit == unit
+    :add_child(_) | :add_mark(_, _) | :remove_mark(_, _) => true
+  }
+
+  // No cousin or coat appears unless it was entered.
+  claim @children.size <= (old @children).size + Int(change is :add_child(_))
+  claim @coats.size <= (old @coats).size + Int(change is :add_coat(_))
 
   if change is :add_coat(coat) | :edit_coat(coat) and coat.owner is some(owner) {
     if @child(owner) is none { fail Gone {} }

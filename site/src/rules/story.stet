@@ -34,6 +34,12 @@ pub fn place_of(plan: Plan, coat: Size, at: Size) -> Place {
 
 // Returns where a coat was in the winter before the one `at`.
 pub fn place_before(plan: Plan, coat: Size, at: Size) -> Place {
+  require coat < plan.coats.size and at < plan.winters.size
+  claim (result == :not_yet) == (plan.winters[at].year <= plan.coats[coat].first_winter)
+  claim every child in 0..plan.children.size {
+    (result == :worn(child)) == (at > 0 and plan.winters[at - 1].picks[child] == some(coat))
+  }
+
   if at > 0 { return place_of(plan, coat, at - 1) }
   if plan.coats[coat].first_winter < plan.first_year() { :attic } else { :not_yet }
 }
