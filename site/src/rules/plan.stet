@@ -73,6 +73,7 @@ fn plan_winters(children: [Child], coats: [Coat], first: Year, last: Year) -> Li
 
   var winters = List<Winter>()
   for year in first..last + 1 {
+    // A winter depends only on those before it, so adding one leaves them planned.
     invariant winters.size == year - first and are_planned(children, coats, first, winters)
 
     winters.push(Winter(children, coats, year, winters))

@@ -219,6 +219,7 @@ pub fn lack_of(plan: Plan, child: Size, at: Size) -> Lack? {
   prove every coat in plan.coats {
     can_wear(who, coat, year) == (coat.first_winter <= year and need.is_within(coat))
   } by {
+    // The need has every height of the winter, so its two ends settle it.
     need_decides_the_fit(who, coat, year, need)
   }
 

@@ -33,6 +33,7 @@ proof fn best_match_keeps_the_rules(
   prove every other: List<Pick> {
     if is_wearable(children, coats, winter.year, other) { clothed(other) <= clothed(winter.picks) }
   } by {
+    // It has the same bonds.
     fair_is_wearable(children, coats, earlier, winter.year, bonds, other)
   }
 }
@@ -51,11 +52,4 @@ pub proof fn needs_decide_who_fits(children: [Child], coat: Coat, winter: Winter
   claim (any child in children { can_wear(child, coat, winter.year) })
     == (coat.first_winter <= winter.year
       and any need in winter.needs { need is some(span) and span.is_within(coat) })
-
-  prove every at, need in winter.needs {
-    can_wear(children[at], coat, winter.year)
-      == (coat.first_winter <= winter.year and need is some(span) and span.is_within(coat))
-  } by {
-    need_decides_the_fit(children[at], coat, winter.year, need)
-  }
 }
