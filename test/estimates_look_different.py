@@ -1,14 +1,9 @@
 #!/usr/bin/env python3
 # A page test sees an element's class, but not what the style sheets make of it. So this opens the
 # built site in Chromium, and checks that estimates really are drawn differently from measurements.
-import functools
-import http.server
-import json
-import os
-import subprocess
 import sys
-import tempfile
-import threading
+
+from chromium import browser_and_site, run_in
 
 # Each has a name, a width, a color scheme and a medium.
 DEVICES = [
@@ -78,56 +73,9 @@ INSPECT = r"""async () => {
 }"""
 
 
-class QuietHandler(http.server.SimpleHTTPRequestHandler):
-    def log_message(self, *_):
-        pass
-
-
-class Chromium:
-    """It reads DevTools commands from file 3 and answers on file 4, as JSON that ends in a NUL."""
-
-    def __init__(self, profile):
-        program = os.environ.get("CHROME") or os.environ.get("CHROME_PATH") or "chromium"
-        command = [program, "--headless", "--remote-debugging-pipe", f"--user-data-dir={profile}"]
-        if os.environ.get("STET_NO_BROWSER_SANDBOX") == "1":
-            command.append("--no-sandbox")
-        self.process = subprocess.Popen(
-            ["sh", "-c", 'exec "$@" 3<&0 4>&1 </dev/null >/dev/null 2>&1', "sh", *command],
-            stdin=subprocess.PIPE,
-            stdout=subprocess.PIPE,
-        )
-        self.last_id = 0
-        self.unread = b""
-
-    def wait_for(self, is_wanted):
-        while True:
-            while b"\0" not in self.unread:
-                chunk = self.process.stdout.read1()
-                if not chunk:
-                    sys.exit("Chromium stopped, or the page never showed what was awaited.")
-                self.unread += chunk
-            text, self.unread = self.unread.split(b"\0", 1)
-            if is_wanted(message := json.loads(text)):
-                return message
-
-    def send(self, method, session=None, **params):
-        self.last_id += 1
-        command = {"id": self.last_id, "method": method, "params": params}
-        if session:
-            command["sessionId"] = session
-        self.process.stdin.write(json.dumps(command).encode() + b"\0")
-        self.process.stdin.flush()
-        reply = self.wait_for(lambda message: message.get("id") == self.last_id)
-        if "error" in reply or "exceptionDetails" in reply["result"]:
-            sys.exit(f"{method} failed: {reply}")
-        return reply["result"]
-
-
 def problems_on(device, browser, url):
     name, width, scheme, medium = device
-    target = browser.send("Target.createTarget", url="about:blank")["targetId"]
-    session = browser.send("Target.attachToTarget", targetId=target, flatten=True)["sessionId"]
-    send = functools.partial(browser.send, session=session)
+    send = browser.new_tab()
     size = {"width": width, "height": 800, "deviceScaleFactor": 1, "mobile": False}
     send("Emulation.setDeviceMetricsOverride", **size)
     features = [
@@ -135,28 +83,13 @@ def problems_on(device, browser, url):
         {"name": "prefers-reduced-motion", "value": "reduce"},
     ]
     send("Emulation.setEmulatedMedia", media=medium, features=features)
-    send("Page.enable")
-    send("Page.navigate", url=url)
-    browser.wait_for(lambda message: message.get("method") == "Page.loadEventFired")
-    found = send("Runtime.evaluate", expression=f"({INSPECT})()", awaitPromise=True, returnByValue=True)
-    return [f"On {name}, {problem}." for problem in found["result"]["value"]]
+    browser.visit(send, url)
+    return [f"On {name}, {problem}." for problem in run_in(send, INSPECT)]
 
 
 def main():
-    handler = functools.partial(QuietHandler, directory=os.environ["SITE"])
-    server = http.server.ThreadingHTTPServer(("127.0.0.1", 0), handler)
-    threading.Thread(target=server.serve_forever, daemon=True).start()
-    url = f"http://127.0.0.1:{server.server_port}/"
-    with tempfile.TemporaryDirectory(ignore_cleanup_errors=True) as profile:
-        browser = Chromium(profile)
-        deadline = threading.Timer(180, browser.process.terminate)
-        deadline.start()
-        try:
-            problems = [found for device in DEVICES for found in problems_on(device, browser, url)]
-        finally:
-            deadline.cancel()
-            browser.process.terminate()
-            browser.process.wait()
+    with browser_and_site() as (browser, url):
+        problems = [found for device in DEVICES for found in problems_on(device, browser, url)]
 
     if problems:
         sys.exit("\n".join(problems))
