@@ -2,6 +2,7 @@
 # Sixty cousins who compete for 40 coats have to open, and take a change, within three seconds.
 import datetime
 import json
+import random
 import sys
 
 from chromium import browser_and_site, run_in
@@ -47,8 +48,30 @@ def family(make_cousin, make_coat):
     }
 
 
+def drawn_family(seed, years_of_births, years_of_coats):
+    rng = random.Random(seed)
+
+    def drawn_cousin(at):
+        days = rng.randrange(365 * years_of_births)
+        mark = {"date": "2026-06-01", "height": (rng.randint(108, 128) - days // 55) * 10_000}
+        return cousin(at, days, rng.choice(["girl", "boy", "either"]), [mark])
+
+    def drawn_coat(at):
+        low, first_winter = rng.randint(50, 120), 2020 + rng.randrange(years_of_coats)
+        owner = rng.choice([None, rng.randint(1, COUSINS)])
+        return coat(at, low, low + rng.randint(15, 100), first_winter, owner)
+
+    return family(drawn_cousin, drawn_coat)
+
+
 FAMILIES = {
     "coats that are alike": family(lambda at: cousin(at, at), lambda at: coat(at, 100, 150)),
+    "coats that always fit": family(lambda at: cousin(at, 0), lambda at: coat(at, 25, 230, owner=at // 2 + 1)),
+    "one range inside another": family(lambda at: cousin(at, 20 * at), lambda at: coat(at, 100 - at, 130 + at)),
+    "ranges that go up in steps": family(lambda at: cousin(at, 9 * at), lambda at: coat(at, 70 + at, 130 + at)),
+    "mixed coats and similar ages": drawn_family(1, years_of_births=1, years_of_coats=1),
+    "mixed coats that keep coming": drawn_family(2, years_of_births=2, years_of_coats=10),
+    "mixed coats and mixed ages": drawn_family(3, years_of_births=6, years_of_coats=4),
 }
 
 
@@ -58,7 +81,7 @@ def seconds_worked(send):
     return next(metric["value"] for metric in metrics if metric["name"] == "ThreadTime")
 
 
-def check(name, browser, url):
+def longest_wait(name, browser, url):
     send = browser.new_tab()
     browser.visit(send, url + "icon.svg")
     saved = json.dumps(json.dumps(FAMILIES[name]))
@@ -74,14 +97,15 @@ def check(name, browser, url):
     to_change = seconds_worked(send) - to_open
     send("Page.close")
     print(f"With {name}, it opened in {to_open:.1f} s and took a change in {to_change:.1f} s.", flush=True)
-    if max(to_open, to_change) > MOST_SECONDS:
-        sys.exit(f"That's over {MOST_SECONDS} s.")
+    return max(to_open, to_change)
 
 
 def main():
     with browser_and_site() as (browser, url):
-        for name in FAMILIES:
-            check(name, browser, url)
+        longest = max(longest_wait(name, browser, url) for name in FAMILIES)
+
+    if longest > MOST_SECONDS:
+        sys.exit(f"The page was frozen for over {MOST_SECONDS} s.")
 
 
 main()
