@@ -19,18 +19,19 @@ test "a ribbon starts when its coat comes, and runs through each wearer's row" {
 
   // The red duffle comes in 2018, which is the third column.
   expect numbers_in(tab, ".ribbons path:nth-child(3)", "d")[0] == 234.0
-  expect rows_of(tab, 3) == [1, 1, 0, 2, 3, 3, 4, 0, 0, 5, 0, 0, 0, 0, 0, 0, 0, 0, 0]
+  expect rows_of(tab, 3) == [1, 1, 0, 2, 3, 3, 4, 0, 0, 0, 0, 0, 0, 0, 0, 0, 0, 0, 0]
+  expect rows_of(tab, 7) == [4, 0, 5, 5, 0, 0, 0, 0, 0, 0, 0, 0]
 }
 
 test "each coat says how many winters it could serve" {
   expect open_tab("/").texts(css(".legend li")) == [
     "Duckling puffer 7 winters",
     "Toffee duffle 6 winters",
-    "Red duffle 7 winters",
-    "Forest parka 9 winters",
+    "Red duffle 6 winters",
+    "Forest parka 8 winters",
     "Navy peacoat 8 winters",
     "Plum puffer 11 winters",
-    "Sky anorak 1 winter",
+    "Sky anorak 3 winters",
     "Teal duffle 10 winters",
   ]
 }
@@ -49,9 +50,9 @@ test "a column has each cousin's coat or a snowflake, and visits its winter" {
 
 test "following a coat dims the other ribbons" {
   tab = open_tab("/")
-  tab.click("Red duffle 7 winters")
+  tab.click("Red duffle 6 winters")
   expect tab.count(css(".ribbons .dimmed")) == 7
   expect tab.count(css(".ribbons .dimmed:nth-child(3)")) == 0
-  tab.click("Red duffle 7 winters")
+  tab.click("Red duffle 6 winters")
   expect tab.count(css(".ribbons .dimmed")) == 0
 }

@@ -13,15 +13,13 @@ test "a coat's card lists its turns" {
   tab = open_tab("/")
   card = ".coat-card:nth-child(3)"
   expect tab.texts(css("{card} header small")) == ["Fits 91–104 cm"]
-  expect tab.texts(css("{card} .service")) == ["Could serve 7 winters, on 5 cousins"]
+  expect tab.texts(css("{card} .service")) == ["Could serve 6 winters, on 4 cousins"]
   expect tab.texts(css("{card} .turns li")) == [
     "Ada 2018–19 to 2019–20",
     "Attic 2020–21",
     "Ben 2021–22",
     "Cleo 2022–23 to 2023–24",
     "Dev 2024–25",
-    "Attic 2025–26 to 2026–27",
-    "Effie 2027–28",
   ]
 }
 

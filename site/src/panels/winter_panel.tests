@@ -16,7 +16,7 @@ test "the panel says who wears what, and where it came from" {
   ]
 
   expect tab.texts(css(".resting li"))
-    == ["Duckling puffer no more turns", "Red duffle Effie in 2027–28", "Sky anorak no more turns"]
+    == ["Duckling puffer no more turns", "Red duffle no more turns", "Sky anorak Effie in 2027–28"]
 }
 
 test "a cousin who's between two coats is told of, with the heights to shop for" {

@@ -67,16 +67,15 @@ pub fn match_coats(bonds: [List<Bond>], coats: Size) -> List<Pick> {
   picks
 }
 
-// Each aim is worth more than all the children could gain from the lesser ones together, and the
-// least is worth more than the auction can miss by.
+// Each aim is worth more than all the children could gain from the lesser ones together.
 fn worth_of(bond: Bond, children: Size) -> Int {
   claim result == exact_worth(bond, children + 1)
 
   step = Int(children) + 1
   match bond {
     :unfit => 0
-    :fits => step * step * step
-    :own => step * step * step + step * step
-    :gift => step * step * step + step * step + step
+    :fits => step * step
+    :own => step * step + step
+    :gift => step * step + step + 1
   }
 }

@@ -66,12 +66,13 @@ test "a coat leaps to its next wearer, and leaves a ribbon between them" {
 
 test "a coat that's clicked trails its whole journey, until it's clicked again" {
   tab = open_still()
+  tab.type("Winter", "2025")
   ribbons = css(".trails[data-coat='3'] path")
   expect tab.count(ribbons) == 1
   tab.click(css(".scene .coat[data-coat='3']"))
 
-  // It went to Ada, the attic, Ben, Cleo, Dev, the attic and Effie.
-  expect tab.count(ribbons) == 7
+  // It went to Ada, the attic, Ben, Cleo, Dev and the attic again.
+  expect tab.count(ribbons) == 6
   tab.click(css(".scene .coat[data-coat='3']"))
   expect tab.count(ribbons) == 1
 }

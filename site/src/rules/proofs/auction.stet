@@ -1,5 +1,5 @@
 // Why the auction ends on the best sharing. What a sharing is worth is what its bidders gain plus
-// what they pay. No bidder could gain more than one by switching, and no sharing could pay more,
+// what they pay. No bidder could gain by switching, and no sharing could pay more,
 // since every lot that has a price is already sold.
 part of auction
 
@@ -9,12 +9,12 @@ spec fn only_sold_lots_cost(prices: [Int], picks: [Pick]) -> Bool {
   }
 }
 
-// The bidder hasn't overpaid, and no other lot is a better bargain by more than one.
+// The bidder hasn't overpaid, and no other lot is a better bargain.
 spec fn is_content(worth: [Int], prices: [Int], held: Int) -> Bool {
   worth.size == prices.size
     and 0 <= held < prices.size
-    and 0 < prices[held] <= worth[held]
-    and every lot in 0..prices.size { worth[lot] - prices[lot] <= worth[held] - prices[held] + 1 }
+    and 0 <= prices[held] <= worth[held]
+    and every lot in 0..prices.size { worth[lot] - prices[lot] <= worth[held] - prices[held] }
 }
 
 spec fn paid(prices: [Int], picks: [Pick]) -> Int { picks.sum(pick => amount_for(prices, pick)) }
@@ -47,12 +47,12 @@ proof fn nothing_does_better(worth: [List<Int>], prices: [Int], picks: [Pick], o
     }
   }
 
-  claim total_worth(worth, other) <= total_worth(worth, picks) + worth.size
+  claim total_worth(worth, other) <= total_worth(worth, picks)
 
   pays_each_price_once(prices, picks)
   pays_each_price_once(prices, other)
   prove every n in 0..=worth.size {
     total_worth(worth[..n], other[..n]) - paid(prices, other[..n])
-      <= total_worth(worth[..n], picks[..n]) - paid(prices, picks[..n]) + n
+      <= total_worth(worth[..n], picks[..n]) - paid(prices, picks[..n])
   }
 }

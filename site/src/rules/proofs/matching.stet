@@ -3,7 +3,7 @@
 part of matching
 
 spec fn score(step: Int, clothed_count: Int, kept_count: Int, gift_count: Int) -> Int {
-  step * step * step * clothed_count + step * step * kept_count + step * gift_count
+  step * step * clothed_count + step * kept_count + gift_count
 }
 
 spec fn exact_worth(bond: Bond, step: Int) -> Int {
@@ -37,7 +37,7 @@ proof fn worth_ranks_matchings(bonds: [List<Bond>], coats: Int, worth: [List<Int
   require is_worth_table(bonds, coats, worth), is_fair(bonds, coats, picks)
   require every other: List<Pick> {
     if is_sharing(other, worth.size, coats) {
-      auction.total_worth(worth, other) <= auction.total_worth(worth, picks) + worth.size
+      auction.total_worth(worth, other) <= auction.total_worth(worth, picks)
     }
   }
 
