@@ -33,6 +33,11 @@ pub fn problem_in(tab: BrowserTab) -> Text { tab.texts(css("dialog [role=alert]"
 
 pub fn cousin_names(tab: BrowserTab) -> List<Text> { tab.texts(css(".cousin-card h3")) }
 
+// The lines on a coat's card. The first coat is number 1.
+pub fn turns_on(tab: BrowserTab, card: Int) -> List<Text> {
+  tab.texts(css(".coat-card:nth-child({card}) .turns li"))
+}
+
 // What the card of a coat that's never worn should say, going by the model.
 pub fn unworn_line(children: [Child], unworn: Coat) -> Text {
   for year in 2000..2050 {

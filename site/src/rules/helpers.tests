@@ -31,3 +31,20 @@ pub fn family_of(children: [Child], coats: [Coat]) -> Family {
   for each_coat in coats { family.apply(:add_coat(each_coat)) }
   family
 }
+
+fn named_girl(name: Str, born: Str, height: Int) -> Child {
+  var child = girl(born, [mark("2026-06-01", height)])
+  child.set_profile(Profile { ..child.profile, name })
+  child
+}
+
+// All three of these cousins fit both of these coats in 2026–27.
+pub fn ivy(name: Str = "Ivy") -> Child { named_girl(name, "2019-06-01", 120) }
+
+pub fn jo() -> Child { named_girl("Jo", "2019-09-01", 119) }
+
+pub fn kit() -> Child { named_girl("Kit", "2020-01-01", 118) }
+
+pub fn duffle(owner: Int? = none) -> Coat { Coat { ..coat(115, 130, 2026), name: "Red duffle", owner } }
+
+pub fn parka() -> Coat { Coat { ..coat(118, 136, 2026), name: "Navy parka" } }

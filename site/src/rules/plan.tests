@@ -3,7 +3,7 @@ import ./child { Mark }
 import ./length { Height }
 import ./drawn { drawn_family }
 import ./model { Choices, Outfits }
-import ./helpers { coat, family_of, girl, mark }
+import ./helpers { coat, day, family_of, girl, mark }
 
 // She's typical: 85.7 cm at New Year 2022, and then 95.1, 102.7, 109.4 and 115.1.
 fn ada() -> Child { girl("2020-01-01") }
@@ -62,6 +62,17 @@ test "with nobody in it, a plan still has this winter" {
 test "the earliest and the latest birthdays can be planned together" {
   plan = Plan(family_of([girl("1900-01-01"), girl("2200-12-31")], [coat(25, 230, 1899)]), 2026)
   expect (plan.first_year(), plan.last_year()) == (1899, 2218)
+}
+
+test "forty coats that are alike go in order to the eldest of sixty" {
+  born = day("2020-01-01").day_number()
+  girls = List.filled_by(60, at => girl("{Date.from_day_number(born + at)}"))
+  plan = Plan(family_of(girls, List.filled(40, coat(100, 150, 2020))), 2027)
+  for winter in plan.winters {
+    for child, pick in winter.picks {
+      expect pick == if child < 40 and 2023 <= winter.year <= 2030 { some(child) } else { none }
+    }
+  }
 }
 
 type Days = Int where 0 <= it <= 8000
