@@ -35,7 +35,7 @@ fn outfits_in(winters: [Shown], family: Family, year: Int) -> Outfits {
   winters.first_where(winter => winter.year == year)?.outfits else family.children.map(_ => none)
 }
 
-// Each coat fits its one wearer, and no other way clothes more children or favors more owners.
+// Each winter has the one sharing that the rules give.
 fn expect_best_matchings(family: Family, winters: [Shown]) {
   first = winters[0].year
   expect winters.map(winter => winter.year) == List.filled_by(winters.size, at => first + at)
@@ -46,8 +46,7 @@ fn expect_best_matchings(family: Family, winters: [Shown]) {
   for year in 2000..2050 {
     choices = Choices(family.children, family.coats, year, earlier)
     earlier.push(outfits_in(winters, family, year))
-    expect (year, choices.merit_of(outfits_in(winters, family, year)))
-      == (year, choices.best_merit())
+    expect (year, outfits_in(winters, family, year)) == (year, choices.outcome())
   }
 }
 

@@ -38,6 +38,20 @@ pub fn drawn_family(seed: u32) -> Family {
   family
 }
 
+// Its five cousins and four coats come from so few birthdays and ranges that most winters have
+// ties.
+pub fn crowded_family(seed: u32) -> Family {
+  var rng = random.new(seed)
+  birthdays = ["2019-06-01", "2019-06-01", "2019-09-01", "2020-06-01", "2025-01-01"]
+  children = List.filled_by(5, _ => helpers.girl(birthdays[rng.below(5)]))
+  coats = List.filled_by(4, _ => {
+    owner = if rng.below(2) == 0 { none } else { some(1 + rng.below(5)) }
+    helpers.coat(95 + 10 * rng.below(3), 120 + 10 * rng.below(3), 2022 + rng.below(5), owner: owner)
+  })
+
+  family_of(children, coats)
+}
+
 fn drawn_date(edit rng: Rng, year: Int) -> Date {
   (month, day) = if rng.below(2) == 0 {
     edges[rng.below(edges.size)]

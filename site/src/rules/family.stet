@@ -44,6 +44,13 @@ pub fn Family.child(self, id: Int) -> Child? { @children.first_where(child => ch
 
 pub fn Family.eldest_first(self) -> List<Child> { @children.sorted_by(child => child.birth_day()) }
 
+pub spec fn Family.is_elder(self, a: Child, b: Child) -> Bool {
+  if a.birth_day() != b.birth_day() { return a.birth_day() < b.birth_day() }
+  any later in 0..@children.size {
+    any earlier in 0..later { @children[earlier] == a and @children[later] == b }
+  }
+}
+
 pub spec fn Family.has_mark(self, id: Int, mark: Mark) -> Bool {
   any child in @children { child.id == id and child.marks.has(mark) }
 }

@@ -45,6 +45,8 @@ pub fn jo() -> Child { named_girl("Jo", "2019-09-01", 119) }
 
 pub fn kit() -> Child { named_girl("Kit", "2020-01-01", 118) }
 
-pub fn duffle(owner: Int? = none) -> Coat { Coat { ..coat(115, 130, 2026), name: "Red duffle", owner } }
+pub fn duffle(owner: Int? = none) -> Coat {
+  Coat { ..coat(115, 130, 2026), name: "Red duffle", owner }
+}
 
 pub fn parka() -> Coat { Coat { ..coat(118, 136, 2026), name: "Navy parka" } }

@@ -1,5 +1,5 @@
 // Who wears which coat in one winter. Children and coats are known here by their positions.
-import ./auction { Pick, is_sharing }
+import ./auction { Pick, amount_for, is_sharing }
 
 part proofs/matching
 
@@ -44,6 +44,41 @@ spec fn is_no_better(bonds: [List<Bond>], other: [Pick], picks: [Pick]) -> Bool 
 pub spec fn is_best(bonds: [List<Bond>], coats: Int, picks: [Pick]) -> Bool {
   is_fair(bonds, coats, picks) and every other: List<Pick> {
     if is_fair(bonds, coats, other) { is_no_better(bonds, other, picks) }
+  }
+}
+
+// Any coat is better than none. The best is the one whose range goes highest, and of equals, the
+// first. `highs` has the top of each coat's range.
+spec fn is_preferred(highs: [Int], pick: Pick, other: Pick) -> Bool {
+  coat = pick else return false
+  other_coat = other else return true
+  (high, other_high) = (amount_for(highs, pick), amount_for(highs, other))
+  high > other_high or high == other_high and coat < other_coat
+}
+
+// No best sharing that leaves the earlier children as they are has a coat that this one prefers.
+spec fn has_chosen(bonds: [List<Bond>], highs: [Int], picks: [Pick], child: Int) -> Bool {
+  require 0 <= child < picks.size == bonds.size
+
+  every other: List<Pick> {
+    if is_best(bonds, highs.size, other) and other[..child] == picks[..child] {
+      not is_preferred(highs, other[child], picks[child])
+    }
+  }
+}
+
+pub spec fn is_chosen_in_turn(bonds: [List<Bond>], highs: [Int], picks: [Pick]) -> Bool {
+  is_best(bonds, highs.size, picks)
+    and every child in 0..picks.size { has_chosen(bonds, highs, picks, child) }
+}
+
+// The rule leaves no tie for the code to break.
+pub proof fn only_one_is_chosen(bonds: [List<Bond>], highs: [Int], a: List<Pick>, b: List<Pick>) {
+  require is_chosen_in_turn(bonds, highs, a), is_chosen_in_turn(bonds, highs, b)
+  claim a == b
+
+  prove every child in 0..a.size { a[..child] == b[..child] and a[child] == b[child] } by {
+    prove has_chosen(bonds, highs, a, child) and has_chosen(bonds, highs, b, child)
   }
 }
 

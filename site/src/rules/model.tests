@@ -33,8 +33,11 @@ pub fn fits(child: Child, coat: Coat, year: Int) -> Bool {
   year >= coat.first_winter and coat.low <= low and high <= coat.high
 }
 
+fn positions(count: Size) -> List<Size> { List.filled_by(count, at => Size(at)) }
+
 // One winter's choices. `merits` says what each coat achieves on each child, if it fits them.
-pub data Choices { merits: List<List<Merit?>> }
+// The other two list the children and the coats by their positions in the order they were added.
+pub data Choices { merits: List<List<Merit?>>, eldest_first: List<Size>, largest_first: List<Size> }
 
 // `earlier` has what was worn in each winter up to the last.
 pub fn Choices.new(children: [Child], coats: [Coat], year: Int, earlier: [Outfits]) -> Choices {
@@ -53,11 +56,13 @@ pub fn Choices.new(children: [Child], coats: [Coat], year: Int, earlier: [Outfit
 
       some((1, Int(is_owner), Int(is_owner and is_new)))
     })),
+    eldest_first: positions(children.size).sorted_by(at => (children[at].profile.born, at)),
+    largest_first: positions(coats.size).sorted_by(at => (-coats[at].high, at)),
   }
 }
 
 // Returns none if a coat is on two children, or on one that it doesn't fit.
-pub fn Choices.merit_of(self, outfits: [Size?]) -> Merit? {
+fn Choices.merit_of(self, outfits: [Size?]) -> Merit? {
   var total = (0, 0, 0)
   for child, outfit in outfits {
     coat = outfit else continue
@@ -69,8 +74,8 @@ pub fn Choices.merit_of(self, outfits: [Size?]) -> Merit? {
   total
 }
 
-// Tries every way to dress the children.
-pub fn Choices.best_merit(self) -> Merit? {
+// Tries every way to dress the children, and lets each in turn choose among the best that remain.
+pub fn Choices.outcome(self) -> Outfits {
   var ways: List<Outfits> = [[]]
   for row in @merits {
     options = List.filled_by(row.size + 1, at => if at < row.size { some(Size(at)) } else { none })
@@ -79,5 +84,13 @@ pub fn Choices.best_merit(self) -> Merit? {
       .filter(way => @merit_of(way) is not none)
   }
 
-  ways.filter_map(way => @merit_of(way)).max()
+  best = ways.filter_map(way => @merit_of(way)).max()
+  ways.retain(way => @merit_of(way) == best)
+  for child in @eldest_first {
+    coat = @largest_first.first_where(coat => ways.any(way => way[child] == coat)) else continue
+    ways.retain(way => way[child] == coat)
+  }
+
+  expect ways.size == 1
+  ways[0]
 }

@@ -3,7 +3,10 @@ import ./child { Child }
 import ./coat { Coat }
 import ./family { Family }
 import ./season { Year }
-import ./winter { Winter, clothes_the_most, favors_owners, has_true_needs, is_idle, wastes_no_coat }
+import ./winter {
+  Winter, breaks_ties_in_turn, clothes_the_most, favors_owners, has_true_needs, is_idle,
+  wastes_no_coat,
+}
 
 part proofs/plan
 
@@ -28,12 +31,18 @@ spec fn are_planned(children: [Child], coats: [Coat], first: Int, winters: [Wint
       and wastes_no_coat(children, coats, winter)
       and clothes_the_most(children, coats, winter.year, winter.picks)
       and favors_owners(children, coats, winters[..at], winter)
+      and breaks_ties_in_turn(children, coats, winters[..at], winter)
   }
 }
 
 pub fn Plan.new(family: Family, this_winter: Year) -> Plan {
   claim terminates
   claim is_permutation(result.children, family.children) and result.coats == family.coats
+
+  // The eldest chooses first, and of two who were born on one day, the one who was added first.
+  claim every later, younger in result.children {
+    every elder in result.children[..later] { family.is_elder(elder, younger) }
+  }
 
   // It has this winter, and each that anyone needs a coat in until three winters from now.
   claim result.first_year() <= this_winter <= result.last_year()

@@ -1,7 +1,8 @@
 import time { Date }
 import ./child { Mark }
 import ./length { Height }
-import ./drawn { drawn_family }
+import ./drawn { crowded_family, drawn_family }
+import ./family { Change }
 import ./model { Choices, Outfits }
 import ./helpers { coat, day, family_of, girl, mark }
 
@@ -114,15 +115,67 @@ test "any family can be planned, and no coat is worn at a measured height that i
   }
 }
 
+// Returns each child's coat, in the order that the family has them.
+fn outfits_in(plan: Plan, family: Family, year: Int) -> Outfits {
+  family.children.map(child => {
+    winter = try plan.winters.first_where(winter => winter.year == year)
+    winter.picks[plan.children.find(child) else panic("a child is missing")]
+  })
+}
+
 // A claim can be wrong, and doesn't reach the JavaScript. This can check both, with `--js`.
-test "a plan does as well as trying every way, in every winter" (seed: u32) {
-  plan = Plan(drawn_family(seed), 2027)
-  nothing: Outfits = plan.children.map(_ => none)
+test "a plan has the sharing that trying every way gives, in every winter" (
+  seed: u32,
+  is_crowded: Bool,
+) {
+  family = if is_crowded { crowded_family(seed) } else { drawn_family(seed) }
+  plan = Plan(family, 2027)
   var earlier = List<Outfits>()
   for year in 2004..2046 {
-    choices = Choices(plan.children, plan.coats, year, earlier)
-    worn = plan.winters.first_where(winter => winter.year == year)?.picks else nothing
-    expect (year, choices.merit_of(worn)) == (year, choices.best_merit())
+    worn = outfits_in(plan, family, year)
+    expect (year, worn) == (year, Choices(family.children, family.coats, year, earlier).outcome())
     earlier.push(worn)
   }
+}
+
+test "a cousin or a coat changes nobody's coat before the first winter that they could" (
+  seed: u32,
+) {
+  family = crowded_family(seed)
+  for child in family.children {
+    expect_same_until(
+      family,
+      :remove_child(child.id),
+      year => family.coats.any(it => model.fits(child, it, year)),
+    )
+  }
+
+  for each_coat in family.coats {
+    expect_same_until(
+      family,
+      :remove_coat(each_coat.id),
+      year => family.children.any(it => model.fits(it, each_coat, year)),
+    )
+  }
+}
+
+fn expect_same_until(family: Family, removal: Change, could_matter: fn(Int) -> Bool) {
+  var smaller = copy family
+  smaller.apply(removal)
+  (plan, smaller_plan) = (Plan(family, 2027), Plan(smaller, 2027))
+  for year in 2018..2046 {
+    if could_matter(year) { return }
+    expect (year, ids_worn(plan, year)) == (year, ids_worn(smaller_plan, year))
+  }
+}
+
+// Returns the ids of each wearer and their coat.
+fn ids_worn(plan: Plan, year: Int) -> List<(Int, Int)> {
+  winter = plan.winters.first_where(winter => winter.year == year) else return []
+  var pairs = List<(Int, Int)>()
+  for child, pick in winter.picks {
+    if pick is some(at) { pairs.push((plan.children[child].id, plan.coats[at].id)) }
+  }
+
+  pairs
 }

@@ -79,6 +79,21 @@ pub spec fn favors_owners(
   }
 }
 
+// Among the best sharings, the children choose in the order that they're listed.
+pub spec fn breaks_ties_in_turn(
+  children: [Child],
+  coats: [Coat],
+  earlier: [Winter],
+  winter: Winter,
+) -> Bool {
+  opaque
+
+  any bonds: List<List<Bond>> {
+    are_true_bonds(children, coats, earlier, winter.year, bonds)
+      and matching.is_chosen_in_turn(bonds, coats.map(coat => Int(coat.high)), winter.picks)
+  }
+}
+
 spec fn are_true_bonds(
   children: [Child],
   coats: [Coat],
@@ -131,6 +146,7 @@ pub fn Winter.new(children: [Child], coats: [Coat], year: Year, earlier: [Winter
   claim result.year == year
   claim clothes_the_most(children, coats, year, result.picks)
   claim favors_owners(children, coats, earlier, result)
+  claim breaks_ties_in_turn(children, coats, earlier, result)
   claim has_true_needs(children, result)
   claim wastes_no_coat(children, coats, result)
 
