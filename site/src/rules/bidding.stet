@@ -10,6 +10,10 @@ part of auction
 // and the bidder's is what they gain.
 data Side { partners: List<Pick>, shares: List<Int> }
 
+fn Side.new(size: Size) -> Side {
+  Side { partners: List.filled(size, none), shares: List.filled(size, 0) }
+}
+
 // `depths` has 1 for the bidder who started it, more for each later rival, and 0 for anyone else.
 // `keenest` has the rival who's next in line for each lot, and `poorest` is the one who gains
 // least.

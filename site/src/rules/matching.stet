@@ -1,5 +1,5 @@
 // Who wears which coat in one winter. Children and coats are known here by their positions.
-import ./auction { Pick, amount_for, is_sharing }
+import ./auction { Auction, Pick, amount_for, is_sharing }
 
 part proofs/matching
 
@@ -96,7 +96,7 @@ pub fn match_coats(bonds: [List<Bond>], coats: Size) -> List<Pick> {
   }
 
   worth = bonds.map(row => row.map(bond => worth_of(bond, bonds.size)))
-  picks = auction.hold(worth, coats)
+  picks = Auction(worth, coats).picks()
   proof worth_ranks_matchings(bonds, coats, worth, picks)
   proof leaves_no_coat_idle(bonds, coats, picks)
   picks

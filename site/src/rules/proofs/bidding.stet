@@ -48,6 +48,21 @@ spec fn is_stable(worth: [List<Int>], bidders: Side, lots: Side) -> Bool {
     }
 }
 
+spec fn is_transposed(rows: [List<Int>], columns: [List<Int>]) -> Bool {
+  (every row in rows { row.size == columns.size })
+    and (every column in columns { column.size == rows.size })
+    and every i in 0..rows.size {
+      every j in 0..columns.size { rows[i][j] == columns[j][i] }
+    }
+}
+
+proof fn sides_can_swap(rows: [List<Int>], columns: [List<Int>], bidders: Side, lots: Side) {
+  require is_stable(rows, bidders, lots),
+    is_transposed(rows, columns),
+    columns.size == lots.shares.size
+  claim is_stable(columns, lots, bidders)
+}
+
 spec fn Rivals.is_within(self, bidders: Int, lots: Int) -> Bool {
   @depths.size == bidders
     and @keenest.size == lots
