@@ -35,7 +35,12 @@ test "clothing both comes before the elder's choice" {
 
 test "the twin who was added first has the coat that was added first" {
   children = [ivy(name: "Bea"), ivy(name: "Ann"), baby()][..each(2, 3)]
-  expect turns_on(open_with(family_of(children, [duffle()])), 1) == ["Bea 2026–27"]
+  var red: List<Text> = ["Bea 2026–27"]
+  if children.size == 3 {
+    red += ["Attic 2027–28 to 2031–32", "Max 2032–33 to 2034–35"]
+  }
+
+  expect turns_on(open_with(family_of(children, [duffle()])), 1) == red
   tab = open_with(family_of(children, [duffle(), Coat { ..duffle(), name: "Green duffle" }]))
-  expect (turns_on(tab, 1), turns_on(tab, 2)) == (["Bea 2026–27"], ["Ann 2026–27"])
+  expect (turns_on(tab, 1), turns_on(tab, 2)) == (red, ["Ann 2026–27"])
 }

@@ -1,5 +1,6 @@
 // Who wears which coat in one winter. Children and coats are known here by their positions.
-import ./auction { Auction, Pick, amount_for, is_sharing }
+import ./auction { Pick, amount_for, is_sharing }
+import ./choosing { choose_in_turn, has_favorite, is_useful, is_worth_most }
 
 part proofs/matching
 
@@ -82,11 +83,13 @@ pub proof fn only_one_is_chosen(bonds: [List<Bond>], highs: [Int], a: List<Pick>
   }
 }
 
-// Returns each child's coat. `bonds` has a row for each child, and a column for each coat.
-pub fn match_coats(bonds: [List<Bond>], coats: Size) -> List<Pick> {
-  proved require every row in bonds { row.size == coats }
+// Returns each child's coat. `bonds` has a row for each child, in the order that they choose, and a
+// column for each coat.
+pub fn match_coats(bonds: [List<Bond>], highs: [Int]) -> List<Pick> {
+  proved require every row in bonds { row.size == highs.size }
   claim terminates
-  claim is_best(bonds, coats, result)
+  claim is_best(bonds, highs.size, result)
+  claim is_chosen_in_turn(bonds, highs, result)
 
   // No child goes cold while a coat that would fit them hangs in the attic.
   claim every child, pick in result {
@@ -96,10 +99,26 @@ pub fn match_coats(bonds: [List<Bond>], coats: Size) -> List<Pick> {
   }
 
   worth = bonds.map(row => row.map(bond => worth_of(bond, bonds.size)))
-  picks = Auction(worth, coats).picks()
-  proof worth_ranks_matchings(bonds, coats, worth, picks)
-  proof leaves_no_coat_idle(bonds, coats, picks)
+  likings = likings_of(highs)
+  picks = choose_in_turn(worth, likings)
+  proof worth_ranks_matchings(bonds, highs.size, worth, picks)
+  proof favorites_are_chosen(bonds, highs, worth, likings, picks)
+  proof leaves_no_coat_idle(bonds, highs.size, picks)
   picks
+}
+
+// A coat's liking is the number of coats that it's at least as good as.
+fn likings_of(highs: [Int]) -> List<Int> {
+  claim are_likings(highs, result)
+
+  List.filled_by(highs.size, coat => {
+    var liking = 0
+    for other, high in highs {
+      if high < highs[coat] or high == highs[coat] and other >= coat { liking += 1 }
+    }
+
+    liking
+  })
 }
 
 // Each aim is worth more than all the children could gain from the lesser ones together.

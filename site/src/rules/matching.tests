@@ -1,13 +1,15 @@
-test "a coat stays with its owner" { expect match_coats([[:fits], [:own]], 1) == [none, some(0)] }
+test "a coat stays with its owner" {
+  expect match_coats([[:fits], [:own]], [100]) == [none, some(0)]
+}
 
 test "every owner moves up a coat if that clothes one more child" {
   bonds: List<List<Bond>> = [[:fits, :unfit, :unfit], [:own, :fits, :unfit], [:unfit, :gift, :fits]]
-  expect match_coats(bonds, 3) == [some(0), some(1), some(2)]
+  expect match_coats(bonds, [100; 3]) == [some(0), some(1), some(2)]
 }
 
 test "a child who's given a new coat hands on the old one" {
-  expect match_coats([[:fits, :fits], [:own, :gift]], 2) == [some(0), some(1)]
-  expect match_coats([[:fits, :fits], [:gift, :own]], 2) == [some(1), some(0)]
+  expect match_coats([[:fits, :fits], [:own, :gift]], [100; 2]) == [some(0), some(1)]
+  expect match_coats([[:fits, :fits], [:gift, :own]], [100; 2]) == [some(1), some(0)]
 }
 
 // Tries every way to dress the children, and returns the best count of children clothed and of
@@ -28,10 +30,10 @@ fn best_by_trying(bonds: [List<Bond>], taken: Set<Size>) -> (Int, Int) {
 }
 
 // A none is one more way to draw a coat that doesn't fit, so that the children have to compete.
-test "no way of dressing them does better" (drawn: [[Bond?; 4]; 5]) {
+test "no way of dressing them does better" (drawn: [[Bond?; 4]; 5], highs: [Int; 4]) {
   bonds = drawn.map(row => row.map(bond => bond else :unfit))
   var worn = Set<Size>(), kept_count = 0
-  for child, pick in match_coats(bonds, 4) {
+  for child, pick in match_coats(bonds, highs) {
     coat = pick else continue
     expect not worn.has(coat) and bonds[child][coat] != :unfit
     worn.add(coat)

@@ -157,7 +157,8 @@ pub fn Winter.new(children: [Child], coats: [Coat], year: Year, earlier: [Winter
     children.size,
     at => bonds_of(children[at], needs[at], worn[at], coats, are_new, year),
   )
-  winter = Winter { year, needs, picks: matching.match_coats(bonds, coats.size) }
+  highs = coats.map(coat => Int(coat.high))
+  winter = Winter { year, needs, picks: matching.match_coats(bonds, highs) }
   proof best_match_keeps_the_rules(children, coats, earlier, bonds, winter)
   winter
 }

@@ -33,21 +33,96 @@ proof fn worth_is_score(bonds: [List<Bond>], coats: Int, worth: [List<Int>], pic
   }
 }
 
+proof fn fair_is_useful(bonds: [List<Bond>], coats: Int, worth: [List<Int>], picks: [Pick]) {
+  require is_worth_table(bonds, coats, worth)
+  claim is_fair(bonds, coats, picks) == is_useful(worth, coats, picks)
+}
+
 proof fn worth_ranks_matchings(bonds: [List<Bond>], coats: Int, worth: [List<Int>], picks: [Pick]) {
   require is_worth_table(bonds, coats, worth), is_fair(bonds, coats, picks)
-  require every other: List<Pick> {
-    if is_sharing(other, worth.size, coats) {
-      auction.total_worth(worth, other) <= auction.total_worth(worth, picks)
-    }
-  }
-
+  require is_worth_most(worth, coats, picks)
   claim is_best(bonds, coats, picks)
 
+  fair_is_useful(bonds, coats, worth, picks)
   worth_is_score(bonds, coats, worth, picks)
   prove every other: List<Pick> {
     if is_fair(bonds, coats, other) { is_no_better(bonds, other, picks) }
   } by {
+    fair_is_useful(bonds, coats, worth, other)
     worth_is_score(bonds, coats, worth, other)
+  }
+}
+
+proof fn best_is_worth_most(
+  bonds: [List<Bond>],
+  coats: Int,
+  worth: [List<Int>],
+  picks: List<Pick>,
+  other: List<Pick>,
+) {
+  require is_worth_table(bonds, coats, worth), is_worth_most(worth, coats, picks)
+  require is_best(bonds, coats, picks), is_best(bonds, coats, other)
+  claim is_worth_most(worth, coats, other)
+
+  fair_is_useful(bonds, coats, worth, other)
+  worth_is_score(bonds, coats, worth, picks)
+  worth_is_score(bonds, coats, worth, other)
+  prove is_no_better(bonds, other, picks) and is_no_better(bonds, picks, other)
+}
+
+spec fn is_as_good(highs: [Int], coat: Int, other: Int) -> Bool {
+  require 0 <= coat < highs.size, 0 <= other < highs.size
+
+  highs[other] < highs[coat] or highs[other] == highs[coat] and other >= coat
+}
+
+spec fn rank(highs: [Int], coat: Int, among: Int) -> Int {
+  require 0 <= coat < highs.size, 0 <= among <= highs.size
+
+  range_list(0, among).count(other => is_as_good(highs, coat, other))
+}
+
+spec fn are_likings(highs: [Int], likings: [Int]) -> Bool {
+  likings.size == highs.size and every coat, liking in likings {
+    0 < liking <= highs.size and liking == rank(highs, coat, highs.size)
+  }
+}
+
+proof fn preferred_is_liked(highs: [Int], likings: [Int], pick: Pick, other: Pick) {
+  require are_likings(highs, likings)
+  require if pick is some(coat) { coat < highs.size }
+  require if other is some(coat) { coat < highs.size }
+  claim if is_preferred(highs, pick, other) {
+    amount_for(likings, pick) > amount_for(likings, other)
+  }
+
+  if is_preferred(highs, pick, other) and pick is some(better) and other is some(worse) {
+    prove every n in 0..=highs.size {
+      rank(highs, better, n) >= rank(highs, worse, n) + Int(better < n)
+    }
+  }
+}
+
+proof fn favorites_are_chosen(
+  bonds: [List<Bond>],
+  highs: [Int],
+  worth: [List<Int>],
+  likings: [Int],
+  picks: List<Pick>,
+) {
+  require is_worth_table(bonds, highs.size, worth), are_likings(highs, likings)
+  require is_worth_most(worth, highs.size, picks), is_best(bonds, highs.size, picks)
+  require every child in 0..picks.size { has_favorite(worth, likings, picks, child) }
+  claim every child in 0..picks.size { has_chosen(bonds, highs, picks, child) } by {
+    prove has_favorite(worth, likings, picks, child)
+    prove every other: List<Pick> {
+      if is_best(bonds, highs.size, other) and other[..child] == picks[..child] {
+        not is_preferred(highs, other[child], picks[child])
+      }
+    } by {
+      best_is_worth_most(bonds, highs.size, worth, picks, other)
+      preferred_is_liked(highs, likings, other[child], picks[child])
+    }
   }
 }
 

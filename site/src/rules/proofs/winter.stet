@@ -22,9 +22,10 @@ proof fn best_match_keeps_the_rules(
   winter: Winter,
 ) {
   require are_true_bonds(children, coats, earlier, winter.year, bonds)
-  require matching.is_best(bonds, coats.size, winter.picks)
+  require matching.is_chosen_in_turn(bonds, coats.map(coat => Int(coat.high)), winter.picks)
   claim clothes_the_most(children, coats, winter.year, winter.picks)
   claim favors_owners(children, coats, earlier, winter)
+  claim breaks_ties_in_turn(children, coats, earlier, winter)
 
   // The best match is fair, so it's wearable.
   fair_is_wearable(children, coats, earlier, winter.year, bonds, winter.picks)
