@@ -15,11 +15,18 @@ pub fn open_still() -> BrowserTab {
   tab
 }
 
-pub fn open_with(family: Family) -> BrowserTab {
+pub fn open_with(family: Family) -> BrowserTab { open_with_text(json.encode(family)) }
+
+pub fn open_with_text(saved: Str) -> BrowserTab {
   tab = open_blank_tab()
-  tab.store(:local, "coat-and-cousins", json.encode(family))
+  tab.store(:local, "coat-and-cousins", saved)
   tab.visit("/")
   tab
+}
+
+pub fn open_copy(tab: BrowserTab, contents: [u8]) {
+  tab.add_file("copy.json", "application/json", contents)
+  tab.type(css("input[type=file]"), "copy.json")
 }
 
 // Returns the numbers in an attribute, such as a transform or a path.

@@ -1,12 +1,7 @@
 import test_tabs { BrowserTab, css, open_tab }
-import ../page_helpers { cousin_names }
+import ../page_helpers { cousin_names, open_copy }
 
 with test_tabs
-
-fn open_copy(tab: BrowserTab, contents: [u8]) {
-  tab.add_file("copy.json", "application/json", contents)
-  tab.type(css("input[type=file]"), "copy.json")
-}
 
 fn add_first_cousin(tab: BrowserTab) {
   tab.click("Start my own family")
