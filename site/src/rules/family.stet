@@ -17,6 +17,10 @@ pub type Family {
   claim every i, a in @coats {
     every j, b in @coats { i == j or a.id != b.id }
   }
+  // allow(slow-guard): And for their owners, each of whom is a cousin.
+  claim every coat in @coats {
+    coat.owner is none or @children.any(child => child.id == coat.owner)
+  }
   // Only `apply` can add a child or change one, whatever methods are added later.
   claim every method except [apply] {
     every child in @children { (old self).children.has(child) }
@@ -127,6 +131,14 @@ pub fn Family.apply(edit self, change: Change) {
 
   claim if change is :add_coat(coat) and succeeds {
     @coats.last() is some(added) and added == Coat { ..coat, id: added.id }
+  }
+
+  // Nobody becomes a coat's owner without being named as that.
+  claim every coat in @coats {
+    coat.owner is none
+      or (old @coats).has(coat)
+      or change == :edit_coat(coat)
+      or change is :add_coat(added) and coat == Coat { ..added, id: coat.id }
   }
 
   // Any other edit is taken too, unless what it names has gone or a birthday would follow a mark.

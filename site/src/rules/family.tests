@@ -30,6 +30,32 @@ test "a family reads back as it was saved" (changes: List<Change>) {
   expect json.try_decode<Family>(json.encode(family)) == family
 }
 
+type SmallId = Int where -1 <= it <= 4
+
+test "a family is read with just the owners who are in it, and newcomers own nothing" (
+  owners: [SmallId?; 3],
+  absent: List<SmallId>,
+) {
+  var family = family_of(List.filled(3, girl("2020-01-01")), [])
+  family.apply(:set_unit(:inches))
+  for id in absent {
+    family.apply(:remove_child(id)) catch Gone(_) { continue }
+  }
+
+  var coats = List<Coat>()
+  for at, owner in owners {
+    coats.push(Coat { ..coat(90, 100, 2022, owner: owner), id: at + 1 })
+    is_present = owner is some(id) and 1 <= id <= 3 and not absent.has(id)
+    family.apply(:add_coat(coat(90, 100, 2022, owner: if is_present { owner } else { none })))
+  }
+
+  text = json.fill(`{"children": ?, "coats": ?, "unit": "inches"}`, family.children, coats)
+  var found = json.decode<Family>(text)
+  expect found == family
+  for _ in 0..4 { found.apply(:add_child(girl("2021-01-01").profile)) }
+  expect found.coats == family.coats
+}
+
 test "a saved family that breaks a rule isn't read" {
   children = [girl("2020-01-01", [mark("2022-01-01", 86)]), girl("2021-01-01")]
   saved = json.encode(family_of(children, [coat(90, 100, 2022), coat(110, 120, 2023)]))
