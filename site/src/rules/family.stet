@@ -28,6 +28,44 @@ pub type Family {
 
 pub Family is Json
 
+// A family as it's saved, which somebody may have edited by hand.
+data Written { children: List<Child>, coats: List<Coat>, unit: Unit = :centimeters }
+
+pub Written is Json
+
+pub Family is StandIn {
+  fn stand_in(self) -> Written { Written { children: @children, coats: @coats, unit: @unit } }
+
+  fn from_stand_in(take written: Written) -> Family? { read_family(written) }
+}
+
+// A coat whose owner isn't in the family is for whoever it fits. Nothing else is changed.
+fn read_family(written: Written) -> Family? {
+  claim (result is not none)
+    == (are_distinct(written.children.map(it => it.id))
+      and are_distinct(written.coats.map(it => it.id)))
+  claim if result is some(family) {
+    family.children == written.children
+      and family.unit == written.unit
+      and family.coats.size == written.coats.size
+      and every at, coat in written.coats {
+        family.coats[at]
+          == if family.has_owner_of(coat) { coat } else { Coat { ..coat, owner: none } }
+      }
+  }
+
+  ids = written.children.map(it => it.id)
+  if not (are_distinct(ids) and are_distinct(written.coats.map(it => it.id))) { return none }
+  coats = written.coats.map(coat => Coat { ..coat, owner: ids.first_where(id => id == coat.owner) })
+  Family { children: written.children, coats, unit: written.unit }
+}
+
+fn are_distinct(ids: [Int]) -> Bool {
+  every later in 0..ids.size {
+    every earlier in 0..later { ids[earlier] != ids[later] }
+  }
+}
+
 pub type Change =
   | add_child(Profile)
   | edit_child(id: Int, profile: Profile)

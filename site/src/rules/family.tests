@@ -71,3 +71,16 @@ test "a saved family that breaks a rule isn't read" {
 
   expect saved.contains(right) and json.try_decode<Family>(saved.replace(right, wrong)) is none
 }
+
+test "a family is saved as the first release saved it" {
+  look = `"look":{"color":"red","hair":"short","hair_color":"brown","skin":"golden"}`
+  saved = [
+    `{"children":[{"id":1,"profile":{"name":"Ivy","born":"2019-06-01","chart":"girl",`,
+    look,
+    `},"marks":[{"date":"2026-06-01","height":1200000}]}],`,
+    `"coats":[{"id":1,"name":"Red duffle","low":1150000,"high":1300000,"first_winter":2026,`,
+    `"owner":1,"color":"red","cut":"duffle"}],"unit":"centimeters"}`,
+  ].join("")
+  family = family_of([helpers.ivy()], [helpers.duffle(owner: 1)])
+  expect json.encode(family) == saved and json.decode<Family>(saved) == family
+}
