@@ -11,6 +11,7 @@ import ./panels/keeping { Keeping }
 import ./panels/sidebar { Sidebar }
 import ./scene/scene { Scene, SceneKey }
 import ./state/saved
+import ./state/unread
 import ./timeline { Timeline }
 
 // What's saved changes only by an edit that the rules have passed, or as a whole.
@@ -19,7 +20,11 @@ claim never uses Storage.set except [
   saved.replace_with,
   saved.undo_last,
   saved.redo_last,
+  unread.erase,
 ]
+
+// Text that couldn't be read is erased only once the person has agreed.
+claim before unread.erase() { dialog.confirm returned true }
 
 view Page() {
   <main>

@@ -1,7 +1,9 @@
 import icons { Icon }
 import ./rules/length { Unit }
 import ./state/saved
+import ./state/unread
 import ./state/whole_family
+import ./unread_warning { UnreadWarning }
 
 pub view Masthead() {
   <header class="masthead" id="top">
@@ -22,11 +24,7 @@ pub view Masthead() {
       }
     </div>
   </header>
-  if saved.is_unreadable {
-    <p class="alert warning" role="alert">
-      "What was saved in this browser couldn’t be read. If you saved a copy, open it at the foot of the page."
-    </p>
-  }
+  if unread.is_waiting { <UnreadWarning/> }
 }
 
 view UndoButtons() {

@@ -10,24 +10,27 @@ import ../rules/length { Unit }
 import ../rules/plan { Plan }
 import ../rules/season
 import ../rules/seen { apply_as_seen }
+import ./unread
+
+pub const family_key = "coat-and-cousins"
 
 pub var today = current_day()
 
 var history = undo.History<Family>.new(max_steps: 100)
 
 // Undoing after another tab's change would erase that tab's work.
-live store = storage.slot("coat-and-cousins", example_family(), on.outside_change: forget_history())
+live store = storage.slot(family_key, example_family(), on.outside_change: forget_history())
 
 pub live family = @store.value
 pub live unit = @family.unit
 pub live this_winter = season.winter_of(@today)
 pub live plan = Plan(@family, @this_winter)
-pub live is_unreadable = @store.is_unreadable
 pub live can_undo = @history.can_undo()
 pub live can_redo = @history.can_redo()
 
 // `as_seen` is the family by which the person decided on the change.
 pub fn apply(change: Change, as_seen: Family) {
+  unread.set_aside()
   before = @store.change(latest => {
     unchanged = copy latest
     apply_as_seen(edit latest, as_seen, change)
@@ -49,19 +52,31 @@ pub fn set_unit(wanted: Unit) {
 
 pub fn replace_with(other: Family) {
   before = copy @family
-  @store.set(other)
+  save(other)
   record(before)
 }
 
 pub fn undo_last() {
   var earlier = copy @family
-  if @history.undo(edit earlier) { @store.set(earlier) }
+  if @history.undo(edit earlier) { save(earlier) }
   offer_undo.stop()
 }
 
 pub fn redo_last() {
   var later = copy @family
-  if @history.redo(edit later) { @store.set(later) }
+  if @history.redo(edit later) { save(later) }
+}
+
+// Saves the family that's showing in place of whatever is there, and sets nothing aside.
+pub fn save_afresh() {
+  showing = copy @family
+  _ = Storage.set(:local, family_key, none)
+  @store.set(showing)
+}
+
+fn save(whole: Family) {
+  unread.set_aside()
+  @store.set(whole)
 }
 
 // An offer of Undo is withdrawn at the next change, since it would then undo the wrong one.
