@@ -55,12 +55,7 @@ pub fn Auction.new(worth: [List<Int>], lots: Size) -> Auction {
     lots: Side(lots),
   }
 
-  for bidder, row in worth {
-    invariant auction.worth.size == worth.size and auction.lot_count() == lots
-    invariant every earlier in 0..bidder { auction.worth[earlier] == worth[earlier] }
-
-    auction.revalue(bidder, row)
-  }
+  for bidder, row in worth { auction.revalue(bidder, row) }
 
   auction
 }
@@ -80,9 +75,7 @@ pub fn Auction.revalue(edit self, bidder: Size, row: List<Int>) {
 
   // If their old lot is unsold, it still has its price. So the sides swap, and it seeks a bidder.
   if freed is some(lot) and @lots.partners[lot] is none {
-    proof sides_can_swap(@worth, @worth_by_lot, @bidders, @lots)
     settle(@worth_by_lot, edit @lots, edit @bidders, lot)
-    proof sides_can_swap(@worth_by_lot, @worth, @lots, @bidders)
   }
 }
 

@@ -2,8 +2,7 @@
 //
 // The holder of each lot that they want becomes a rival, and so do the holders of what the rivals
 // want. All the rivals' lots go up in price together, straight to the point where one of them would
-// as soon have another lot, or none. So there's at most one round for each lot, whatever it's
-// worth.
+// as soon have another lot, or none. So each lot takes one round at most, whatever it's worth.
 part of auction
 
 // The bidders, or the lots. A bidder and their lot split its worth: the lot's share is its price,
@@ -15,8 +14,7 @@ fn Side.new(size: Size) -> Side {
 }
 
 // `depths` has 1 for the bidder who started it, more for each later rival, and 0 for anyone else.
-// `keenest` has the rival who's next in line for each lot, and `poorest` is the one who gains
-// least.
+// `keenest` has the rival who's next in line for each lot, and `poorest` gains the least.
 data Rivals { depths: List<Int>, keenest: List<Size>, poorest: Size }
 
 fn settle(worth: [List<Int>], edit bidders: Side, edit lots: Side, first: Size) {
@@ -79,14 +77,6 @@ fn next_best(worth: [List<Int>], bidders: Side, lots: Side, rivals: Rivals) -> (
 
   var best: Pick = none, least = bidders.shares[rivals.poorest]
   for lot, holder in lots.partners {
-    invariant match best {
-      some(found) => found < lot
-        and not rivals.has(lots.partners[found])
-        and least == gap(worth, bidders, lots, rivals.keenest[found], found)
-        and least < bidders.shares[rivals.poorest]
-      none => least == bidders.shares[rivals.poorest]
-    }
-
     if rivals.has(holder) { continue }
     rise = shortfall(worth, bidders, lots, rivals.keenest[lot], lot)
 
@@ -166,9 +156,9 @@ fn pass_along(
 
   var free = freed
   while free is some(lot) {
+    // The prices stay as they are, since each taker gains just what they did before.
     invariant is_stable(worth, bidders, lots) and lots.shares == (old lots).shares
     invariant can_pass(worth, bidders, lots, rivals, first, free)
-    invariant stays_settled(old bidders, bidders)
     invariant every other in 0..lots.shares.size {
       if (old lots).is_settled(other) or freed == other { lots.is_settled(other) or free == other }
     }

@@ -16,8 +16,7 @@ pub spec fn is_worth_most(worth: [List<Int>], lots: Int, picks: [Pick]) -> Bool 
   }
 }
 
-// No sharing that's worth as much, and leaves the earlier bidders as they are, suits this one
-// better.
+// No sharing that's worth the most, and keeps the earlier choices, suits this bidder better.
 pub spec fn has_favorite(worth: [List<Int>], likings: [Int], picks: [Pick], bidder: Int) -> Bool {
   require 0 <= bidder < picks.size == worth.size
 
@@ -42,6 +41,8 @@ pub fn choose_in_turn(worth: [List<Int>], likings: [Int]) -> List<Pick> {
   for bidder, row in worth {
     invariant sale.lot_count() == likings.size and is_worth_most(worth, likings.size, picks)
     invariant are_stakes(worth, likings, sale.worth, picks[..bidder], :waiting)
+
+    // No later turn spoils an earlier bidder's choice.
     invariant every earlier in 0..bidder { has_favorite(worth, likings, picks, earlier) }
 
     sale.revalue(bidder, stakes_of(row, likings, :choosing))

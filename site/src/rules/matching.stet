@@ -78,9 +78,7 @@ pub proof fn only_one_is_chosen(bonds: [List<Bond>], highs: [Int], a: List<Pick>
   require is_chosen_in_turn(bonds, highs, a), is_chosen_in_turn(bonds, highs, b)
   claim a == b
 
-  prove every child in 0..a.size { a[..child] == b[..child] and a[child] == b[child] } by {
-    prove has_chosen(bonds, highs, a, child) and has_chosen(bonds, highs, b, child)
-  }
+  prove every child in 0..a.size { a[..child] == b[..child] and a[child] == b[child] }
 }
 
 // Returns each child's coat. `bonds` has a row for each child, in the order that they choose, and a

@@ -56,13 +56,6 @@ spec fn is_transposed(rows: [List<Int>], columns: [List<Int>]) -> Bool {
     }
 }
 
-proof fn sides_can_swap(rows: [List<Int>], columns: [List<Int>], bidders: Side, lots: Side) {
-  require is_stable(rows, bidders, lots),
-    is_transposed(rows, columns),
-    columns.size == lots.shares.size
-  claim is_stable(columns, lots, bidders)
-}
-
 spec fn Rivals.is_within(self, bidders: Int, lots: Int) -> Bool {
   @depths.size == bidders
     and @keenest.size == lots

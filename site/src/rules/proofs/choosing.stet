@@ -91,7 +91,6 @@ proof fn scaling_changes_nothing(
       total_worth(worth, other) <= total_worth(worth, picks)
     }
   } by {
-    prove is_useful(stakes, likings.size, other)
     stakes_add_up(worth, likings, stakes, [], :waiting, other)
     prove bonuses(likings, [], :waiting, other, other.size)
       == 0
@@ -141,8 +140,8 @@ proof fn does_as_well(
   stakes_add_up(worth, likings, stakes, made, :choosing, other)
   bonuses_add_up(likings, made, chosen)
   bonuses_add_up(likings, made, other)
-  prove total_worth(stakes, other) <= total_worth(stakes, chosen)
-  prove total_worth(worth, chosen) <= total_worth(worth, other)
+
+  // Any loss of worth is scaled up past the greatest liking.
   prove total_worth(worth, chosen) == total_worth(worth, other)
 }
 
@@ -181,7 +180,5 @@ proof fn favorites_stay(
   require 0 <= bidder < worth.size, worth.size == last.size == chosen.size
   require chosen[..bidder] == last[..bidder]
   require every earlier in 0..bidder { has_favorite(worth, likings, last, earlier) }
-  claim every earlier in 0..bidder { has_favorite(worth, likings, chosen, earlier) } by {
-    prove chosen[..earlier] == last[..earlier] and chosen[earlier] == last[earlier]
-  }
+  claim every earlier in 0..bidder { has_favorite(worth, likings, chosen, earlier) }
 }

@@ -64,7 +64,6 @@ proof fn best_is_worth_most(
   require is_best(bonds, coats, picks), is_best(bonds, coats, other)
   claim is_worth_most(worth, coats, other)
 
-  fair_is_useful(bonds, coats, worth, other)
   worth_is_score(bonds, coats, worth, picks)
   worth_is_score(bonds, coats, worth, other)
   prove is_no_better(bonds, other, picks) and is_no_better(bonds, picks, other)
@@ -114,7 +113,6 @@ proof fn favorites_are_chosen(
   require is_worth_most(worth, highs.size, picks), is_best(bonds, highs.size, picks)
   require every child in 0..picks.size { has_favorite(worth, likings, picks, child) }
   claim every child in 0..picks.size { has_chosen(bonds, highs, picks, child) } by {
-    prove has_favorite(worth, likings, picks, child)
     prove every other: List<Pick> {
       if is_best(bonds, highs.size, other) and other[..child] == picks[..child] {
         not is_preferred(highs, other[child], picks[child])
