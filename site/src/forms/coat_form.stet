@@ -164,6 +164,7 @@ fn save(draft: Draft, known: Coat?) {
     owner: draft.owner,
     color: draft.color,
     cut: draft.cut,
+    notes: [],  // The family keeps those that it has.
   }
 
   change: Change = if known is none { :add_coat(coat) } else { :edit_coat(coat) }

@@ -2,9 +2,10 @@
 import time { Date }
 import widgets/toasts
 import ../rules/child { Day, Refusal }
-import ../rules/family { Change, Gone }
+import ../rules/family { Change, Gone, NotedTooEarly }
 import ../rules/length { Height, Unit }
 import ../rules/looks { Color }
+import ../rules/season
 import ../rules/seen { Changed }
 import ../state/editing
 import ../state/saved
@@ -25,6 +26,9 @@ pub fn save_change(change: Change) {
     match failure {
       Gone(_) => refuse(gone_message)
       Changed(_) => refuse(changed_message)
+      NotedTooEarly(early) => refuse(
+        "This coat has a note for {season.label(early.winter)}, so its first winter can’t be later than that. Remove the note first."
+      )
       Refusal(refusal) => fail refusal
     }
   }

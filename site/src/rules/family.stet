@@ -3,6 +3,8 @@ import json { Json }
 import ./child { Child, Mark, Profile }
 import ./coat { Coat }
 import ./length { Unit }
+import ./note { Note, Whereabouts }
+import ./season { Year }
 
 pub type Family {
   pub readonly children: List<Child>,
@@ -20,6 +22,12 @@ pub type Family {
   // allow(slow-guard): And for their owners, each of whom is a cousin.
   claim every coat in @coats {
     coat.owner is none or @children.any(child => child.id == coat.owner)
+  }
+  // allow(slow-guard): So is everyone whom a note names.
+  claim every coat in @coats {
+    every note in coat.notes {
+      note.cousin() is none or @children.any(child => child.id == note.cousin())
+    }
   }
   // Only `apply` can add a child or change one, whatever methods are added later.
   claim every method except [apply] {
@@ -39,7 +47,8 @@ pub Family is StandIn {
   fn from_stand_in(take written: Written) -> Family? { read_family(written) }
 }
 
-// A coat whose owner isn't in the family is for whoever it fits. Nothing else is changed.
+// A coat whose owner isn't in the family is for whoever it fits, and a note that names nobody in it
+// is for the attic. Nothing else is changed.
 fn read_family(written: Written) -> Family? {
   claim (result is not none)
     == (are_distinct(written.children.map(it => it.id))
@@ -48,15 +57,12 @@ fn read_family(written: Written) -> Family? {
     family.children == written.children
       and family.unit == written.unit
       and family.coats.size == written.coats.size
-      and every at, coat in written.coats {
-        family.coats[at]
-          == if family.has_owner_of(coat) { coat } else { Coat { ..coat, owner: none } }
-      }
+      and every at, coat in written.coats { family.has_adopted(coat, family.coats[at]) }
   }
 
   ids = written.children.map(it => it.id)
   if not (are_distinct(ids) and are_distinct(written.coats.map(it => it.id))) { return none }
-  coats = written.coats.map(coat => Coat { ..coat, owner: ids.first_where(id => id == coat.owner) })
+  coats = written.coats.map(coat => coat.among(ids))
   Family { children: written.children, coats, unit: written.unit }
 }
 
@@ -66,6 +72,10 @@ fn are_distinct(ids: [Int]) -> Bool {
   }
 }
 
+// What a coat's note for some winter is to be, where none removes it.
+pub data Noting { coat: Int, whereabouts: Whereabouts? }
+
+// Only `set_notes` makes notes, so any that come with an added or edited coat are passed over.
 pub type Change =
   | add_child(Profile)
   | edit_child(id: Int, profile: Profile)
@@ -75,10 +85,14 @@ pub type Change =
   | add_coat(Coat)
   | edit_coat(Coat)
   | remove_coat(id: Int)
+  | set_notes(winter: Year, rows: List<Noting>)
   | set_unit(Unit)
 
 // The child or the coat was removed meanwhile, as it may be in another tab.
 pub data Gone {}
+
+// A coat would have a note for this winter, which is before its first.
+pub data NotedTooEarly { winter: Year }
 
 pub fn Family.new() -> Family { Family { children: [], coats: [] } }
 
@@ -121,6 +135,51 @@ spec fn Family.has_owner_of(self, coat: Coat) -> Bool {
   if coat.owner is some(owner) { @has_child(owner) } else { true }
 }
 
+spec fn Family.has_cousin_of(self, whereabouts: Whereabouts?) -> Bool {
+  if whereabouts is some(:with_cousin(id)) { @has_child(id) } else { true }
+}
+
+// `kept` is `coat`, but for an owner or a note that names somebody who isn't in this family.
+spec fn Family.has_adopted(self, coat: Coat, kept: Coat) -> Bool {
+  owner = if @has_owner_of(coat) { coat.owner } else { none }
+  kept.details() == Coat { ..coat.details(), owner }
+    and kept.notes.size == coat.notes.size
+    and every at, note in coat.notes {
+      kept.notes[at]
+        == if @has_cousin_of(note.whereabouts) {
+          note
+        } else {
+          Note { ..note, whereabouts: :attic }
+        }
+    }
+}
+
+spec fn Family.can_note(self, winter: Year, row: Noting) -> Bool {
+  @has_cousin_of(row.whereabouts) and any coat in @coats {
+    coat.id == row.coat and (row.whereabouts is none or coat.first_winter <= winter)
+  }
+}
+
+pub spec fn Family.has_details(self, coat: Coat) -> Bool {
+  any known in @coats { known.details() == coat.details() }
+}
+
+// What a coat's note for a winter should be once a change has been taken.
+pub spec fn note_after(change: Change, coat: Coat, winter: Year) -> Whereabouts? {
+  if change is :set_notes(noted, rows)
+      and noted == winter
+      and rows.first_where(row => row.coat == coat.id) is some(row) {
+    return row.whereabouts
+  }
+
+  note = coat.note_for(winter)
+  if change is :remove_child(removed) and note is some(:with_cousin(id)) and id == removed {
+    return :attic
+  }
+
+  note
+}
+
 pub fn Family.apply(edit self, change: Change) {
   claim if fails { self == old self }
 
@@ -159,33 +218,47 @@ pub fn Family.apply(edit self, change: Change) {
   claim if change is :add_child(profile) { succeeds and @children.last()?.profile == profile }
   claim every coat in old @coats {
     if change is :edit_coat(edited) and edited.id == coat.id and succeeds {
-      @coats.has(edited)
+      @has_details(edited)
     } else if change is :remove_child(id) and coat.owner == id and succeeds {
-      @coats.has(Coat { ..coat, owner: none })
+      @has_details(Coat { ..coat, owner: none })
     } else {
-      @coats.has(coat) or change == :remove_coat(coat.id)
+      @has_details(coat) or change == :remove_coat(coat.id)
+    }
+  }
+
+  // No edit alters, adds or removes a note but its own, except by removing a coat or a cousin.
+  claim every before in old @coats {
+    every after in @coats {
+      if succeeds and after.id == before.id {
+        every winter: Year { after.note_for(winter) == note_after(change, before, winter) }
+      }
     }
   }
 
   claim if change is :add_coat(coat) and succeeds {
-    @coats.last() is some(added) and added == Coat { ..coat, id: added.id }
+    @coats.last() is some(added) and added == Coat { ..coat, id: added.id, notes: [] }
   }
 
   // Nobody becomes a coat's owner without being named as that.
   claim every coat in @coats {
     coat.owner is none
-      or (old @coats).has(coat)
-      or change == :edit_coat(coat)
-      or change is :add_coat(added) and coat == Coat { ..added, id: coat.id }
+      or (old self).has_details(coat)
+      or change is :edit_coat(edited) and coat.details() == edited.details()
+      or change is :add_coat(added) and coat == Coat { ..added.details(), id: coat.id }
   }
 
-  // Any other edit is taken too, unless what it names has gone or a birthday would follow a mark.
+  // Any other edit is taken too, unless what it names has gone, a birthday would follow a mark, or
+  // a coat's first winter would follow one of its notes.
   claim match change {
     :edit_child(id, profile) => succeeds == any child in old @children {
       child.id == id and child.marks.all(mark => profile.born <= mark.date)
     }
     :add_coat(coat) => succeeds == (old self).has_owner_of(coat)
-    :edit_coat(coat) => succeeds == ((old self).has_coat(coat.id) and (old self).has_owner_of(coat))
+    :edit_coat(coat) => succeeds
+      == ((old self).has_owner_of(coat) and any known in old @coats {
+        known.id == coat.id and known.notes.all(note => coat.first_winter <= note.winter)
+      })
+    :set_notes(winter, rows) => succeeds == rows.all(row => (old self).can_note(winter, row))
     :remove_child(id) => succeeds == (old self).has_child(id) and not @has_child(id)
     :remove_coat(id) => succeeds == (old self).has_coat(id) and not @has_coat(id)
     :set_unit(unit) => succeeds and @unit == unit
@@ -206,8 +279,10 @@ pub fn Family.apply(edit self, change: Change) {
     :remove_child(id) => @remove_child(id)
     :add_mark(id, mark) => @children[@child_position(id)].add_mark(mark)
     :remove_mark(id, mark) => @children[@child_position(id)].remove_mark(mark)
-    :add_coat(coat) => @coats.push(Coat { ..coat, id: unused_id(@coats.map(it => it.id)) })
-    :edit_coat(coat) => @coats[@coat_position(coat.id)] = coat
+    :add_coat(coat) =>
+      @coats.push(Coat { ..coat.details(), id: unused_id(@coats.map(it => it.id)) })
+    :edit_coat(coat) => @edit_coat(coat)
+    :set_notes(winter, rows) => @set_notes(winter, rows)
     :remove_coat(id) => _ = @coats.remove(@coat_position(id))
     :set_unit(unit) => @unit = unit
   }
@@ -215,9 +290,32 @@ pub fn Family.apply(edit self, change: Change) {
 
 fn Family.remove_child(edit self, id: Int) {
   _ = @children.remove(@child_position(id))
-  for edit coat in @coats {
-    if coat.owner == id { coat.owner = none }
+  ids = @children.map(it => it.id)
+  @coats = @coats.map(coat => coat.among(ids))
+}
+
+fn Family.edit_coat(edit self, edited: Coat) {
+  at = @coat_position(edited.id)
+  notes = copy @coats[at].notes
+  if notes.first_where(note => note.winter < edited.first_winter) is some(passed) {
+    fail NotedTooEarly { winter: passed.winter }
   }
+
+  @coats[at] = Coat { ..edited, notes }
+}
+
+// Every row is checked before any is taken. Of two rows for one coat, the first counts.
+fn Family.set_notes(edit self, winter: Year, rows: [Noting]) {
+  for row in rows {
+    first_winter = @coats[@coat_position(row.coat)].first_winter
+    if row.whereabouts is some(:with_cousin(id)) and @child(id) is none { fail Gone {} }
+    if row.whereabouts is not none and winter < first_winter { fail NotedTooEarly { winter } }
+  }
+
+  @coats = @coats.map(coat => {
+    row = rows.first_where(row => row.coat == coat.id) else return coat
+    coat.noted(winter, row.whereabouts)
+  })
 }
 
 fn Family.child_position(self, id: Int) -> Size {

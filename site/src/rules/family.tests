@@ -1,5 +1,5 @@
 import json
-import ./helpers { coat, family_of, girl, mark }
+import ./helpers { coat, family_of, girl, mark, noting }
 
 test "a newcomer doesn't get the coats of a child who was removed" {
   var family = family_of([girl("2020-01-01")], [coat(90, 100, 2022, owner: 1)])
@@ -72,7 +72,7 @@ test "a saved family that breaks a rule isn't read" {
   expect saved.contains(right) and json.try_decode<Family>(saved.replace(right, wrong)) is none
 }
 
-test "a family is saved as the first release saved it" {
+test "a family is saved as the first release saved it, but for its notes, and that still opens" {
   look = `"look":{"color":"red","hair":"short","hair_color":"brown","skin":"golden"}`
   saved = [
     `{"children":[{"id":1,"profile":{"name":"Ivy","born":"2019-06-01","chart":"girl",`,
@@ -81,6 +81,14 @@ test "a family is saved as the first release saved it" {
     `"coats":[{"id":1,"name":"Red duffle","low":1150000,"high":1300000,"first_winter":2026,`,
     `"owner":1,"color":"red","cut":"duffle"}],"unit":"centimeters"}`,
   ].join("")
-  family = family_of([helpers.ivy()], [helpers.duffle(owner: 1)])
-  expect json.encode(family) == saved and json.decode<Family>(saved) == family
+  var family = family_of([helpers.ivy()], [helpers.duffle(owner: 1)])
+  expect json.decode<Family>(saved) == family
+  expect json.encode(family) == saved.replace(`"duffle"}`, `"duffle","notes":[]}`)
+
+  family.apply(noting(1, 2027, :worn_out))
+  family.apply(noting(1, 2026, :with_cousin(1)))
+  notes =
+    `[{"winter":2026,"whereabouts":{"with_cousin":1}},{"winter":2027,"whereabouts":"worn_out"}]`
+  noted = saved.replace(`"duffle"}`, `"duffle","notes":` + notes + "}")
+  expect json.encode(family) == noted and json.decode<Family>(noted) == family
 }

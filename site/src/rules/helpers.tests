@@ -1,7 +1,8 @@
 import time { Date }
 import ./child { Child, Day, Mark, Profile }
 import ./coat { Coat }
-import ./family { Family }
+import ./family { Change, Family, Noting }
+import ./note { Whereabouts }
 import ./season { Year }
 
 pub fn day(text: Str) -> Day { Date.parse(text) else panic("not a date") }
@@ -28,8 +29,16 @@ pub fn family_of(children: [Child], coats: [Coat]) -> Family {
     for each_mark in child.marks { family.apply(:add_mark(at + 1, each_mark)) }
   }
 
-  for each_coat in coats { family.apply(:add_coat(each_coat)) }
+  for at, each_coat in coats {
+    family.apply(:add_coat(each_coat))
+    for note in each_coat.notes { family.apply(noting(at + 1, note.winter, note.whereabouts)) }
+  }
+
   family
+}
+
+pub fn noting(coat_id: Int, winter: Year, whereabouts: Whereabouts?) -> Change {
+  :set_notes(winter, [Noting { coat: coat_id, whereabouts }])
 }
 
 fn named_girl(name: Str, born: Str, height: Int) -> Child {

@@ -23,11 +23,29 @@ pub fn apply_as_seen(edit family: Family, seen: Family, change: Change) {
     }
   }
 
-  // A coat that isn't as it was seen can only lose its owner, by their being removed.
+  // A coat whose details aren't as they were seen can only lose its owner, by their being removed.
   claim every coat in (old family).coats {
-    seen.coats.has(coat)
-      or family.coats.has(coat)
-      or change is :remove_child(_) and family.coats.has(Coat { ..coat, owner: none })
+    seen.has_details(coat)
+      or family.has_details(coat)
+      or change is :remove_child(_) and family.has_details(Coat { ..coat, owner: none })
+  }
+
+  // A coat that has changed in any way isn't removed, and keeps its notes unless a cousin goes.
+  claim every coat in (old family).coats {
+    seen.coats.has(coat) or any kept in family.coats {
+      kept.id == coat.id and (kept.notes == coat.notes or change is :remove_child(_))
+    }
+  }
+
+  // No coat is noted with a cousin who isn't the one that was seen.
+  claim if change is :set_notes(_, rows) and succeeds {
+    every row in rows {
+      every child in family.children {
+        if row.whereabouts is some(:with_cousin(id)) and id == child.id {
+          seen.has_profile(id, child.profile)
+        }
+      }
+    }
   }
 
   if meets_the_unseen(family, seen, change) { fail Changed {} }
@@ -44,8 +62,12 @@ fn meets_the_unseen(family: Family, seen: Family, change: Change) -> Bool {
     :remove_child(id) => family.children.any(it => it.id == id and not seen.children.has(it))
     :add_coat(coat) => has_new_profile(family, seen, coat.owner)
     :edit_coat(coat) =>
-      has_new_coat(family, seen, coat.id) or has_new_profile(family, seen, coat.owner)
+      has_new_details(family, seen, coat.id) or has_new_profile(family, seen, coat.owner)
     :remove_coat(id) => has_new_coat(family, seen, id)
+    :set_notes(_, rows) => rows.any(
+      row => has_new_coat(family, seen, row.coat)
+        or row.whereabouts is some(:with_cousin(id)) and has_new_profile(family, seen, id)
+    )
   }
 }
 
@@ -55,4 +77,10 @@ fn has_new_profile(family: Family, seen: Family, id: Int?) -> Bool {
 
 fn has_new_coat(family: Family, seen: Family, id: Int) -> Bool {
   family.coats.any(coat => coat.id == id and not seen.coats.has(coat))
+}
+
+fn has_new_details(family: Family, seen: Family, id: Int) -> Bool {
+  family.coats.any(
+    coat => coat.id == id and not seen.coats.any(it => it.details() == coat.details())
+  )
 }

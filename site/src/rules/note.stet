@@ -1,0 +1,22 @@
+// Where a person says that a coat really is, as a winter begins.
+import json { Json }
+import ./season { Year }
+
+pub type Whereabouts = with_cousin(id: Int) | attic | worn_out | lost | given_away
+
+pub data Note { key winter: Year, whereabouts: Whereabouts }
+
+pub Note is Json
+
+pub fn Note.cousin(self) -> Int? {
+  if @whereabouts is :with_cousin(id) { id } else { none }
+}
+
+// A note that names a cousin who isn't among these puts the coat in the attic.
+pub fn Note.among(self, cousins: [Int]) -> Note {
+  if @cousin() is some(id) and not cousins.has(id) {
+    Note { winter: @winter, whereabouts: :attic }
+  } else {
+    self
+  }
+}
