@@ -16,16 +16,27 @@ data Stop { x: Int, y: Int, spread: Int }
 
 pub fn attic_height(plan: Plan) -> Int { max(row_height, shelf_height * (plan.coats.size + 1)) }
 
+// A ribbon ends when its coat goes, and begins again if it comes back.
 pub fn ribbon_outline(plan: Plan, coat: Size) -> Text {
-  stops = List.filled_by(plan.winters.size, at => stop_in(plan, coat, at)).filter_map(stop => stop)
-  if stops.is_empty() { return "" }
-  "M{edge(stops, 1)}L{edge(stops.reversed(), -1)}z"
+  var pieces: List<List<Stop>> = [[]]
+  for at in 0..plan.winters.size {
+    if stop_in(plan, coat, at) is some(stop) {
+      pieces[pieces.size - 1].push(stop)
+    } else {
+      pieces.push([])
+    }
+  }
+
+  pieces
+    .filter(stops => not stops.is_empty())
+    .map(stops => "M{edge(stops, 1)}L{edge(stops.reversed(), -1)}z")
+    .join("")
 }
 
 fn stop_in(plan: Plan, coat: Size, at: Size) -> Stop? {
   x = at * column_width + column_width / 2
   match place_of(plan, coat, at) {
-    :not_yet => none
+    :not_yet | :gone => none
     :attic => Stop { x, y: attic_height(plan) * (coat + 1) / (plan.coats.size + 1), spread: 1 }
     :worn(child) => Stop {
       x,

@@ -47,7 +47,7 @@ view CoatCard(coat: Coat, at: Size) {
     <p class="service">{service(saved.plan, at)}</p>
     <ol class="turns" style.border-color={coat.color.paint}>
       for turn in story.turns_of(saved.plan, at) key turn.first {
-        <li class.rest={turn.place == :attic}>
+        <li class.rest={turn.place is :attic | :gone}>
           <span>{holder(saved.plan, turn)}</span>
           " "
           <small>{span_of(turn)}</small>
@@ -74,7 +74,8 @@ fn why_unworn(plan: Plan, coat: Size) -> Text {
 }
 
 fn holder(plan: Plan, turn: Turn) -> Text {
-  if turn.place is :worn(child) { plan.children[child].profile.name } else { "Attic" }
+  if turn.place is :worn(child) { return plan.children[child].profile.name }
+  if turn.place == :gone { "Gone" } else { "Attic" }
 }
 
 fn span_of(turn: Turn) -> Text {

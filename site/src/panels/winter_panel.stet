@@ -91,7 +91,7 @@ fn origin(plan: Plan, coat: Size, at: Size) -> Text {
   if before == story.place_of(plan, coat, at) { return "kept on" }
   match before {
     :not_yet => "new this winter"
-    :attic => "from the attic"
+    :attic | :gone => "from the attic"
     :worn(child) => "from {plan.children[child].profile.name}"
   }
 }

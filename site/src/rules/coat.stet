@@ -20,6 +20,9 @@ pub data Coat {
 
 pub Coat is Json
 
+// Who was last said to have a coat, if anyone, and as which winter began.
+pub data Word { since: Year, owner: Int? }
+
 // There's one at most for a winter, and none from before the coat came.
 fn are_in_order(notes: [Note], first_winter: Year) -> Bool {
   every later, note in notes {
@@ -33,6 +36,40 @@ pub fn Coat.details(self) -> Coat { Coat { ..self, notes: [] } }
 
 pub fn Coat.note_for(self, year: Int) -> Whereabouts? {
   @notes.first_where(note => note.winter == year)?.whereabouts
+}
+
+// Returns the note for this winter, or else the latest before it.
+pub fn Coat.latest_note(self, year: Int) -> Note? {
+  claim (result is none) == @notes.all(note => note.winter > year)
+  claim if result is some(latest) {
+    @notes.has(latest)
+      and latest.winter <= year
+      and @notes.all(note => note.winter <= latest.winter or note.winter > year)
+  }
+
+  @notes.last_where(note => note.winter <= year)
+}
+
+pub fn Coat.is_gone(self, year: Int) -> Bool {
+  // It's gone from such a note on, until a later one puts it with a cousin or in the attic.
+  claim result == any note in @notes {
+    note.winter <= year
+      and note.whereabouts is :worn_out | :lost | :given_away
+      and not any later in @notes {
+        note.winter < later.winter <= year and later.whereabouts is :with_cousin(_) | :attic
+      }
+  }
+
+  @latest_note(year) is some(note) and note.whereabouts.is_gone()
+}
+
+// Whether it has come, and hasn't gone.
+pub fn Coat.is_at_hand(self, year: Int) -> Bool { @first_winter <= year and not @is_gone(year) }
+
+// A note overrules "Who has it then", and earlier notes.
+pub fn Coat.last_word(self, year: Int) -> Word {
+  note = @latest_note(year) else return Word { since: @first_winter, owner: @owner }
+  Word { since: note.winter, owner: note.cousin() }
 }
 
 // Replaces the note for a winter, or removes it if `whereabouts` is none.

@@ -5,9 +5,10 @@ import time { Date }
 import ./child { Child, Mark, Profile }
 import ./coat { Coat }
 import ./family { Family }
-import ./helpers { family_of }
+import ./helpers { family_of, noting }
 import ./length { Height, Unit }
 import ./model { Choices, Outfits }
+import ./note { Whereabouts }
 import ./plan { Plan }
 import ./typical { Chart }
 
@@ -50,6 +51,31 @@ pub fn crowded_family(seed: u32) -> Family {
   })
 
   family_of(children, coats)
+}
+
+// Gives each coat up to four notes, in its first few winters up to 2027–28.
+pub fn with_notes(take family: Family, seed: u32) -> Family {
+  var rng = random.new(seed ^ 0x5eed)
+  for coat in copy family.coats {
+    for _ in 0..rng.below(5) {
+      winter = coat.first_winter + rng.below(7)
+      if winter <= 2027 {
+        family.apply(noting(coat.id, winter, drawn_whereabouts(edit rng, family)))
+      }
+    }
+  }
+
+  family
+}
+
+pub fn drawn_whereabouts(edit rng: Rng, family: Family) -> Whereabouts {
+  match rng.below(10) {
+    0 => :worn_out
+    1 => :lost
+    2 => :given_away
+    3 | 4 => :attic
+    else => :with_cousin(family.children[rng.below(family.children.size)].id)
+  }
 }
 
 fn drawn_date(edit rng: Rng, year: Int) -> Date {

@@ -5,7 +5,7 @@ import ./choosing { choose_in_turn, has_favorite, is_useful, is_worth_most }
 part proofs/matching
 
 // What a coat is to a child. One that they wore last winter is their `own`, and one that they were
-// given, which nobody has worn yet, is a `gift`, but only if it fits.
+// said to have, which nobody has worn since, is a `gift`, but only if it fits.
 pub type Bond = unfit | fits | own | gift
 
 // No coat has two wearers, and each fits its wearer.

@@ -4,6 +4,7 @@ import time { Date }
 import ./child { Child }
 import ./coat { Coat }
 import ./growth { reading_on }
+import ./note { Whereabouts }
 
 // The position of each child's coat in one winter.
 pub type Outfits = List<Size?>
@@ -30,7 +31,37 @@ pub fn heights_in(child: Child, year: Int) -> (Int, Int)? {
 
 pub fn fits(child: Child, coat: Coat, year: Int) -> Bool {
   (low, high) = heights_in(child, year) else return false
-  year >= coat.first_winter and coat.low <= low and high <= coat.high
+  year >= coat.first_winter and not is_gone(coat, year) and coat.low <= low and high <= coat.high
+}
+
+pub fn is_gone(coat: Coat, year: Int) -> Bool {
+  var has_gone = false
+  for note in coat.notes.sorted_by(note => note.winter) {
+    if note.winter <= year {
+      has_gone = note.whereabouts is not (:with_cousin(_) | :attic)
+    }
+  }
+
+  has_gone
+}
+
+// The latest thing that's known of a coat as a winter begins. `given` has an id, and `worn` the
+// position of the child who wore it in the winter before.
+pub type News = noted(Whereabouts) | given(Int?) | worn(Size) | rested
+
+// Looks back a winter at a time. `earlier` has what was worn in each winter up to the last.
+pub fn news_of(coat: Coat, at: Size, year: Int, earlier: [Outfits]) -> News {
+  for back in 0..=year - coat.first_winter {
+    for note in coat.notes {
+      if note.winter == year - back { return :noted(note.whereabouts) }
+    }
+
+    if back < earlier.size and earlier[earlier.size - 1 - back].find(some(at)) is some(child) {
+      return if back == 0 { :worn(child) } else { :rested }
+    }
+  }
+
+  :given(coat.owner)
 }
 
 fn positions(count: Size) -> List<Size> { List.filled_by(count, at => Size(at)) }
@@ -47,14 +78,11 @@ pub fn Choices.new(children: [Child], coats: [Coat], year: Int, earlier: [Outfit
       if not fits(children[child], coat, year) { return none }
 
       // A coat belongs to whoever was said to have it, until somebody wears it.
-      is_new = earlier.all(outfits => not outfits.has(some(at)))
-      is_owner = if is_new {
-        coat.owner == children[child].id
-      } else {
-        earlier[earlier.size - 1][child] == at
-      }
-
-      some((1, Int(is_owner), Int(is_owner and is_new)))
+      some(match news_of(coat, at, year, earlier) {
+        :noted(:with_cousin(id)) | :given(some(id)) if id == children[child].id => (1, 1, 1)
+        :worn(wearer) if wearer == child => (1, 1, 0)
+        else => (1, 0, 0)
+      })
     })),
     eldest_first: positions(children.size).sorted_by(at => (children[at].profile.born, at)),
     largest_first: positions(coats.size).sorted_by(at => (-coats[at].high, at)),

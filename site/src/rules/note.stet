@@ -8,6 +8,8 @@ pub data Note { key winter: Year, whereabouts: Whereabouts }
 
 pub Note is Json
 
+pub fn Whereabouts.is_gone(self) -> Bool { self is :worn_out | :lost | :given_away }
+
 pub fn Note.cousin(self) -> Int? {
   if @whereabouts is :with_cousin(id) { id } else { none }
 }

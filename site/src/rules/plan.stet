@@ -51,9 +51,15 @@ pub fn Plan.new(family: Family, this_winter: Year) -> Plan {
       and result.last_year() >= min(season.last_winter(child), this_winter + 3)
   }
 
+  // It has every winter that has a note.
+  claim every coat in result.coats {
+    every note in coat.notes { result.first_year() <= note.winter <= result.last_year() }
+  }
+
   children = family.eldest_first()
-  first = min(this_winter, children.map(season.first_winter).min() else this_winter)
-  last = max(this_winter, children.map(season.last_winter).max() else this_winter)
+  (earliest, latest) = noted_years(family.coats, this_winter)
+  first = min(earliest, children.map(season.first_winter).min() else earliest)
+  last = max(latest, children.map(season.last_winter).max() else latest)
   var winters = plan_winters(children, family.coats, first, last)
 
   // One winter is kept after the last that has a coat in it, to show that coat going to the attic.
@@ -71,8 +77,26 @@ pub fn Plan.new(family: Family, this_winter: Year) -> Plan {
     }
   }
 
-  winters.truncate(max(last_worn + 1, this_winter - first + least_winters_ahead) + 1)
+  last_shown = max(latest, this_winter + least_winters_ahead)
+  winters.truncate(max(last_worn + 1, last_shown - first) + 1)
   Plan { children, coats: family.coats, winters }
+}
+
+// Returns the first and the last of this winter and those that have a note.
+fn noted_years(coats: [Coat], this_winter: Year) -> (Year, Year) {
+  claim result.0 <= this_winter <= result.1
+  claim every coat in coats {
+    every note in coat.notes { result.0 <= note.winter <= result.1 }
+  }
+
+  var earliest = this_winter, latest = this_winter
+  for coat in coats {
+    for note in coat.notes {
+      (earliest, latest) = (min(earliest, note.winter), max(latest, note.winter))
+    }
+  }
+
+  (earliest, latest)
 }
 
 fn plan_winters(children: [Child], coats: [Coat], first: Year, last: Year) -> List<Winter> {

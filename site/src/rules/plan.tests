@@ -1,10 +1,11 @@
+import random
 import time { Date }
 import ./child { Mark }
 import ./length { Height }
-import ./drawn { crowded_family, drawn_family }
+import ./drawn { crowded_family, drawn_family, drawn_whereabouts, with_notes }
 import ./family { Change }
 import ./model { Choices, Outfits }
-import ./helpers { coat, day, family_of, girl, mark }
+import ./helpers { coat, day, family_of, girl, mark, noting }
 
 // She's typical: 85.7 cm at New Year 2022, and then 95.1, 102.7, 109.4 and 115.1.
 fn ada() -> Child { girl("2020-01-01") }
@@ -128,7 +129,15 @@ test "a plan has the sharing that trying every way gives, in every winter" (
   seed: u32,
   is_crowded: Bool,
 ) {
+  expect_as_modeled(if is_crowded { crowded_family(seed) } else { drawn_family(seed) })
+}
+
+test "so does one whose coats have notes" (seed: u32, is_crowded: Bool) {
   family = if is_crowded { crowded_family(seed) } else { drawn_family(seed) }
+  expect_as_modeled(with_notes(family, seed))
+}
+
+fn expect_as_modeled(family: Family) {
   plan = Plan(family, 2027)
   var earlier = List<Outfits>()
   for year in 2004..2046 {
@@ -178,4 +187,45 @@ fn ids_worn(plan: Plan, year: Int) -> List<(Int, Int)> {
   }
 
   pairs
+}
+
+type NotedYear = Int where 2022 <= it <= 2027
+
+test "a note changes nobody's coat in an earlier winter" (seed: u32, winter: NotedYear) {
+  var rng = random.new(seed)
+  family = with_notes(crowded_family(seed), seed)
+  before = Plan(family, 2027)
+  for each_coat in family.coats.filter(it => it.first_winter <= winter) {
+    var noted = copy family
+    noted.apply(noting(each_coat.id, winter, drawn_whereabouts(edit rng, family)))
+    after = Plan(noted, 2027)
+    for year in 2018..winter { expect ids_worn(after, year) == ids_worn(before, year) }
+  }
+}
+
+test "once every coat is noted or gone, who wore what before makes no difference" (
+  seed: u32,
+  winter: NotedYear,
+) {
+  var rng = random.new(seed)
+  var family = with_notes(crowded_family(seed), seed)
+  var other = copy family
+  for each_coat in copy family.coats {
+    if each_coat.first_winter > winter or model.is_gone(each_coat, winter) { continue }
+    note = noting(each_coat.id, winter, drawn_whereabouts(edit rng, family))
+    family.apply(note)
+    other.apply(note)
+    for year in each_coat.first_winter..winter {
+      other.apply(noting(each_coat.id, year, drawn_whereabouts(edit rng, family)))
+    }
+  }
+
+  (plan, other_plan) = (Plan(family, 2027), Plan(other, 2027))
+  for year in winter..2046 { expect ids_worn(plan, year) == ids_worn(other_plan, year) }
+}
+
+test "a plan has every noted winter, even before the eldest's birth or long after now" {
+  noted = coat(200, 210, 2010).noted(2012, :lost).noted(2050, :attic)
+  plan = Plan(family_of([ada()], [noted]), 2027)
+  expect (plan.first_year(), plan.last_year()) == (2012, 2050)
 }

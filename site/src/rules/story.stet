@@ -4,7 +4,7 @@ import ./plan { Plan }
 import ./season { Year }
 import ./winter { can_wear, need_decides_the_fit, needs_decide_who_fits }
 
-pub type Place = not_yet | attic | worn(child: Size)
+pub type Place = not_yet | attic | gone | worn(child: Size)
 
 // A run of winters that a coat spends in one place.
 pub data Turn { place: Place, first: Year, last: Year }
@@ -26,10 +26,12 @@ pub fn place_of(plan: Plan, coat: Size, at: Size) -> Place {
   }
 
   claim (result == :not_yet) == (plan.winters[at].year < plan.coats[coat].first_winter)
+  claim (result == :gone) == plan.coats[coat].is_gone(plan.winters[at].year)
 
   winter = plan.winters[at]
   if winter.picks.find(some(coat)) is some(child) { return :worn(child) }
-  if winter.year < plan.coats[coat].first_winter { :not_yet } else { :attic }
+  if winter.year < plan.coats[coat].first_winter { return :not_yet }
+  if plan.coats[coat].is_gone(winter.year) { :gone } else { :attic }
 }
 
 // Returns where a coat was in the winter before the one `at`.
@@ -84,7 +86,7 @@ pub fn fits_anyone(plan: Plan, coat: Size) -> Bool {
   wanted = plan.coats[coat]
   prove every winter in plan.winters {
     (any child in plan.children { can_wear(child, wanted, winter.year) })
-      == (wanted.first_winter <= winter.year
+      == (wanted.is_at_hand(winter.year)
         and any need in winter.needs { need is some(span) and span.is_within(wanted) })
   } by {
     needs_decide_who_fits(plan.children, wanted, winter)
@@ -99,7 +101,7 @@ pub fn fits_anyone(plan: Plan, coat: Size) -> Bool {
   }
 
   plan.winters.any(
-    winter => wanted.first_winter <= winter.year
+    winter => wanted.is_at_hand(winter.year)
       and winter.needs.any(need => need is some(span) and span.is_within(wanted))
   )
 }
@@ -170,7 +172,7 @@ pub fn turns_of(plan: Plan, coat: Size) -> List<Turn> {
   }
 
   // Stet 56's JavaScript takes `== some(:attic)` to be true of any place, so this is a pattern.
-  if turns.last()?.place is some(:attic) { turns.pop() }
+  while turns.last()?.place is some(:attic | :gone) { turns.pop() }
   turns
 }
 
@@ -217,12 +219,12 @@ pub fn lack_of(plan: Plan, child: Size, at: Size) -> Lack? {
   need = try winter.needs[child]
   if winter.picks[child] is not none { return none }
   prove every coat in plan.coats {
-    can_wear(who, coat, year) == (coat.first_winter <= year and need.is_within(coat))
+    can_wear(who, coat, year) == (coat.is_at_hand(year) and need.is_within(coat))
   } by {
     // The need has every height of the winter, so its two ends settle it.
     need_decides_the_fit(who, coat, year, need)
   }
 
-  one_fits = plan.coats.any(coat => coat.first_winter <= winter.year and need.is_within(coat))
+  one_fits = plan.coats.any(coat => coat.is_at_hand(winter.year) and need.is_within(coat))
   if one_fits { :all_taken } else { :none_fits }
 }

@@ -32,3 +32,26 @@ test "a resting coat knows who's next" {
   expect next_wearer(plan, 0, plan.position_of(2024)) == some((2025, 1))
   expect next_wearer(plan, 0, plan.position_of(2027)) is none
 }
+
+test "a coat is gone between two wearers, but its turns don't end with that" {
+  noted = coat(90, 105, 2021)
+    .noted(2023, :lost)
+    .noted(2024, :attic)
+    .noted(2027, :worn_out)
+    .noted(2028, :attic)
+  plan = Plan(family_of([girl("2020-01-01"), girl("2023-01-01")], [noted]), 2028)
+  expect turns_of(plan, 0) == [
+    Turn { place: :worn(0), first: 2022, last: 2022 },
+    Turn { place: :gone, first: 2023, last: 2023 },
+    Turn { place: :attic, first: 2024, last: 2024 },
+    Turn { place: :worn(1), first: 2025, last: 2026 },
+  ]
+
+  // It would have fitted the elder in the winter that it was lost.
+  expect lack_of(plan, 0, plan.position_of(2023)) is some(:none_fits)
+}
+
+test "a coat that's gone whenever it would fit is no spare" {
+  noted = coat(90, 105, 2021).noted(2021, :given_away).noted(2024, :attic)
+  expect not fits_anyone(Plan(family_of([girl("2020-01-01")], [noted]), 2024), 0)
+}

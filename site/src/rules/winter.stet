@@ -27,6 +27,7 @@ pub spec fn can_wear(child: Child, coat: Coat, year: Year) -> Bool {
   opaque
 
   coat.first_winter <= year
+    and not coat.is_gone(year)
     and child.birth_day() <= last_day(year)
     and year <= last_winter(child)
     and stays_within(child, year, coat.low, coat.high)
@@ -47,9 +48,9 @@ pub spec fn clothes_the_most(children: [Child], coats: [Coat], year: Year, picks
   }
 }
 
-spec fn is_unworn(earlier: [Winter], coat: Int) -> Bool {
+pub spec fn is_unworn(earlier: [Winter], coat: Int, since: Int) -> Bool {
   every winter in earlier {
-    every pick in winter.picks { pick != some(coat) }
+    every pick in winter.picks { winter.year < since or pick != some(coat) }
   }
 }
 
@@ -57,11 +58,25 @@ spec fn wore_last(earlier: [Winter], child: Int, coat: Int) -> Bool {
   earlier.last() is some(last) and last.picks.get(child) is some(some(worn)) and worn == coat
 }
 
-// A coat belongs to whoever was said to have it until somebody wears it, however long that takes.
-spec fn true_bond(child: Child, coat: Coat, year: Year, is_new: Bool, wore_it: Bool) -> Bond {
+// A coat belongs to whoever was last said to have it until somebody wears it, however long that
+// takes, and whoever wore it before.
+pub spec fn true_bond(child: Child, coat: Coat, year: Year, is_new: Bool, wore_it: Bool) -> Bond {
   if not can_wear(child, coat, year) { return :unfit }
-  if is_new and coat.owner == child.id { return :gift }
-  if wore_it { :own } else { :fits }
+  if not is_new {
+    return if wore_it { :own } else { :fits }
+  }
+
+  is_named = match coat.latest_note(year) {
+    some(note) => note.whereabouts is :with_cousin(id) and id == child.id
+    none => coat.owner == child.id
+  }
+
+  if is_named { :gift } else { :fits }
+}
+
+// Nobody has worn the coat since its latest note, or since it came if it has none.
+pub spec fn counts_as_new(earlier: [Winter], at: Int, coat: Coat, year: Int) -> Bool {
+  is_unworn(earlier, at, coat.latest_note(year)?.winter else coat.first_winter)
 }
 
 // `earlier` has the winters up to the one before.
@@ -107,7 +122,7 @@ spec fn are_true_bonds(
         children[child],
         coats[coat],
         year,
-        is_unworn(earlier, coat),
+        counts_as_new(earlier, coat, coats[coat], year),
         wore_last(earlier, child, coat),
       )
     }
@@ -151,7 +166,8 @@ pub fn Winter.new(children: [Child], coats: [Coat], year: Year, earlier: [Winter
   claim wastes_no_coat(children, coats, result)
 
   needs = children.map(child => need_of(child, year))
-  are_new = List.filled_by(coats.size, coat => not earlier.any(it => it.picks.has(some(coat))))
+  are_new =
+    List.filled_by(coats.size, at => not was_worn(earlier, at, coats[at].last_word(year).since))
   worn: List<Pick> = earlier.last()?.picks else children.map(_ => none)
   bonds = List.filled_by(
     children.size,
@@ -161,6 +177,12 @@ pub fn Winter.new(children: [Child], coats: [Coat], year: Year, earlier: [Winter
   winter = Winter { year, needs, picks: matching.match_coats(bonds, highs) }
   proof best_match_keeps_the_rules(children, coats, earlier, bonds, winter)
   winter
+}
+
+pub fn was_worn(winters: [Winter], coat: Size, since: Year) -> Bool {
+  claim result == not is_unworn(winters, coat, since)
+
+  winters.any(winter => winter.year >= since and winter.picks.has(some(coat)))
 }
 
 spec fn reaches(child: Child, year: Year, height: Int) -> Bool {
@@ -209,8 +231,11 @@ fn bonds_of(
   List.filled_by(coats.size, at => {
     coat = coats[at]
     span = need else return Bond.unfit
-    if coat.first_winter > year or not span.is_within(coat) { return :unfit }
-    if are_new[at] and coat.owner == child.id { return :gift }
+    if not (span.is_within(coat) and coat.is_at_hand(year)) { return :unfit }
+    if are_new[at] {
+      return if coat.last_word(year).owner == child.id { :gift } else { :fits }
+    }
+
     if worn == some(at) { :own } else { :fits }
   })
 }

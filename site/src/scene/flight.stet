@@ -68,10 +68,10 @@ fn Room.leap_into(self, coat: Size, winter: Size) -> Leap? {
   Leap { from: @pose_in(from, coat), to: @pose_in(to, coat) }
 }
 
-// A new coat comes in at the attic's window.
+// A coat comes in at the attic's window, and goes out by it.
 fn Room.pose_in(self, place: Place, coat: Size) -> Pose {
   match place {
-    :not_yet => Pose { x: @layout.width / 2.0, y: window_y, across: 0.0, down: 0.0 }
+    :not_yet | :gone => Pose { x: @layout.width / 2.0, y: window_y, across: 0.0, down: 0.0 }
     :attic => @hanging(coat)
     :worn(child) => @worn(coat, child)
   }

@@ -42,7 +42,7 @@ proof fn best_match_keeps_the_rules(
 pub proof fn need_decides_the_fit(child: Child, coat: Coat, year: Year, need: Span?) {
   require is_need(child, year, need)
   claim can_wear(child, coat, year)
-    == (coat.first_winter <= year
+    == (coat.is_at_hand(year)
       and need is some(span)
       and coat.low <= span.low
       and span.high <= coat.high)
@@ -51,6 +51,6 @@ pub proof fn need_decides_the_fit(child: Child, coat: Coat, year: Year, need: Sp
 pub proof fn needs_decide_who_fits(children: [Child], coat: Coat, winter: Winter) {
   require has_true_needs(children, winter)
   claim (any child in children { can_wear(child, coat, winter.year) })
-    == (coat.first_winter <= winter.year
+    == (coat.is_at_hand(winter.year)
       and any need in winter.needs { need is some(span) and span.is_within(coat) })
 }
