@@ -45,14 +45,21 @@ pub fn turns_on(tab: BrowserTab, card: Int) -> List<Text> {
   tab.texts(css(".coat-card:nth-child({card}) .turns li"))
 }
 
+pub fn notes_on(tab: BrowserTab, card: Int) -> List<Text> {
+  tab.texts(css(".coat-card:nth-child({card}) .notes li"))
+}
+
 // What the card of a coat that's never worn should say, going by the model.
 pub fn unworn_line(children: [Child], unworn: Coat) -> Text {
+  if model.is_gone(unworn, 2050) { return "Nobody wears it before it’s gone." }
+  var back_in = unworn.first_winter
   for year in 2000..2050 {
+    if model.is_gone(unworn, year) { back_in = year + 1 }
     if children.any(child => model.fits(child, unworn, year)) {
       return "It stays in the attic as a spare. Whoever it fits has another coat."
     }
   }
 
-  from = season.label(unworn.first_winter)
+  from = season.label(back_in)
   "It stays in the attic. From {from} on, it fits no child for a whole winter."
 }

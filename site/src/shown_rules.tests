@@ -1,11 +1,12 @@
 // The proofs stop at the source. These tests read the page itself, which runs as JavaScript, and
 // hold what it shows to a plain model of the rules.
 import test_tabs { BrowserTab, css }
-import ./page_helpers { open_with, unworn_line }
-import ./rules/drawn { drawn_family, page_seeds }
+import ./page_helpers { notes_on, open_with, unworn_line }
+import ./rules/drawn { drawn_family, page_seeds, with_notes }
 import ./rules/family { Family }
 import ./rules/length { Unit }
-import ./rules/model { Choices, Outfits }
+import ./rules/model { Choices, News, Outfits }
+import ./rules/note { Whereabouts }
 
 with test_tabs
 
@@ -63,8 +64,22 @@ fn wearer_of(coat: Size, family: Family, outfits: Outfits) -> Text? {
   family.children[try outfits.find(some(coat))].profile.name
 }
 
+fn name_of(id: Int, family: Family) -> Text {
+  family.children.first_where(child => child.id == id)?.profile.name else panic("not a cousin")
+}
+
+fn note_text(noted: Whereabouts, family: Family) -> Text {
+  match noted {
+    :with_cousin(id) => "With {name_of(id, family)}"
+    :attic => "In the attic"
+    :worn_out => "Worn out"
+    :lost => "Lost"
+    :given_away => "Given away"
+  }
+}
+
 // Returns none for a child who's unborn or grown up.
-fn expected_row(family: Family, child: Size, winter: Shown, last_winter: Outfits) -> Text? {
+fn expected_row(family: Family, child: Size, winter: Shown, news: [News]) -> Text? {
   who = family.children[child]
   start = "{who.profile.name} {range_text(try model.heights_in(who, winter.year), family.unit)}"
   at = winter.outfits[child] else {
@@ -73,9 +88,14 @@ fn expected_row(family: Family, child: Size, winter: Shown, last_winter: Outfits
   }
 
   coat = family.coats[at]
-  if coat.first_winter == winter.year { return "{start} {coat.name} new this winter" }
-  if last_winter[child] == at { return "{start} {coat.name} kept on" }
-  "{start} {coat.name} from {wearer_of(at, family, last_winter) else "the attic"}"
+  from: Text = match news[at] {
+    :noted(:with_cousin(id)) => name_of(id, family)
+    :worn(wearer) => family.children[wearer].profile.name
+    :given(_) if coat.first_winter == winter.year => return "{start} {coat.name} new this winter"
+    else => "the attic"
+  }
+
+  "{start} {coat.name} {if from == who.profile.name { "kept on" } else { "from {from}" }}"
 }
 
 fn expected_summary(clothed: Int, children: Int) -> Text {
@@ -86,10 +106,16 @@ fn expected_summary(clothed: Int, children: Int) -> Text {
 }
 
 // `winters` begins with the one whose attic this is.
-fn expected_attic(family: Family, winters: [Shown]) -> List<Text> {
+fn expected_attic(family: Family, winters: [Shown], news: [News]) -> List<Text> {
   var attic = List<Text>()
   for at, coat in family.coats {
     if coat.first_winter > winters[0].year or winters[0].outfits.has(some(at)) { continue }
+    if model.is_gone(coat, winters[0].year) { continue }
+    if news[at] is :noted(:with_cousin(id)) {
+      attic.push("{coat.name} with {name_of(id, family)}")
+      continue
+    }
+
     turns = winters.filter_map(winter => {
       "{try wearer_of(at, family, winter.outfits)} in {label_of(winter.year)}"
     })
@@ -105,13 +131,17 @@ fn expect_true_words(family: Family, winters: [Shown]) {
     .filled_by(family.children.size, child => child)
     .sorted_by(child => family.children[child].profile.born)
   for at, winter in winters {
-    last_winter = outfits_in(winters, family, winter.year - 1)
-    rows = eldest_first.filter_map(child => expected_row(family, child, winter, last_winter))
+    earlier = winters[..at].map(it => it.outfits)
+    news = List.filled_by(
+      family.coats.size,
+      coat => model.news_of(family.coats[coat], coat, winter.year, earlier),
+    )
+    rows = eldest_first.filter_map(child => expected_row(family, child, winter, news))
     clothed = winter.outfits.count(outfit => outfit is not none)
     expect winter.rows == rows
     expect winter.summary
       == ["Winter {label_of(winter.year)}", expected_summary(clothed, rows.size)]
-    expect winter.attic == expected_attic(family, winters[at..])
+    expect winter.attic == expected_attic(family, winters[at..], news)
   }
 }
 
@@ -120,11 +150,16 @@ fn expected_turns(coat: Size, family: Family, winters: [Shown]) -> List<Text> {
   holders = winters.map(winter => wearer_of(coat, family, winter.outfits))
   var start = holders.find_where(holder => holder is not none) else return []
   last = holders.find_last_where(holder => holder is not none) else return []
+  places = List.filled_by(winters.size, at => {
+    holders[at]
+      else if model.is_gone(family.coats[coat], winters[at].year) { "Gone" } else { "Attic" }
+  })
+
   var turns = List<Text>()
   for at in start..=last {
-    if at < last and holders[at + 1] == holders[at] { continue }
+    if at < last and places[at + 1] == places[at] { continue }
     until = if at > start { " to {label_of(winters[at].year)}" } else { "" }
-    turns.push("{holders[at] else "Attic"} {label_of(winters[start].year)}{until}")
+    turns.push("{places[at]} {label_of(winters[start].year)}{until}")
     start = at + 1
   }
 
@@ -142,6 +177,8 @@ fn expect_true_cards_and_journeys(tab: BrowserTab, family: Family, winters: [Sho
   for at, coat in family.coats {
     expect tab.texts(css(".coat-card:nth-child({at + 1}) .turns li"))
       == expected_turns(at, family, winters)
+    expect notes_on(tab, at + 1)
+      == coat.notes.map(note => "{note_text(note.whereabouts, family)} {label_of(note.winter)}")
     expect tab.texts(css(".service"))[at] == expected_service(at, family, winters)
     served = winters.count(winter => winter.outfits.has(some(at)))
     expect tab.texts(css(".legend li"))[at] == "{coat.name} {served.with_noun("winter", "winters")}"
@@ -163,7 +200,16 @@ fn expect_true_cards_and_journeys(tab: BrowserTab, family: Family, winters: [Sho
 
 test "each winter shows a best matching, and all that's said about it is true" {
   set_time_limit(120s)
-  family = drawn_family(u32(each(0..page_seeds)))
+  expect_true_page(drawn_family(u32(each(0..page_seeds))))
+}
+
+test "so does each winter of a family that has notes" {
+  set_time_limit(120s)
+  seed = u32(each(0..page_seeds))
+  expect_true_page(with_notes(drawn_family(seed), seed))
+}
+
+fn expect_true_page(family: Family) {
   tab = open_with(family)
   winters = read_winters(tab, family)
   expect_best_matchings(family, winters)

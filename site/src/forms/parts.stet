@@ -2,7 +2,7 @@
 import time { Date }
 import widgets/toasts
 import ../rules/child { Day, Refusal }
-import ../rules/family { Change, Gone, NotedTooEarly }
+import ../rules/family { Change, Family, Gone, NotedTooEarly }
 import ../rules/length { Height, Unit }
 import ../rules/looks { Color }
 import ../rules/season
@@ -35,8 +35,10 @@ pub fn save_change(change: Change) {
 }
 
 // A form closes as it removes what it was editing, so a refusal is shown in a toast.
-pub fn save_removal(change: Change, notice: Str) {
-  saved.remove(change, editing.seen, notice) catch failure {
+pub fn save_removal(change: Change, notice: Str) { remove_as_seen(change, editing.seen, notice) }
+
+pub fn remove_as_seen(change: Change, seen: Family, notice: Str) {
+  saved.remove(change, seen, notice) catch failure {
     toasts.show(if failure is Gone(_) { gone_message } else { changed_message }, kind: :error)
   }
 }

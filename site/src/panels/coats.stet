@@ -1,12 +1,16 @@
-// A card for each coat, with the turns that it could take.
+// A card for each coat, with the turns that it could take and its notes.
 import icons { Icon }
 import ../art/coat_shape { CoatIcon }
+import ../forms/parts { remove_as_seen }
 import ../rules/coat { Coat }
+import ../rules/family { Change, Noting }
+import ../rules/note { Note }
 import ../rules/plan { Plan }
-import ../rules/season
+import ../rules/season { Year }
 import ../rules/story { Turn }
 import ../state/editing
 import ../state/saved
+import ../words
 
 pub view Coats() {
   <section class="sheet chapter">
@@ -54,6 +58,29 @@ view CoatCard(coat: Coat, at: Size) {
         </li>
       }
     </ol>
+    if not coat.notes.is_empty() {
+      <ol class="notes" aria-label="Notes on {coat.name}">
+        for note in coat.notes { <NoteLine coat={coat} note={note}/> }
+      </ol>
+    }
+  </li>
+}
+
+view NoteLine(coat: Coat, note: Note) {
+  which = "the note on {coat.name} for {season.label(note.winter)}"
+  removal = Change.set_notes(note.winter, [Noting { coat: coat.id, whereabouts: none }])
+
+  <li>
+    <strong>{words.whereabouts(note.whereabouts, saved.family)}</strong>
+    " "
+    <small>{season.label(note.winter)}</small>
+    <button
+      class="ghost icon small"
+      aria-label="Remove {which}"
+      on.click={remove_as_seen(removal, saved.family, "Removed {which}.")}
+    >
+      <Icon name={icons.x}/>
+    </button>
   </li>
 }
 
@@ -65,12 +92,18 @@ fn service(plan: Plan, coat: Size) -> Text {
 }
 
 fn why_unworn(plan: Plan, coat: Size) -> Text {
+  if plan.coats[coat].is_gone(plan.last_year()) { return "Nobody wears it before it’s gone." }
   if story.fits_anyone(plan, coat) {
     return "It stays in the attic as a spare. Whoever it fits has another coat."
   }
 
-  from = season.label(plan.coats[coat].first_winter)
+  from = season.label(at_hand_since(plan.coats[coat]))
   "It stays in the attic. From {from} on, it fits no child for a whole winter."
+}
+
+// A coat that has come back may have fitted somebody while it was gone.
+fn at_hand_since(coat: Coat) -> Year {
+  coat.notes.last_where(note => coat.is_gone(note.winter - 1))?.winter else coat.first_winter
 }
 
 fn holder(plan: Plan, turn: Turn) -> Text {

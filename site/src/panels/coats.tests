@@ -1,6 +1,6 @@
 import test_tabs { BrowserTab, css }
 import time { Date }
-import ../page_helpers { open_with, unworn_line }
+import ../page_helpers { notes_on, open_with, unworn_line }
 import ../rules/child { Child, Mark, Profile }
 import ../rules/coat { Coat }
 import ../rules/helpers { family_of, girl, mark }
@@ -74,6 +74,24 @@ test "a coat that comes too late isn't said to be the wrong height for a cousin 
 test "nor is a spare coat, which is just the right height" {
   expect card(open_family([ivy()], [Coat { ..parka(), owner: 1 }, parka()]), 1)
     == ["It stays in the attic as a spare. Whoever it fits has another coat."]
+}
+
+test "a coat that's gone isn't said to stay in the attic, or to fit nobody while it was away" {
+  lost = parka().noted(2026, :lost)
+  expect card(open_family([ivy()], [lost]), 0) == ["Nobody wears it before it’s gone."]
+  expect card(open_family([ivy()], [lost.noted(2030, :attic)]), 0)
+    == ["It stays in the attic. From 2030–31 on, it fits no child for a whole winter."]
+}
+
+test "a card lists its notes in order, and each can be removed, and put back" {
+  tab = open_family([ivy()], [parka().noted(2028, :with_cousin(1)).noted(2027, :given_away)])
+  expect card(tab, 0)[1..] == ["Ivy 2026–27", "Gone 2027–28", "Ivy 2028–29 to 2029–30"]
+  expect notes_on(tab, 1) == ["Given away 2027–28", "With Ivy 2028–29"]
+  tab.click("Remove the note on Navy parka for 2027–28")
+  expect card(tab, 0)[1..] == ["Ivy 2026–27 to 2029–30"]
+    and notes_on(tab, 1) == ["With Ivy 2028–29"]
+  tab.click("Undo")
+  expect notes_on(tab, 1) == ["Given away 2027–28", "With Ivy 2028–29"]
 }
 
 const names: List<Text> = ["Ivy", "Jo", "Kit"]

@@ -8,6 +8,7 @@ import ../rules/winter { Span, Winter }
 import ../state/editing { Wish }
 import ../state/playhead
 import ../state/saved
+import ../words
 import ./coat_button { CoatButton }
 
 live winter = saved.plan.winters[playhead.position]
@@ -43,7 +44,10 @@ view Wearer(child: Child, at: Size, need: Span) {
       <small class="estimate">{saved.unit.rough_range(need.low, need.high)}</small>
     </div>
     if @winter.picks[at] is some(coat) {
-      <CoatButton coat={saved.plan.coats[coat]} note={origin(saved.plan, coat, playhead.position)}/>
+      <CoatButton
+        coat={saved.plan.coats[coat]}
+        note={origin(saved.plan, coat, child, playhead.position)}
+      />
     } else if story.lack_of(saved.plan, at, playhead.position) is some(lack) {
       <div class="cold">
         <button
@@ -86,7 +90,12 @@ fn summary(winter: Winter) -> Text {
   }
 }
 
-fn origin(plan: Plan, coat: Size, at: Size) -> Text {
+fn origin(plan: Plan, coat: Size, wearer: Child, at: Size) -> Text {
+  if story.standing_note(plan, coat, at) is some(noted) {
+    :with_cousin(id) = noted else return "from the attic"
+    return if id == wearer.id { "kept on" } else { "from {words.name_of(id, saved.family)}" }
+  }
+
   before = story.place_before(plan, coat, at)
   if before == story.place_of(plan, coat, at) { return "kept on" }
   match before {
@@ -102,6 +111,10 @@ table why_cold(lack: Lack) -> Str {
 }
 
 fn prospect(plan: Plan, coat: Size, at: Size) -> Text {
+  if story.standing_note(plan, coat, at) is some(:with_cousin(id)) {
+    return "with {words.name_of(id, saved.family)}"
+  }
+
   (year, child) = story.next_wearer(plan, coat, at) else return "no more turns"
   "{plan.children[child].profile.name} in {season.label(year)}"
 }

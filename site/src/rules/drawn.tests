@@ -158,3 +158,31 @@ test "the page's families have contests, owners who give way, and coats that onl
   expect min(contests, min(exact_fits, near_misses)) >= 50
   expect owners_giving_way >= 5 and grown_into >= 5
 }
+
+test "with notes, they have coats that come back, wait with a cousin, or are given up by her" {
+  var returns = 0, waits = 0, given_up = 0, overruled = 0
+  for seed in 0..page_seeds {
+    plan = Plan(with_notes(drawn_family(u32(seed)), u32(seed)), 2027)
+    var earlier = List<Outfits>()
+    for winter in plan.winters {
+      for at, coat in plan.coats {
+        wearer = winter.picks.find(some(at))
+        if wearer is not none and model.is_gone(coat, winter.year - 1) { returns += 1 }
+        :noted(:with_cousin(id)) = model.news_of(coat, at, winter.year, earlier) else continue
+        if wearer is some(child) {
+          given_up += Int(plan.children[child].id != id)
+        } else {
+          waits += 1
+        }
+
+        if earlier.last()?.find(some(at)) is some(child) and plan.children[child].id != id {
+          overruled += 1
+        }
+      }
+
+      earlier.push(winter.picks)
+    }
+  }
+
+  expect [returns, waits, given_up, overruled].all(count => count >= 5)
+}

@@ -1,8 +1,9 @@
 // A plan as each coat or child sees it. Coats, children and winters are known by their positions in
 // the plan.
+import ./note { Whereabouts }
 import ./plan { Plan }
 import ./season { Year }
-import ./winter { can_wear, need_decides_the_fit, needs_decide_who_fits }
+import ./winter { can_wear, need_decides_the_fit, needs_decide_who_fits, was_worn }
 
 pub type Place = not_yet | attic | gone | worn(child: Size)
 
@@ -44,6 +45,14 @@ pub fn place_before(plan: Plan, coat: Size, at: Size) -> Place {
 
   if at > 0 { return place_of(plan, coat, at - 1) }
   if plan.coats[coat].first_winter < plan.first_year() { :attic } else { :not_yet }
+}
+
+// Returns what a coat's latest note says as the winter `at` begins, unless it's been worn since.
+pub fn standing_note(plan: Plan, coat: Size, at: Size) -> Whereabouts? {
+  require coat < plan.coats.size and at < plan.winters.size
+
+  note = try plan.coats[coat].latest_note(plan.winters[at].year)
+  if was_worn(plan.winters[..at], coat, note.winter) { none } else { note.whereabouts }
 }
 
 spec fn is_worn(plan: Plan, coat: Size, at: Size) -> Bool {
