@@ -1,14 +1,9 @@
 import test_tabs
 import ./page_helpers { open_with, turns_on }
-import ./rules/child { Child, Profile }
 import ./rules/coat { Coat }
-import ./rules/helpers { day, duffle, family_of, ivy, jo, kit, parka }
+import ./rules/helpers { baby, duffle, family_of, ivy, jo, kit, parka }
 
 with test_tabs
-
-fn baby() -> Child {
-  Child(1, Profile { name: "Max", born: day("2027-01-01"), chart: :boy })
-}
 
 test "the elder wins a tie, with or without a baby, unless the younger has the coat" {
   turns: List<Text> = ["Ivy 2026–27", "Jo 2027–28"]

@@ -2,6 +2,7 @@ import ../state/editing
 import ./coat_form { CoatForm }
 import ./cousin_form { CousinForm }
 import ./heights_form { HeightsForm }
+import ./notes_form { NotesForm }
 
 pub view OpenForm() {
   form = editing.form else return
@@ -11,5 +12,6 @@ pub view OpenForm() {
     :coat(coat) => <CoatForm key={coat.id} coat={coat}/>
     :new_coat(wish) => <CoatForm key={wish} wish={wish}/>
     :heights(child) => <HeightsForm key={child.id} child={child}/>
+    :notes(year) => <NotesForm key={year} year={year}/>
   }
 }

@@ -1,5 +1,6 @@
 header { display: flex; margin: 0; align-items: center; justify-content: space-between; gap: 0.5rem }
-.summary { margin-block: 0.15rem 0.5rem; color: var(--muted-foreground) }
+.lead { display: grid; justify-items: start; gap: 0.35rem; margin-block: 0.15rem 0.5rem }
+.summary { margin: 0; color: var(--muted-foreground) }
 h2 { margin: 0 }
 ul { margin: 0; padding: 0; list-style: none }
 h3 { margin-block: 0.75rem 0.25rem; font-size: 1.1rem }
@@ -17,3 +18,7 @@ h3 { margin-block: 0.75rem 0.25rem; font-size: 1.1rem }
 small { font-size: 0.8rem }
 .cold { padding-inline-start: 0.5rem; justify-items: start; color: var(--muted-foreground); font-size: 0.9rem }
 .resting { display: grid; grid-template-columns: repeat(auto-fill, minmax(9.5rem, 1fr)) }
+
+@media print {
+  .lead button { display: none }
+}

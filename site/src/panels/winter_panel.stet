@@ -25,7 +25,14 @@ pub view WinterPanel() {
         </button>
       }
     </header>
-    <p class="summary" role="status">{summary(@winter)}</p>
+    <div class="lead">
+      <p class="summary" role="status">{summary(@winter)}</p>
+      if @winter.year <= saved.this_winter {
+        <button class="small" on.click={editing.open(:notes(@winter.year))}>
+          "Where are the coats?"
+        </button>
+      }
+    </div>
     <ul class="wearers">
       for at, child in saved.plan.children {
         need = @winter.needs[at] else continue

@@ -54,6 +54,10 @@ pub fn jo() -> Child { named_girl("Jo", "2019-09-01", 119) }
 
 pub fn kit() -> Child { named_girl("Kit", "2020-01-01", 118) }
 
+pub fn baby() -> Child {
+  Child(1, Profile { name: "Max", born: day("2027-01-01"), chart: :boy })
+}
+
 pub fn duffle(owner: Int? = none) -> Coat {
   Coat { ..coat(115, 130, 2026), name: "Red duffle", owner }
 }

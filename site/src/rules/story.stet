@@ -55,6 +55,24 @@ pub fn standing_note(plan: Plan, coat: Size, at: Size) -> Whereabouts? {
   if was_worn(plan.winters[..at], coat, note.winter) { none } else { note.whereabouts }
 }
 
+// Returns where a coat would be as the winter `at` begins, if it had no note for that winter.
+pub fn guess_for(plan: Plan, coat: Size, at: Size) -> Whereabouts {
+  require coat < plan.coats.size and at < plan.winters.size
+
+  (guessed, last_year) = (plan.coats[coat], plan.winters[at].year - 1)
+  if guessed.latest_note(last_year) is some(note) and note.whereabouts.is_gone() {
+    return note.whereabouts
+  }
+
+  if place_before(plan, coat, at) is :worn(child) { return :with_cousin(plan.children[child].id) }
+  word = guessed.last_word(last_year)
+  if word.owner is some(id) and not was_worn(plan.winters[..at], coat, word.since) {
+    return :with_cousin(id)
+  }
+
+  :attic
+}
+
 spec fn is_worn(plan: Plan, coat: Size, at: Size) -> Bool {
   require coat < plan.coats.size and at < plan.winters.size
 

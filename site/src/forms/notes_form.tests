@@ -1,0 +1,227 @@
+// The first eight tests are the cases of the ticket that asked for notes.
+import json
+import test_tabs { BrowserTab, css, open_tab }
+import ../page_helpers { notes_on, open_copy, open_with, problem_in, turns_on }
+import ../rules/child { Profile }
+import ../rules/coat { Coat }
+import ../rules/family { Change, Family }
+import ../rules/helpers { baby, cm, day, duffle, family_of, ivy, jo, kit, mark, noting, parka }
+
+with test_tabs
+
+const storage_key = "coat-and-cousins"
+
+fn note(tab: BrowserTab, rows: [(Str, Str)]) {
+  tab.click("Where are the coats?")
+  for (coat_name, choice) in rows { tab.type(coat_name, choice) }
+  tab.click("Save")
+}
+
+fn guesses(tab: BrowserTab) -> List<Text> { tab.texts(css("dialog .estimate")) }
+
+// What each cousin wears in the chosen winter, from the eldest down, or why she has nothing.
+fn outfits(tab: BrowserTab) -> List<Text> { tab.texts(css(".wearers .coat-button, .cold small")) }
+
+test "a coat that's noted with a cousin is hers, after a reload and in a copy, until that's removed" {
+  tab = open_with(family_of([ivy(), jo(), kit()], [parka()]))
+  guessed: List<Text> = ["Ivy 2026–27 to 2027–28", "Jo 2028–29"]
+  noted: List<Text> = ["Ivy 2026–27", "Kit 2027–28 to 2028–29"]
+  expect turns_on(tab, 1) == guessed
+  tab.click("Where are the coats?")
+  expect guesses(tab) == ["≈ Ivy"]
+  expect tab.texts(css("dialog option"))
+    == ["Not noted", "Ivy", "Jo", "Kit", "In the attic", "Worn out", "Lost", "Given away"]
+  tab.type("Navy parka", "Kit")
+  expect guesses(tab).is_empty()
+  tab.click("Save")
+  expect turns_on(tab, 1) == noted and outfits(tab)[2] == "Navy parka kept on"
+
+  tab.reload()
+  expect turns_on(tab, 1) == noted and outfits(tab)[2] == "Navy parka kept on"
+  tab.click("Save a copy")
+  other = open_tab("/", browser: "daughter")
+  open_copy(other, tab.downloads()[0].body)
+  expect turns_on(other, 1) == noted and outfits(other)[2] == "Navy parka kept on"
+
+  tab.click("Remove the note on Navy parka for 2027–28")
+  expect turns_on(tab, 1) == guessed and notes_on(tab, 1).is_empty()
+  expect tab.is_visible("Where are the coats?")
+  tab.click("Next winter")
+  expect not tab.is_visible("Where are the coats?")
+}
+
+test "a coat that's noted in the attic has no owner" {
+  tab = open_with(family_of([ivy(), jo(), kit()], [Coat { ..parka(), owner: 2 }]))
+  expect turns_on(tab, 1) == ["Jo 2026–27 to 2028–29"]
+  note(tab, [("Navy parka", "In the attic")])
+  expect turns_on(tab, 1) == ["Jo 2026–27", "Ivy 2027–28", "Jo 2028–29"]
+  expect outfits(tab)[0] == "Navy parka from the attic"
+}
+
+test "cousins swap their noted coats if that clothes both, and one Undo removes both notes" {
+  tab = open_with(family_of([ivy(), jo()], [duffle(), parka()]))
+  note(tab, [("Red duffle", "Ivy"), ("Navy parka", "Jo")])
+  expect outfits(tab) == ["Navy parka from Jo", "Red duffle from Ivy"]
+  expect tab.texts(css(".notes li")) == ["With Ivy 2027–28", "With Jo 2027–28"]
+  tab.click("Undo the last change")
+  expect tab.count(css(".notes li")) == 0 and tab.is_disabled("Undo the last change")
+}
+
+test "a noted coat counts as new, so its owner wears it in place of her old one" {
+  tab = open_with(family_of([jo(), kit()], [duffle(), parka()]))
+  expect outfits(tab) == ["Navy parka kept on", "Red duffle kept on"]
+  note(tab, [("Red duffle", "Jo")])
+  expect outfits(tab) == ["Red duffle kept on", "Navy parka from Jo"]
+  tab.click("Previous winter")
+  expect outfits(tab) == ["Navy parka new this winter", "Red duffle new this winter"]
+}
+
+test "a lost coat is nowhere, until a later note finds it" {
+  tab = open_with(family_of([ivy(), jo(), baby()], [duffle()]))
+  note(tab, [("Red duffle", "Lost")])
+  expect turns_on(tab, 1) == ["Ivy 2026–27"]
+  expect tab.count(css(".resting li")) == 0 and outfits(tab)[1] == "none fits all winter"
+  tab.click("Previous winter")
+  note(tab, [("Red duffle", "Lost")])
+  tab.click("Back to now")
+  note(tab, [("Red duffle", "In the attic")])
+  expect turns_on(tab, 1) == ["Jo 2027–28", "Attic 2028–29 to 2031–32", "Max 2032–33 to 2034–35"]
+}
+
+test "a guess that's been noted isn't changed by a new height" {
+  var family = family_of([ivy(), jo()], [Coat { ..parka(), low: cm(116), first_winter: 2025 }])
+  tab = open_with(family)
+  expect outfits(tab)[0] == "Navy parka kept on"
+  tab.click("Where are the coats?")
+  tab.click("The guesses are right")
+  tab.click("Save")
+  tab.click("Heights of Ivy")
+  tab.type("Measured on", "2025-12-01")
+  tab.type("Height (cm)", "115")
+  tab.click("Done")
+  expect turns_on(tab, 1) == ["Jo 2025–26 to 2026–27", "Ivy 2027–28", "Jo 2028–29"]
+  tab.click("Remove the note on Navy parka for 2027–28")
+  expect turns_on(tab, 1) == ["Jo 2025–26 to 2028–29"]
+}
+
+test "a coat waits with a baby, and its note outlasts edits and the baby's removal" {
+  tab = open_with(family_of([ivy(), baby()], [duffle()]))
+  note(tab, [("Red duffle", "Max")])
+  expect tab.texts(css(".summary, .resting li")) == ["Nobody has a coat.", "Red duffle with Max"]
+  tab.click("Edit Red duffle")
+  tab.type("First winter", "2028")
+  tab.click("Save")
+  expect problem_in(tab)
+    == "This coat has a note for 2027–28, so its first winter can’t be later than that. Remove the note first."
+  tab.type("First winter", "2026")
+  tab.type("Name", "Paddington")
+  tab.click("Save")
+  expect tab.texts(css(".coat-card h3, .notes li")) == ["Paddington", "With Max 2027–28"]
+
+  tab.click("Edit Max")
+  tab.click("Remove")
+  expect notes_on(tab, 1) == ["In the attic 2027–28"]
+  tab.click("Add a cousin")
+  tab.type("Name", "Kit")
+  tab.type("Birthday", "2020-01-01")
+  tab.type("Grows like This picks the growth curve that their estimates follow.", "A girl")
+  tab.click("Save")
+  tab.type("Measured on", "2026-06-01")
+  tab.type("Height (cm)", "118")
+  tab.click("Done")
+  expect notes_on(tab, 1) == ["In the attic 2027–28"]
+  expect outfits(tab)[1] == "Paddington from the attic"
+}
+
+test "nothing is saved if another tab has noted one of the coats" {
+  first = open_with(family_of([ivy(), jo()], [duffle(), parka()]))
+  second = open_tab("/")
+  first.click("Where are the coats?")
+  note(second, [("Red duffle", "Lost")])
+  first.type("Red duffle", "Jo")
+  first.type("Navy parka", "Ivy")
+  first.click("Save")
+  expect problem_in(first).starts_with("That cousin or coat has changed")
+  expect notes_on(second, 1) == ["Lost 2027–28"] and notes_on(second, 2).is_empty()
+}
+
+test "the guesses fill the rows that aren't noted or gone, and Not noted removes a note" {
+  huge = Coat { ..helpers.coat(200, 210, 2026), name: "Huge" }
+  tab = open_with(
+    family_of(
+      [ivy(), jo()],
+      [
+        duffle().noted(2026, :worn_out),
+        parka().noted(2027, :lost),
+        huge,
+        Coat { ..huge, name: "Gift", owner: 2, first_winter: 2027 },
+        Coat { ..huge, name: "Lent", owner: 2 }.noted(2026, :with_cousin(1)),
+        Coat { ..huge, name: "Later", first_winter: 2028 },
+      ],
+    )
+  )
+
+  tab.click("Where are the coats?")
+  expect tab.texts(css("dialog label")) == ["Red duffle", "Navy parka", "Huge", "Gift", "Lent"]
+  expect guesses(tab) == ["≈ Gone", "≈ In the attic", "≈ Jo", "≈ Ivy"]
+  tab.click("The guesses are right")
+  expect guesses(tab) == ["≈ Gone"]
+  tab.click("Save")
+  expect List.filled_by(6, at => notes_on(tab, at + 1).join(", ")) == [
+    "Worn out 2026–27",
+    "Lost 2027–28",
+    "In the attic 2027–28",
+    "With Jo 2027–28",
+    "With Ivy 2026–27, With Ivy 2027–28",
+    "",
+  ]
+
+  // The guess leaves out the note that it would replace.
+  tab.click("Where are the coats?")
+  tab.type("Navy parka", "Not noted")
+  expect guesses(tab) == ["≈ Gone", "≈ Ivy"]
+  tab.click("Save")
+  expect notes_on(tab, 2).is_empty() and notes_on(tab, 3).size == 1
+}
+
+test "a winter from before any coat came has nothing to note" {
+  tab = open_with(family_of([ivy()], [parka()]))
+  tab.type("Winter", "2020")
+  tab.click("Where are the coats?")
+  expect tab.is_visible("No coat has come by this winter.")
+  tab.click("Save")
+  expect tab.count(css("dialog")) == 0 and tab.is_disabled("Undo the last change")
+}
+
+// Each has what another tab does, and whether that stops the parka's being noted with Jo.
+fn meanwhile() -> List<(List<Change>, Bool)> {
+  [
+    ([noting(1, 2027, :lost)], false),
+    ([noting(1, 2027, none)], false),
+    ([:remove_coat(1), :remove_child(1)], false),
+    ([:add_mark(2, mark("2026-01-01", 116)), :add_child(kit().profile), :set_unit(:inches)], false),
+    ([noting(2, 2027, :lost)], true),
+    ([noting(2, 2026, :attic)], true),
+    ([:edit_coat(Coat { ..parka(), id: 2, first_winter: 2028 })], true),
+    ([:remove_coat(2)], true),
+    ([:remove_coat(2), :add_coat(duffle())], true),
+    ([:edit_child(2, Profile { ..jo().profile, born: day("2019-10-01") })], true),
+    ([:remove_child(2)], true),
+    ([:remove_child(2), :add_child(kit().profile)], true),
+  ]
+}
+
+test "the form loses nothing that was done meanwhile" {
+  (changes, clashes) = each(meanwhile())
+  var family = family_of([ivy(), jo()], [duffle().noted(2027, :with_cousin(1)), parka()])
+  tab = open_with(family)
+  tab.click("Where are the coats?")
+  tab.type("Navy parka", "Jo")
+  for change in changes { family.apply(change) }
+  tab.store(:local, storage_key, json.encode(family))
+  tab.click("Save")
+
+  if not clashes { family.apply(noting(2, 2027, :with_cousin(2))) }
+  expect tab.stored(:local, storage_key) == json.encode(family)
+  expect tab.has_text(css("body"), "That cousin or coat has") == clashes
+}
