@@ -193,6 +193,14 @@ fn expect_true_cards_and_journeys(tab: BrowserTab, family: Family, winters: [Sho
       titles.push("{column} [title='{child.profile.name}: {outfit}']")
     }
 
+    for coat in family.coats {
+      for note in coat.notes.filter(note => note.winter == winter.year) {
+        titles.push(
+          "{column} .note-mark[title='{coat.name}: {note_text(note.whereabouts, family)}']"
+        )
+      }
+    }
+
     expect tab.count(css("{column} [title]")) == titles.size
     expect titles.is_empty() or tab.count(css(titles.join(", "))) == titles.size
   }

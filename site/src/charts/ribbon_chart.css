@@ -11,12 +11,15 @@
 
 .year { padding-block: 0.45rem; color: var(--muted-foreground); font-size: 0.7rem; letter-spacing: -0.02em; text-align: center; white-space: nowrap }
 .present .year { color: var(--primary-text); font-weight: 700 }
-.attic { background: #c9a06038 }
-.cell { display: grid; place-items: center; border-top: 1px solid transparent }
+.attic { position: relative; background: #c9a06038 }
+.cell { position: relative; display: grid; place-items: center; border-top: 1px solid transparent }
 .growing { border-color: var(--border); background: #c9a06012 }
 .bead { z-index: 2; display: grid; transition: opacity 0.3s }
 .snowflake { z-index: 2; display: grid; color: var(--frost) }
 .past .snowflake { opacity: 0.4 }
+.shelved { position: absolute; left: 0; z-index: 2; translate: 0 -50% }
+.shelved.odd { left: 12px }
+.marks { position: absolute; inset: 0 auto 0 0; z-index: 2; display: grid; grid-template-rows: repeat(3, auto); grid-auto-flow: column; align-content: center }
 
 .ribbons { position: absolute; inset: auto 0 0; width: 100%; pointer-events: none }
 

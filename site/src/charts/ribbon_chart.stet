@@ -9,7 +9,8 @@ import ../rules/winter { Winter }
 import ../state/following
 import ../state/playhead
 import ../state/saved
-import ./ribbon_path { attic_height, column_width, ribbon_outline, row_height }
+import ./note_marks { MarkSymbol, MarksKey, marks_in }
+import ./ribbon_path { attic_height, column_width, ribbon_outline, row_height, shelf_y }
 
 // This is the least width of a column, in pixels, as the style sheet has it.
 const narrowest_column = 50
@@ -35,6 +36,7 @@ pub view RibbonChart() {
         <Ribbons/>
       </div>
     </div>
+    if saved.plan.coats.any(coat => not coat.notes.is_empty()) { <MarksKey/> }
     <ul class="legend">
       for at, coat in saved.plan.coats {
         served = story.winters_served(saved.plan, at)
@@ -57,6 +59,8 @@ view RowNames() {
 }
 
 view Column(winter: Winter) {
+  live marks = marks_in(saved.plan, saved.plan.position_of(winter.year))
+
   <button
     class="plain column"
     class.past={winter.year < saved.this_winter}
@@ -66,7 +70,18 @@ view Column(winter: Winter) {
     on.click={playhead.go_to_year(winter.year)}
   >
     <span class="year">{season.label(winter.year)}</span>
-    <span class="attic" style.height="{attic_height(saved.plan)}px"></span>
+    <span class="attic" style.height="{attic_height(saved.plan)}px">
+      for mark in @marks.filter(mark => mark.row is none) {
+        // Shelves are close together, so neighbors' marks stand side by side.
+        <span
+          class="shelved"
+          class.odd={mark.coat % 2 == 1}
+          style.top="{shelf_y(saved.plan, mark.coat)}px"
+        >
+          <MarkSymbol mark={mark}/>
+        </span>
+      }
+    </span>
     for row, child in saved.plan.children {
       <span
         class="cell"
@@ -85,6 +100,12 @@ view Column(winter: Winter) {
         } else if winter.needs[row] is not none {
           <span class="snowflake" title="{child.profile.name}: no coat">
             <Icon name={icons.snowflake}/>
+          </span>
+        }
+        row_marks = @marks.filter(mark => mark.row == row)
+        if not row_marks.is_empty() {
+          <span class="marks">
+            for mark in row_marks { <MarkSymbol mark={mark}/> }
           </span>
         }
       </span>

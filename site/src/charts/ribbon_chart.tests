@@ -1,5 +1,6 @@
 import test_tabs { BrowserTab, css, open_tab }
-import ../page_helpers { numbers_in }
+import ../page_helpers { numbers_in, open_with }
+import ../rules/helpers { baby, duffle, family_of, ivy, jo }
 
 with test_tabs
 
@@ -55,4 +56,31 @@ test "following a coat dims the other ribbons" {
   expect tab.count(css(".ribbons .dimmed:nth-child(3)")) == 0
   tab.click("Red duffle 6 winters")
   expect tab.count(css(".ribbons .dimmed")) == 0
+}
+
+test "a ribbon ends while its coat is gone, and each note is marked in its row" {
+  plain = open_with(family_of([ivy()], [duffle()]))
+  expect plain.count(css(".note-mark, .marks-key")) == 0
+
+  noted = duffle().noted(2026, :with_cousin(2)).noted(2027, :lost).noted(2030, :attic)
+  tab = open_with(family_of([ivy(), jo(), baby()], [noted]))
+
+  // The columns are 100 wide from 2019, and each piece of the ribbon is closed by a z.
+  outline = tab.attribute(css(".ribbons path"), "d") else panic("a ribbon has an outline")
+  expect outline.split('z').list().map(piece => piece.cut(' ').0) == ["M734", "M1134", ""]
+  expect outline.starts_with("M734 109L766 109L766 121L734 121z")
+
+  // A column has its year, the attic and then the cousins. Jo was the last to wear it.
+  for (winter, place, title) in [
+    ("2026–27", ":nth-child(4)", "With Jo"),
+    ("2027–28", ":nth-child(4)", "Lost"),
+    ("2030–31", ".attic", "In the attic"),
+  ] {
+    column = "[aria-label='Visit winter {winter}']"
+    expect tab.count(css("{column} > {place} [title='Red duffle: {title}']")) == 1
+  }
+
+  expect tab.count(css(".note-mark")) == 3
+  expect tab.texts(css(".marks-key li"))
+    == ["Noted with a cousin", "Noted in the attic", "Worn out, lost or given away"]
 }

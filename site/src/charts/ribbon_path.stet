@@ -16,6 +16,11 @@ data Stop { x: Int, y: Int, spread: Int }
 
 pub fn attic_height(plan: Plan) -> Int { max(row_height, shelf_height * (plan.coats.size + 1)) }
 
+// How far down the attic a coat rests.
+pub fn shelf_y(plan: Plan, coat: Size) -> Int {
+  attic_height(plan) * (coat + 1) / (plan.coats.size + 1)
+}
+
 // A ribbon ends when its coat goes, and begins again if it comes back.
 pub fn ribbon_outline(plan: Plan, coat: Size) -> Text {
   var pieces: List<List<Stop>> = [[]]
@@ -37,7 +42,7 @@ fn stop_in(plan: Plan, coat: Size, at: Size) -> Stop? {
   x = at * column_width + column_width / 2
   match place_of(plan, coat, at) {
     :not_yet | :gone => none
-    :attic => Stop { x, y: attic_height(plan) * (coat + 1) / (plan.coats.size + 1), spread: 1 }
+    :attic => Stop { x, y: shelf_y(plan, coat), spread: 1 }
     :worn(child) => Stop {
       x,
       y: attic_height(plan) + child * row_height + row_height / 2,

@@ -32,13 +32,19 @@ fn Room.pose_by_winter(self, coat: Size) -> Pose {
   @pose_in(place_of(@plan, coat, now), coat)
 }
 
+// Whether a coat has left the picture, and hasn't begun to come back.
+pub fn Room.is_gone(self, coat: Size) -> Bool {
+  place_of(@plan, coat, @winter()) == :gone and @pose_by_winter(coat).across == 0.0
+}
+
 // A coat trails the leap that it's making, and the last one until that fades. One that's being
-// followed trails every leap that it has made.
+// followed trails every leap that it has made. None trails a ribbon as it goes.
 pub fn Room.trails_of(self, coat: Size, is_followed: Bool) -> List<Trail> {
   now = @winter()
   var trails = List<Trail>()
   for winter in (if is_followed { 0 } else { now })..=now + 1 {
     leap = @leap_into(coat, winter) else continue
+    if place_of(@plan, coat, winter) == :gone { continue }
     progress = if winter > now { @progress(coat) } else { 1.0 }
     freshness = if is_followed or winter > now { 1.0 } else { 1.0 - ease(@year_gone(), 0.0, 0.5) }
     opacity = freshness * (1.0 - @instant.aligned())

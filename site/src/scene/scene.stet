@@ -103,6 +103,7 @@ view Coats() {
   room = Room(saved.plan, @layout, @stances, playhead.instant)
 
   for at, coat in saved.plan.coats {
+    if room.is_gone(at) { continue }
     <g
       class="coat"
       role="presentation"

@@ -1,5 +1,6 @@
 import test_tabs { BrowserTab, css, open_tab, wait }
-import ../page_helpers { numbers_in, open_still }
+import ../page_helpers { numbers_in, open_still, open_with }
+import ../rules/helpers { baby, duffle, family_of, ivy, jo }
 
 with test_tabs
 
@@ -87,4 +88,23 @@ test "a figure is as tall as its label says, on a ruler that's numbered truly" {
   tab.click("Inches")
   expect tab.texts(css(".ruler text"))[..4] == ["in", "12", "24", "36"]
   expect tab.texts(css(".height-tag"))[0] == "57.09 in"
+}
+
+test "a coat that's gone leaves the house with no ribbon, and comes back with one" {
+  tab = open_with(
+    family_of([ivy(), jo(), baby()], [duffle().noted(2027, :lost).noted(2029, :attic)])
+  )
+  (coat, ribbons) = (css(".scene .coat"), css(".trails path"))
+
+  // As it leaves, its only ribbon is the faded one by which it came last winter.
+  wait(800ms)
+  expect drawn_on(tab, 1) == "in the air" and numbers_in(tab, ".trails path", "opacity")[0] < 0.1
+  wait(1s)
+  expect (tab.count(coat), tab.count(ribbons)) == (0, 0)
+  tab.click("Aligned by age")
+  wait(2s)
+  expect tab.count(coat) == 0
+  tab.click("Visit winter 2029–30")
+  wait(5s)
+  expect drawn_on(tab, 1) == "attic" and tab.count(ribbons) == 1
 }
