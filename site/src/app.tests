@@ -4,6 +4,7 @@ import time { Date }
 import ./rules/child { Mark, Profile }
 import ./rules/coat { Coat }
 import ./rules/family { Family }
+import ./rules/helpers { noting }
 import ./rules/looks { Color, Cut, Hair, Look }
 
 with test_tabs
@@ -32,6 +33,9 @@ fn big_family() -> Family {
       color: Color.all[at % 12],
       cut: Cut.all[at % 4],
     }))
+
+    family.apply(noting(at + 1, 2025, :with_cousin(1 + at % 5)))
+    family.apply(noting(at + 1, 2026, if at % 4 == 0 { :given_away } else { :attic }))
   }
 
   family
@@ -50,6 +54,8 @@ test "a big family with long names fits a phone" {
   tab.resize(360, 740)
   expect tab.count(css(".wearers li")) == 16
   expect not tab.overflows_horizontally(css("html"))
+  tab.click("Where are the coats?")
+  expect not tab.overflows_horizontally(css("dialog, dialog form, dialog li"))
 }
 
 test "on a phone, the journeys open at this winter, and a mark's button is in reach" {

@@ -11,13 +11,13 @@ pub view Masthead() {
       <h1>"The Coat and Five Cousins"</h1>
       <p>
         "Who’ll fit which coat, winter after winter."
-        if whole_family.is_example { " This family is made up." }
+        if whole_family.is_made_up { " This family is made up." }
       </p>
     </hgroup>
     <div class="row tools">
       <UndoButtons/>
       <UnitButtons/>
-      if whole_family.is_example {
+      if whole_family.is_made_up {
         <button class="primary" on.click={whole_family.start_afresh()}>
           "Start my own family"
         </button>

@@ -15,15 +15,17 @@ test "the panel says who wears what, and where it came from" {
     "Toffee duffle from the attic",
   ]
 
+  expect tab.texts(css(".resting li")) == ["Red duffle no more turns", "Sky anorak with Effie"]
+  tab.click("Next winter")
   expect tab.texts(css(".resting li"))
-    == ["Duckling puffer no more turns", "Red duffle no more turns", "Sky anorak Effie in 2027–28"]
+    == ["Toffee duffle no more turns", "Red duffle no more turns", "Forest parka Effie in 2029–30"]
 }
 
 test "a cousin who's between two coats is told of, with the heights to shop for" {
   tab = open_tab("/")
   expect tab.texts(css(".summary")) == ["4 of 5 cousins have a coat."]
   expect tab.texts(css(".wearers .coat-button small"))
-    == ["kept on", "kept on", "kept on", "from the attic"]
+    == ["kept on", "kept on", "kept on", "kept on"]
 
   // He was 108.5 cm at 5, and a typical boy goes from 110 then to 118.7 and 120.2 in this winter.
   expect tab.texts(css(".wearers .estimate"))[3] == "≈ 117.1–118.6 cm"

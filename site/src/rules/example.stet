@@ -2,14 +2,14 @@
 import time { Date }
 import ./child { Day, Mark, Profile }
 import ./coat { Coat }
-import ./family { Change, Family }
+import ./family { Change, Family, Noting }
 import ./looks { Color, Cut, Look }
 import ./season { Year }
 import ./typical { Chart }
 
 pub fn example_family() -> Family {
   var family = Family()
-  for change in cousins() + marks() + coats() {
+  for change in cousins() + marks() + coats() + [notes()] {
     family.apply(change) catch _ { panic("the example breaks a rule") }
   }
 
@@ -84,6 +84,14 @@ fn coats() -> List<Change> {
     coat("Sky anorak", :sky, :parka, (97, 110), 2025, owner: 4),
     coat("Teal duffle", :teal, :duffle, (136, 153), 2026, owner: 1),
   ]
+}
+
+// The Duckling puffer has served all five, and the Sky anorak waits for Effie to grow into it.
+fn notes() -> Change {
+  :set_notes(2026, [
+    Noting { coat: 1, whereabouts: :worn_out },
+    Noting { coat: 7, whereabouts: :with_cousin(5) },
+  ])
 }
 
 fn cousin(name: Str, born: Str, chart: Chart, look: Look) -> Change {

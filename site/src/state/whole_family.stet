@@ -13,6 +13,11 @@ var example = example_family()
 pub live is_example =
   saved.family.children == @example.children and saved.family.coats == @example.coats
 
+// A browser may have saved the example before it had notes.
+pub live is_made_up = @is_example
+  or saved.family.children == @example.children
+    and saved.family.coats == @example.coats.map(coat => coat.details())
+
 pub live is_empty = saved.family.children.is_empty() and saved.family.coats.is_empty()
 
 pub fn download() {
@@ -44,7 +49,7 @@ pub action show_example() {
 
 // Undo doesn't outlast the tab, so it asks before it replaces anything that the person entered.
 fn switch_to(family: Family, question: Str) {
-  if not (@is_example or @is_empty) {
+  if not (@is_made_up or @is_empty) {
     detail =
       "This replaces your cousins, their heights and your coats. To keep them, save a copy first."
     if not await dialog.confirm(

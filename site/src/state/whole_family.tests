@@ -1,5 +1,6 @@
 import test_tabs { BrowserTab, css, open_tab }
-import ../page_helpers { cousin_names, open_copy }
+import ../page_helpers { cousin_names, open_copy, open_with }
+import ../rules/helpers { family_of }
 
 with test_tabs
 
@@ -76,4 +77,16 @@ test "the page says so if what was saved can't be read" {
   tab.store(:local, "coat-and-cousins", "scribbles")
   tab.reload()
   expect tab.count(css(".alert.warning")) == 1
+}
+
+test "the example that was saved before it had notes is still made up, until she notes a coat" {
+  made_up = example_family()
+  tab = open_with(family_of(made_up.children, made_up.coats.map(coat => coat.details())))
+  expect tab.is_visible("Start my own family") and tab.count(css(".notes li")) == 0
+  tab.click("Show the example")
+  expect tab.texts(css(".notes li")) == ["Worn out 2026–27", "With Effie 2026–27"]
+  tab.click("Where are the coats?")
+  tab.type("Red duffle", "Lost")
+  tab.click("Save")
+  expect not tab.is_visible("Start my own family")
 }
