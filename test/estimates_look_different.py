@@ -66,6 +66,17 @@ INSPECT = r"""async () => {
   await until(() => tags().includes("145 cm"));
   expectLooks(".latest strong");
 
+  // Paper has no forms. Elsewhere, a guess at where a coat is looks like an estimate.
+  expect(".notes :is(strong, small)", "bold and upright");
+  if (!matchMedia("print").matches) {
+    const press = (label) => all("button").find((button) => button.textContent === label).click();
+    press("Where are the coats?");
+    await until(() => all("dialog .estimate").length > 0);
+    expect("dialog .estimate", "light and italic");
+    press("Cancel");
+    await until(() => all("dialog").length === 0);
+  }
+
   all("[role=tab]").find((tab) => tab.textContent === "Aligned by age").click();
   await until(() => tags().includes("111 cm"));
   expectLooks(".reading b");

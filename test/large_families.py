@@ -1,5 +1,6 @@
 #!/usr/bin/env python3
-# Sixty cousins who compete for 40 coats have to open, and take a change, within three seconds.
+# Sixty cousins who compete for 40 coats have to open, and take a change, within three seconds,
+# even if each coat is noted for ten winters.
 import datetime
 import json
 import random
@@ -27,6 +28,17 @@ REMOVE_A_COAT = f"""async () => {{
   await ({UNTIL})(() => document.querySelector("dialog .remove"));
   document.querySelector("dialog .remove").click();
   await ({UNTIL})(() => document.querySelectorAll(".coat-card").length === {COATS - 1});
+}}"""
+
+NOTE_THE_GUESSES = f"""async () => {{
+  const press = (label) => [...document.querySelectorAll("button")].find((it) => it.textContent === label).click();
+  const notes = () => document.querySelectorAll(".notes li").length;
+  const before = notes();
+  press("Where are the coats?");
+  await ({UNTIL})(() => document.querySelector("dialog select"));
+  press("The guesses are right");
+  press("Save");
+  await ({UNTIL})(() => notes() > before);
 }}"""
 
 
@@ -64,6 +76,19 @@ def drawn_family(seed, years_of_births, years_of_coats):
     return family(drawn_cousin, drawn_coat)
 
 
+def noted(unnoted, seed):
+    """Every coat comes in 2016 and is noted for ten winters, mostly with a cousin."""
+    rng = random.Random(seed)
+
+    def note(winter):
+        elsewhere = rng.choice(["attic", "attic", "worn_out", "lost", "given_away"])
+        with_cousin = {"with_cousin": rng.randint(1, COUSINS)}
+        return {"winter": winter, "whereabouts": with_cousin if rng.random() < 0.8 else elsewhere}
+
+    coats = [{**it, "first_winter": 2016, "notes": [note(2016 + at) for at in range(10)]} for it in unnoted["coats"]]
+    return {**unnoted, "coats": coats}
+
+
 FAMILIES = {
     "coats that are alike": family(lambda at: cousin(at, at), lambda at: coat(at, 100, 150)),
     "coats that always fit": family(lambda at: cousin(at, 0), lambda at: coat(at, 25, 230, owner=at // 2 + 1)),
@@ -72,6 +97,11 @@ FAMILIES = {
     "mixed coats and similar ages": drawn_family(1, years_of_births=1, years_of_coats=1),
     "mixed coats that keep coming": drawn_family(2, years_of_births=2, years_of_coats=10),
     "mixed coats and mixed ages": drawn_family(3, years_of_births=6, years_of_coats=4),
+}
+
+FAMILIES |= {
+    f"notes on {name}": noted(FAMILIES[name], seed)
+    for seed, name in enumerate(["coats that are alike", "coats that always fit", "mixed coats and mixed ages"])
 }
 
 
@@ -95,9 +125,12 @@ def longest_wait(name, browser, url):
 
     run_in(send, REMOVE_A_COAT)
     to_change = seconds_worked(send) - to_open
+    run_in(send, NOTE_THE_GUESSES)
+    to_note = seconds_worked(send) - to_open - to_change
     send("Page.close")
-    print(f"With {name}, it opened in {to_open:.1f} s and took a change in {to_change:.1f} s.", flush=True)
-    return max(to_open, to_change)
+    times = f"opened in {to_open:.1f} s, took a change in {to_change:.1f} s and notes in {to_note:.1f} s"
+    print(f"With {name}, it {times}.", flush=True)
+    return max(to_open, to_change, to_note)
 
 
 def main():

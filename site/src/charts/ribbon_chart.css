@@ -19,7 +19,7 @@
 .past .snowflake { opacity: 0.4 }
 .shelved { position: absolute; left: 0; z-index: 2; translate: 0 -50% }
 .shelved.odd { left: 12px }
-.marks { position: absolute; inset: 0 auto 0 0; z-index: 2; display: grid; grid-template-rows: repeat(3, auto); grid-auto-flow: column; align-content: center }
+.marks { position: absolute; inset: 0 auto 0 0; z-index: 2; display: grid; grid-template-rows: repeat(3, auto); grid-auto-flow: column; grid-auto-columns: minmax(0, 13px); align-content: center; max-width: 100% }
 
 .ribbons { position: absolute; inset: auto 0 0; width: 100%; pointer-events: none }
 
