@@ -295,6 +295,8 @@ fn Family.remove_child(edit self, id: Int) {
 }
 
 fn Family.edit_coat(edit self, edited: Coat) {
+  proved require @has_owner_of(edited)
+
   at = @coat_position(edited.id)
   notes = copy @coats[at].notes
   if notes.first_where(note => note.winter < edited.first_winter) is some(passed) {

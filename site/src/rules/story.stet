@@ -3,7 +3,7 @@
 import ./note { Whereabouts }
 import ./plan { Plan }
 import ./season { Year }
-import ./winter { can_wear, need_decides_the_fit, needs_decide_who_fits, was_worn }
+import ./winter { can_wear, is_unworn, need_decides_the_fit, needs_decide_who_fits, was_worn }
 
 pub type Place = not_yet | attic | gone | worn(child: Size)
 
@@ -50,6 +50,12 @@ pub fn place_before(plan: Plan, coat: Size, at: Size) -> Place {
 // Returns what a coat's latest note says as the winter `at` begins, unless it's been worn since.
 pub fn standing_note(plan: Plan, coat: Size, at: Size) -> Whereabouts? {
   require coat < plan.coats.size and at < plan.winters.size
+  spec year = plan.winters[at].year
+  claim (result is not none) == any note in plan.coats[coat].notes {
+    note.winter <= year and is_unworn(plan.winters[..at], coat, note.winter)
+  }
+
+  claim result is none or result == plan.coats[coat].latest_note(year)?.whereabouts
 
   note = try plan.coats[coat].latest_note(plan.winters[at].year)
   if was_worn(plan.winters[..at], coat, note.winter) { none } else { note.whereabouts }
