@@ -60,7 +60,7 @@ spec fn wore_last(earlier: [Winter], child: Int, coat: Int) -> Bool {
 
 // A coat belongs to whoever was last said to have it until somebody wears it, however long that
 // takes, and whoever wore it before.
-pub spec fn true_bond(child: Child, coat: Coat, year: Year, is_new: Bool, wore_it: Bool) -> Bond {
+spec fn true_bond(child: Child, coat: Coat, year: Year, is_new: Bool, wore_it: Bool) -> Bond {
   if not can_wear(child, coat, year) { return :unfit }
   if not is_new {
     return if wore_it { :own } else { :fits }
@@ -75,7 +75,7 @@ pub spec fn true_bond(child: Child, coat: Coat, year: Year, is_new: Bool, wore_i
 }
 
 // Nobody has worn the coat since its latest note, or since it came if it has none.
-pub spec fn counts_as_new(earlier: [Winter], at: Int, coat: Coat, year: Int) -> Bool {
+spec fn counts_as_new(earlier: [Winter], at: Int, coat: Coat, year: Int) -> Bool {
   is_unworn(earlier, at, coat.latest_note(year)?.winter else coat.first_winter)
 }
 
@@ -117,16 +117,23 @@ spec fn are_true_bonds(
   bonds: [List<Bond>],
 ) -> Bool {
   bonds.size == children.size and every child, row in bonds {
-    row.size == coats.size and every coat, bond in row {
-      bond == true_bond(
-        children[child],
-        coats[coat],
-        year,
-        counts_as_new(earlier, coat, coats[coat], year),
-        wore_last(earlier, child, coat),
-      )
-    }
+    row.size == coats.size
+      and every coat, bond in row { bond == bond_in(children, coats, earlier, year, child, coat) }
   }
+}
+
+pub spec fn bond_in(
+  children: [Child],
+  coats: [Coat],
+  earlier: [Winter],
+  year: Year,
+  child: Int,
+  coat: Int,
+) -> Bond {
+  require 0 <= child < children.size and 0 <= coat < coats.size
+
+  is_new = counts_as_new(earlier, coat, coats[coat], year)
+  true_bond(children[child], coats[coat], year, is_new, wore_last(earlier, child, coat))
 }
 
 pub spec fn has_true_needs(children: [Child], winter: Winter) -> Bool {

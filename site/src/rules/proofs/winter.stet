@@ -54,3 +54,44 @@ pub proof fn needs_decide_who_fits(children: [Child], coat: Coat, winter: Winter
     == (coat.is_at_hand(winter.year)
       and any need in winter.needs { need is some(span) and span.is_within(coat) })
 }
+
+// Only one sharing keeps the rules, so two winters that have the same bonds have the same wearers.
+pub proof fn same_bonds_same_picks(
+  children: [Child],
+  coats: [Coat],
+  earlier: [Winter],
+  winter: Winter,
+  other_children: [Child],
+  other_coats: [Coat],
+  other_earlier: [Winter],
+  other: Winter,
+) {
+  require children.size == other_children.size and coats.size == other_coats.size
+  require every at, coat in coats { coat.high == other_coats[at].high }
+  require breaks_ties_in_turn(children, coats, earlier, winter)
+  require breaks_ties_in_turn(other_children, other_coats, other_earlier, other)
+  require every child in 0..children.size {
+    every coat in 0..coats.size {
+      bond_in(children, coats, earlier, winter.year, child, coat)
+        == bond_in(other_children, other_coats, other_earlier, other.year, child, coat)
+    }
+  }
+
+  claim winter.picks == other.picks
+
+  highs = coats.map(coat => Int(coat.high))
+  prove highs == other_coats.map(coat => Int(coat.high))
+  prove every bonds: List<List<Bond>> {
+    every other_bonds: List<List<Bond>> {
+      if are_true_bonds(children, coats, earlier, winter.year, bonds)
+          and are_true_bonds(other_children, other_coats, other_earlier, other.year, other_bonds)
+          and matching.is_chosen_in_turn(bonds, highs, winter.picks)
+          and matching.is_chosen_in_turn(other_bonds, highs, other.picks) {
+        winter.picks == other.picks
+      }
+    }
+  } by {
+    prove bonds == other_bonds
+    matching.only_one_is_chosen(bonds, highs, winter.picks, other.picks)
+  }
+}

@@ -1,0 +1,119 @@
+// Why two plans agree for as long as their coats' notes do.
+part of plan
+
+// In this winter the same coats fit the same children, and were last said to be with the same
+// owners, no earlier than `from`.
+spec fn are_alike_in(a: Plan, b: Plan, from: Int, year: Year) -> Bool {
+  require have_one_cast(a, b)
+
+  every child in 0..a.children.size {
+    every at, coat in a.coats {
+      can_wear(a.children[child], coat, year) == can_wear(b.children[child], b.coats[at], year)
+        and if can_wear(a.children[child], coat, year) {
+          coat.last_word(year) == b.coats[at].last_word(year) and from <= coat.last_word(year).since
+        }
+    }
+  }
+}
+
+spec fn agree_between(a: Plan, b: Plan, from: Int, until: Int) -> Bool {
+  every year in from..until {
+    every child in 0..a.children.size { a.pick_in(year, child) == b.pick_in(year, child) }
+  }
+}
+
+proof fn alike_plans_agree(a: Plan, b: Plan, from: Year, until: Int) {
+  require have_one_cast(a, b) and until <= 2221
+  require every year: Year {
+    if from <= year < until { are_alike_in(a, b, from, year) }
+  }
+
+  claim agree_between(a, b, from, until)
+
+  if until > from {
+    alike_plans_agree(a, b, from, until - 1)
+    next_winter_agrees(a, b, from, until - 1)
+  }
+}
+
+proof fn next_winter_agrees(a: Plan, b: Plan, from: Year, year: Year) {
+  require have_one_cast(a, b) and are_alike_in(a, b, from, year) and agree_between(a, b, from, year)
+  claim every child in 0..a.children.size { a.pick_in(year, child) == b.pick_in(year, child) }
+
+  if a.first_year() <= year <= a.last_year() and b.first_year() <= year <= b.last_year() {
+    (at_a, at_b) = (year - a.first_year(), year - b.first_year())
+    prove every child in 0..a.children.size {
+      every coat in 0..a.coats.size {
+        bond_in(a.children, a.coats, a.winters[..at_a], year, child, coat)
+          == bond_in(b.children, b.coats, b.winters[..at_b], year, child, coat)
+      }
+    } by {
+      same_bond(a, b, from, year, child, coat)
+    }
+
+    same_bonds_same_picks(
+      a.children,
+      a.coats,
+      a.winters[..at_a],
+      a.winters[at_a],
+      b.children,
+      b.coats,
+      b.winters[..at_b],
+      b.winters[at_b],
+    )
+  } else {
+    // One plan leaves this winter out, so nobody could wear a coat in either.
+    prove is_idle(a.children, a.coats, year) and is_idle(b.children, b.coats, year)
+    unworn_if_idle(a, year)
+    unworn_if_idle(b, year)
+  }
+}
+
+proof fn unworn_if_idle(plan: Plan, year: Year) {
+  require is_idle(plan.children, plan.coats, year)
+  claim every child in 0..plan.children.size { plan.pick_in(year, child) is none }
+}
+
+proof fn same_bond(a: Plan, b: Plan, from: Year, year: Year, child: Size, coat: Size) {
+  require have_one_cast(a, b) and are_alike_in(a, b, from, year) and agree_between(a, b, from, year)
+  require a.first_year() <= year <= a.last_year() and b.first_year() <= year <= b.last_year()
+  require child < a.children.size and coat < a.coats.size
+  claim bond_in(a.children, a.coats, a.winters[..year - a.first_year()], year, child, coat)
+    == bond_in(b.children, b.coats, b.winters[..year - b.first_year()], year, child, coat)
+
+  since = a.coats[coat].last_word(year).since
+  unworn_by_years(a, coat, since, year)
+  unworn_by_years(b, coat, since, year)
+}
+
+proof fn unworn_by_years(plan: Plan, coat: Size, since: Int, year: Year) {
+  require plan.first_year() <= year <= plan.last_year()
+  claim is_unworn(plan.winters[..year - plan.first_year()], coat, since)
+    == every earlier in since..year {
+      every child in 0..plan.children.size { plan.pick_in(earlier, child) != some(coat) }
+    }
+}
+
+proof fn same_latest_note(coat: Coat, other: Coat, from: Year, year: Year) {
+  require every noted: Year {
+    if from <= noted <= year { coat.note_for(noted) == other.note_for(noted) }
+  }
+
+  claim if coat.latest_note(year) is some(note) and from <= note.winter {
+    other.latest_note(year) == note
+  }
+
+  if coat.latest_note(year) is some(note) and from <= note.winter {
+    prove coat.note_for(note.winter) == note.whereabouts and other.notes.has(note)
+    if other.latest_note(year) is some(rival) {
+      prove other.note_for(rival.winter) == rival.whereabouts and coat.notes.has(rival)
+    }
+  }
+}
+
+// Whenever it can be worn again, the last word on it is from this winter or later.
+proof fn later_word_counts(coat: Coat, winter: Year, year: Year) {
+  require is_accounted_for(coat, winter) and winter <= year and coat.is_at_hand(year)
+  claim winter <= coat.last_word(year).since
+  claim coat.latest_note(year) is not none or coat.first_winter > winter
+}
