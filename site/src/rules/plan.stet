@@ -204,8 +204,6 @@ pub proof fn noting_every_coat_cuts_off_the_past(a: Plan, b: Plan, winter: Year)
       }
     }
   } by {
-    later_word_counts(coat, winter, year)
-    later_word_counts(b.coats[at], winter, year)
     same_latest_note(coat, b.coats[at], winter, year)
     same_latest_note(b.coats[at], coat, winter, year)
   }

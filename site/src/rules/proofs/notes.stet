@@ -64,14 +64,7 @@ proof fn next_winter_agrees(a: Plan, b: Plan, from: Year, year: Year) {
   } else {
     // One plan leaves this winter out, so nobody could wear a coat in either.
     prove is_idle(a.children, a.coats, year) and is_idle(b.children, b.coats, year)
-    unworn_if_idle(a, year)
-    unworn_if_idle(b, year)
   }
-}
-
-proof fn unworn_if_idle(plan: Plan, year: Year) {
-  require is_idle(plan.children, plan.coats, year)
-  claim every child in 0..plan.children.size { plan.pick_in(year, child) is none }
 }
 
 proof fn same_bond(a: Plan, b: Plan, from: Year, year: Year, child: Size, coat: Size) {
@@ -109,11 +102,4 @@ proof fn same_latest_note(coat: Coat, other: Coat, from: Year, year: Year) {
       prove other.note_for(rival.winter) == rival.whereabouts and coat.notes.has(rival)
     }
   }
-}
-
-// Whenever it can be worn again, the last word on it is from this winter or later.
-proof fn later_word_counts(coat: Coat, winter: Year, year: Year) {
-  require is_accounted_for(coat, winter) and winter <= year and coat.is_at_hand(year)
-  claim winter <= coat.last_word(year).since
-  claim coat.latest_note(year) is not none or coat.first_winter > winter
 }

@@ -80,7 +80,6 @@ pub proof fn same_bonds_same_picks(
   claim winter.picks == other.picks
 
   highs = coats.map(coat => Int(coat.high))
-  prove highs == other_coats.map(coat => Int(coat.high))
   prove every bonds: List<List<Bond>> {
     every other_bonds: List<List<Bond>> {
       if are_true_bonds(children, coats, earlier, winter.year, bonds)
@@ -91,6 +90,7 @@ pub proof fn same_bonds_same_picks(
       }
     }
   } by {
+    // The two tables agree in every cell.
     prove bonds == other_bonds
     matching.only_one_is_chosen(bonds, highs, winter.picks, other.picks)
   }
