@@ -20,8 +20,9 @@ test "aligned by age, each cousin is as they were on the same birthday" {
   expect tab.texts(css(".reading b")) == ["97.5 cm", "96.5 cm", "93.5 cm"]
   expect tab.texts(css(".reading .estimate")) == ["≈ 95.9 cm", "≈ 95.4 cm"]
 
-  // They're in different years, so the coats wait in the attic.
-  for coat in 1..=8 {
+  // They're in different years, so the coats wait in the attic, but for the one that's worn out.
+  expect tab.count(css(".scene .coat[data-coat='1']")) == 0
+  for coat in 2..=8 {
     expect numbers_in(tab, ".scene .coat[data-coat='{coat}']", "transform")[1] == 89.0
   }
 }
