@@ -106,6 +106,15 @@ pub fn winters_served(plan: Plan, coat: Size) -> Int {
     }
   }
 
+  // Whoever goes without a coat that they could wear sees it on somebody else.
+  prove every winter in plan.winters {
+    every child, pick in winter.picks {
+      if pick is none and can_wear(plan.children[child], plan.coats[coat], winter.year) {
+        winter.picks.has(some(coat))
+      }
+    }
+  }
+
   plan.winters.count(winter => winter.picks.has(some(coat)))
 }
 
