@@ -2,13 +2,14 @@
 import time { Date }
 import widgets/toasts
 import ../rules/child { Day, Refusal }
-import ../rules/family { Change, Family, Gone, NotedTooEarly }
+import ../rules/family { Change, Family, Gone, NotedTooEarly, Unmeasured }
 import ../rules/length { Height, Unit }
 import ../rules/looks { Color }
 import ../rules/season
 import ../rules/seen { Changed }
 import ../state/editing
 import ../state/saved
+import ../words
 
 // Why a form can't be saved, as a sentence for the person.
 pub data Problem { message: Text }
@@ -29,9 +30,22 @@ pub fn save_change(change: Change) {
       NotedTooEarly(early) => refuse(
         "This coat has a note for {season.label(early.winter)}, so its first winter can’t be later than that. Remove the note first."
       )
+      Unmeasured(row) => refuse(why_unmeasured(row))
       Refusal(refusal) => fail refusal
     }
   }
+}
+
+fn why_unmeasured(row: Unmeasured) -> Text {
+  name = words.name_of(row.child, editing.seen)
+  reason = match row.obstacle {
+    :removed => "has been removed since the form was opened"
+    :edited => "has been edited since the form was opened"
+    :refused(:already_marked) => "already has a mark on that day"
+    :refused(_) => "wasn’t born by that day"
+  }
+
+  "{name} {reason}. Clear that row to save the others."
 }
 
 // A form closes as it removes what it was editing, so a refusal is shown in a toast.

@@ -1,8 +1,8 @@
 // All that a person has entered, and the changes that they can make to it.
 import json { Json }
-import ./child { Child, Mark, Profile }
+import ./child { Child, Day, Mark, Profile, Refusal }
 import ./coat { Coat }
-import ./length { Unit }
+import ./length { Height, Unit }
 import ./note { Note, Whereabouts }
 import ./season { Year }
 
@@ -75,12 +75,16 @@ fn are_distinct(ids: [Int]) -> Bool {
 // What a coat's note for some winter is to be, where none removes it.
 pub data Noting { coat: Int, whereabouts: Whereabouts? }
 
+// One cousin's height, among several that were taken on one day.
+pub data Measuring { child: Int, height: Height }
+
 // Only `set_notes` makes notes, so any that come with an added or edited coat are passed over.
 pub type Change =
   | add_child(Profile)
   | edit_child(id: Int, profile: Profile)
   | remove_child(id: Int)
   | add_mark(id: Int, mark: Mark)
+  | add_marks(date: Day, rows: List<Measuring>)
   | remove_mark(id: Int, mark: Mark)
   | add_coat(Coat)
   | edit_coat(Coat)
@@ -93,6 +97,11 @@ pub data Gone {}
 
 // A coat would have a note for this winter, which is before its first.
 pub data NotedTooEarly { winter: Year }
+
+// This cousin's height can't be taken, so none of those that came with it are.
+pub data Unmeasured { child: Int, obstacle: Obstacle }
+
+pub type Obstacle = removed | edited | refused(Refusal)
 
 pub fn Family.new() -> Family { Family { children: [], coats: [] } }
 
@@ -117,6 +126,14 @@ spec fn Family.has_room_for(self, id: Int, mark: Mark) -> Bool {
       and child.profile.born <= mark.date
       and child.marks.all(it => it.date != mark.date)
   }
+}
+
+spec fn is_entered(change: Change, id: Int, mark: Mark) -> Bool {
+  if change is :add_marks(date, rows) {
+    return date == mark.date and rows.has(Measuring { child: id, height: mark.height })
+  }
+
+  change == :add_mark(id, mark)
 }
 
 pub spec fn Family.has_profile(self, id: Int, profile: Profile) -> Bool {
@@ -195,13 +212,24 @@ pub fn Family.apply(edit self, change: Change) {
   // No mark appears unless it was entered.
   claim every child in @children {
     every mark in child.marks {
-      (old self).has_mark(child.id, mark) or change == :add_mark(child.id, mark)
+      (old self).has_mark(child.id, mark) or is_entered(change, child.id, mark)
     }
   }
 
   // A mark is taken just as it's entered, unless its day is before the birth or already marked.
   claim if change is :add_mark(id, mark) {
     succeeds == (old self).has_room_for(id, mark) and (fails or @has_mark(id, mark))
+  }
+
+  // Several are all taken, unless one would be refused by itself or two are for one child.
+  claim if change is :add_marks(date, rows) {
+    succeeds
+        == (are_distinct(rows.map(it => it.child))
+          and rows.all(row => (old self).has_room_for(row.child, Mark {
+            date,
+            height: row.height,
+          })))
+      and (fails or rows.all(row => @has_mark(row.child, Mark { date, height: row.height })))
   }
 
   claim if change is :remove_mark(id, mark) { not @has_mark(id, mark) }
@@ -262,7 +290,7 @@ pub fn Family.apply(edit self, change: Change) {
     :remove_child(id) => succeeds == (old self).has_child(id) and not @has_child(id)
     :remove_coat(id) => succeeds == (old self).has_coat(id) and not @has_coat(id)
     :set_unit(unit) => succeeds and @unit == unit
-    :add_child(_) | :add_mark(_, _) | :remove_mark(_, _) => true
+    :add_child(_) | :add_mark(_, _) | :add_marks(_, _) | :remove_mark(_, _) => true
   }
 
   // No cousin or coat appears unless it was entered.
@@ -278,6 +306,7 @@ pub fn Family.apply(edit self, change: Change) {
     :edit_child(id, profile) => @children[@child_position(id)].set_profile(profile)
     :remove_child(id) => @remove_child(id)
     :add_mark(id, mark) => @children[@child_position(id)].add_mark(mark)
+    :add_marks(date, rows) => @children = measured(@children, date, rows)
     :remove_mark(id, mark) => @children[@child_position(id)].remove_mark(mark)
     :add_coat(coat) =>
       @coats.push(Coat { ..coat.details(), id: unused_id(@coats.map(it => it.id)) })
@@ -286,6 +315,20 @@ pub fn Family.apply(edit self, change: Change) {
     :remove_coat(id) => _ = @coats.remove(@coat_position(id))
     :set_unit(unit) => @unit = unit
   }
+}
+
+// The marks go on a copy, so a row that's refused leaves none of them behind.
+fn measured(before: [Child], date: Day, rows: [Measuring]) -> List<Child> {
+  var children: List<Child> = before
+  for row in rows {
+    at = children.find_where(child => child.id == row.child)
+      else fail Unmeasured { child: row.child, obstacle: :removed }
+    children[at].add_mark(Mark { date, height: row.height }) catch refusal {
+      fail Unmeasured { child: row.child, obstacle: :refused(refusal) }
+    }
+  }
+
+  children
 }
 
 fn Family.remove_child(edit self, id: Int) {

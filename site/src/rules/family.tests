@@ -1,5 +1,8 @@
 import json
-import ./helpers { coat, family_of, girl, mark, noting }
+import random
+import ./drawn { drawn_family, with_notes }
+import ./helpers { cm, coat, day, family_of, girl, mark, noting }
+import ./plan { Plan }
 
 test "a newcomer doesn't get the coats of a child who was removed" {
   var family = family_of([girl("2020-01-01")], [coat(90, 100, 2022, owner: 1)])
@@ -13,6 +16,49 @@ test "a change to someone who has gone is refused" {
   expect family.apply(:add_mark(2, mark("2022-01-01", 86))) fails Gone {}
   expect family.apply(:edit_coat(coat(90, 100, 2022))) fails Gone {}
   expect family.apply(:add_coat(coat(90, 100, 2022, owner: 2))) fails Gone {}
+}
+
+test "one height that's refused keeps out those that came with it, and says whose it is" {
+  children = [girl("2020-01-01"), girl("2020-01-01", [mark("2022-01-01", 86)]), girl("2022-01-02")]
+  var family = family_of(children, [])
+  (child, obstacle) = each(
+    (1, Obstacle.refused(:already_marked)),
+    (2, Obstacle.refused(:already_marked)),
+    (3, Obstacle.refused(:before_birth)),
+    (4, Obstacle.removed),
+  )
+
+  rows = [Measuring { child: 1, height: cm(85) }, Measuring { child, height: cm(87) }]
+  expect family.apply(:add_marks(day("2022-01-01"), rows)) fails Unmeasured { child, obstacle }
+  expect family == family_of(children, [])
+}
+
+test "heights that are taken together give the plan that they would one at a time" (seed: u32) {
+  before = with_notes(drawn_family(seed), seed)
+  var rng = random.new(seed ^ 0xd00f)
+
+  // Some of these days are before a birth, and some have a mark.
+  days = before.children.flat_map(it => it.marks.map(taken => taken.date) + [it.profile.born])
+    + [day("2027-03-01")]
+  date = days[rng.below(days.size)]
+  var rows = List<Measuring>()
+  for child in before.children {
+    if rng.below(4) > 0 {
+      rows.push(Measuring { child: child.id, height: cm(50 + rng.below(90)) })
+    }
+  }
+
+  var together = copy before, singly = copy before, is_refused = false
+  together.apply(:add_marks(date, rows)) catch Unmeasured(_) { expect together == before }
+  rng.shuffle(edit rows)
+  for row in rows {
+    singly.apply(:add_mark(row.child, Mark { date, height: row.height })) catch Refusal(_) {
+      is_refused = true
+    }
+  }
+
+  expected = if is_refused { before } else { singly }
+  expect together == expected and Plan(together, 2027) == Plan(expected, 2027)
 }
 
 test "the eldest comes first" {

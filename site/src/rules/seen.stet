@@ -1,7 +1,7 @@
 // A person decides on a change by the family that they saw as its form opened. Another tab or an
 // Undo may have changed that since, and even given an id to someone else.
 import ./coat { Coat }
-import ./family { Change, Family }
+import ./family { Change, Family, Unmeasured }
 
 // The child or the coat is no longer as the person saw it.
 pub data Changed {}
@@ -48,6 +48,12 @@ pub fn apply_as_seen(edit family: Family, seen: Family, change: Change) {
     }
   }
 
+  // Where a change measures several children, its refusal says which one.
+  if change is :add_marks(_, rows)
+      and rows.first_where(row => has_new_profile(family, seen, row.child)) is some(stale) {
+    fail Unmeasured { child: stale.child, obstacle: :edited }
+  }
+
   if meets_the_unseen(family, seen, change) { fail Changed {} }
   family.apply(change)
 }
@@ -58,6 +64,7 @@ fn meets_the_unseen(family: Family, seen: Family, change: Change) -> Bool {
 
   match change {
     :add_child(_) | :set_unit(_) => false
+    :add_marks(_, _) => false  // Its rows have been checked one by one.
     :edit_child(id, _) | :add_mark(id, _) | :remove_mark(id, _) => has_new_profile(family, seen, id)
     :remove_child(id) => family.children.any(it => it.id == id and not seen.children.has(it))
     :add_coat(coat) => has_new_profile(family, seen, coat.owner)
