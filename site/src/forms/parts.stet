@@ -41,7 +41,7 @@ fn why_unmeasured(row: Unmeasured) -> Text {
   reason = match row.obstacle {
     :removed => "has been removed since the form was opened"
     :edited => "has been edited since the form was opened"
-    :refused(:already_marked) => "already has a mark on that day"
+    :refused(:already_marked) => "already has a mark on that day, which can be removed in Heights"
     :refused(_) => "wasn’t born by that day"
   }
 

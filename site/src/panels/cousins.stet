@@ -15,9 +15,16 @@ pub view Cousins() {
         <h2>"The cousins"</h2>
         <p>"Each height that you add makes the estimates better."</p>
       </hgroup>
-      <button on.click={editing.open(:cousin(none))}>
-        <Icon name={icons.plus}/> "Add a cousin"
-      </button>
+      <div class="row">
+        if not saved.plan.children.is_empty() {
+          <button on.click={editing.open(:visit)}>
+            <Icon name={icons.ruler}/> "Measure everyone"
+          </button>
+        }
+        <button on.click={editing.open(:cousin(none))}>
+          <Icon name={icons.plus}/> "Add a cousin"
+        </button>
+      </div>
     </header>
     if saved.plan.children.is_empty() { <p class="muted">"Nobody has been added yet."</p> }
     <ul class="tiles" tabindex="-1">

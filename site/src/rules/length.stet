@@ -56,8 +56,10 @@ pub fn Unit.exact_number(self, height: Height) -> Text {
 }
 
 // Such as "≈ 112.3 cm".
-pub fn Unit.roughly(self, length: Int) -> Text {
-  "≈ {tenths_text((length + @tenth() / 2) / @tenth())} {@symbol}"
+pub fn Unit.roughly(self, length: Int) -> Text { "≈ {@rough_number(length)} {@symbol}" }
+
+pub fn Unit.rough_number(self, length: Int) -> Text {
+  tenths_text((length + @tenth() / 2) / @tenth())
 }
 
 pub fn Unit.rough_range(self, low: Int, high: Int) -> Text {

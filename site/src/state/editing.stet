@@ -10,7 +10,7 @@ import ./saved
 pub data Wish { child_id: Int, year: Year, need: Span }
 
 // A form starts from a copy of what it edits, which is none for a new cousin.
-pub type Form = cousin(Child?) | heights(Child) | coat(Coat) | new_coat(Wish?) | notes(Year)
+pub type Form = cousin(Child?) | heights(Child) | visit | coat(Coat) | new_coat(Wish?) | notes(Year)
 
 pub var form: Form? = none
 
