@@ -2,8 +2,9 @@
 import json
 import test_tabs { BrowserTab, css, open_tab }
 import ../page_helpers { open_with, problem_in, turns_on }
-import ../rules/family { Family }
-import ../rules/helpers { baby, duffle, family_of, ivy, jo, kit, mark }
+import ../rules/child { Mark, Profile }
+import ../rules/family { Change, Family }
+import ../rules/helpers { baby, day, duffle, family_of, ivy, jo, kit, mark }
 
 with test_tabs
 
@@ -118,4 +119,122 @@ test "with every row cleared there's nothing to undo, and with no cousins there'
   expect tab.is_visible("Measure everyone")
   tab.store(:local, storage_key, json.encode(Family()))
   expect not tab.is_visible("Measure everyone")
+}
+
+fn statuses(tab: BrowserTab) -> List<Text> { tab.texts(css(".visit small")) }
+
+test "an estimate that's left alone never becomes a mark" {
+  family = family_of([ivy(), jo(), baby()], [])
+  tab = open_form(family)
+  expect tab.texts(css(".visit .estimate span:first-child")) == ["≈", "≈", "≈"]
+  tab.type("Measured on", "2027-02-01")
+  tab.click("Save")
+  expect not is_open(tab) and stored(tab) == family and tab.is_disabled("Undo the last change")
+
+  tab.click("Measure everyone")
+  fill(tab, [("Ivy", "125")])
+  expect statuses(tab) == ["To be saved", "Estimate", "Estimate"]
+  expect tab.texts(css(".visit .estimate span:first-child")) == ["≈", "≈"]
+  tab.click("Save")
+  expect last_marks(tab) == ["125 cm on Mar 1, 2027", "119 cm on Jun 1, 2026", "Not measured yet"]
+}
+
+test "an estimate that's right can be ticked or typed again, and unticking starts a row afresh" {
+  tab = open_form(family_of([ivy(), jo(), kit()], []))
+  at_first = rows(tab)
+  tab.click("Save the height of Ivy")
+  fill(tab, [("Jo", "123.3"), ("Kit", "130")])
+  expect tab.is_checked("Save the height of Jo") and tab.is_checked("Save the height of Kit")
+  tab.click("Save the height of Kit")
+  expect rows(tab) == at_first and statuses(tab) == ["To be saved", "To be saved", "Estimate"]
+  tab.type("Measured on", "2027-02-01")
+  tab.click("Save")
+  expect last_marks(tab)
+    == ["124.3 cm on Feb 1, 2027", "123.3 cm on Feb 1, 2027", "118 cm on Jun 1, 2026"]
+}
+
+test "a mark that the day already has is shown exactly, and is never replaced or removed" {
+  var family = family_of([ivy(), jo()], [])
+  family.apply(:add_mark(2, Mark { date: day("2027-03-01"), height: 1_232_500 }))
+  tab = open_form(family)
+  expect rows(tab) == ["Ivy 124.3", "Jo 123.3"]
+  expect statuses(tab) == ["Estimate", "Measured: 123.25 cm"]
+  expect tab.count(css(".visit .estimate")) == 1 and tab.is_disabled("Save the height of Jo")
+  fill(tab, [("Ivy", "125"), ("Jo", "124")])
+  tab.click("Save")
+  expect problem_in(tab).starts_with("Jo already has a mark on that day")
+  expect stored(tab) == family and rows(tab) == ["Ivy 125", "Jo 124"]
+
+  if each(false, true) { fill(tab, [("Jo", "")]) } else { tab.click("Save the height of Jo") }
+  tab.click("Save")
+  expect last_marks(tab) == ["125 cm on Mar 1, 2027", "123.25 cm on Mar 1, 2027"]
+}
+
+test "the rows are eldest first, and what's typed outlasts any day, but isn't saved for the unborn" {
+  tab = open_form(family_of([baby(), jo(), ivy()], []))
+  fill(tab, [("Ivy", "124"), ("Jo", " "), ("Max", "55")])
+  tab.type("Measured on", "2019-05-31")
+  expect rows(tab).is_empty() and tab.is_visible("Nobody was born by that day.")
+  tab.type("Measured on", "2027-01-01")
+  expect rows(tab) == ["Ivy 124", "Jo  ", "Max 55"]
+  expect statuses(tab) == ["To be saved", "No mark", "To be saved"]
+  tab.type("Measured on", "2026-12-31")
+  tab.click("Save")
+  expect last_marks(tab) == ["124 cm on Dec 31, 2026", "119 cm on Jun 1, 2026", "Not measured yet"]
+}
+
+test "a day or a height that can't be right is refused, unless there's nothing to record" {
+  (date, height, problem) = each(
+    ("", "124", "The day is missing."),
+    ("1899-12-31", "124", "The day is too long ago. Check its year."),
+    ("9999-12-31", "124", "The day can’t be in the future."),
+    ("2027-03-01", "124.125", "Jo’s height has to be a number, such as 104, 98.25 or 41 1/2."),
+    ("2027-03-01", "230.01", "Jo’s height has to be from 25 to 230 cm."),
+  )
+
+  family = family_of([ivy(), jo()], [])
+  tab = open_form(family)
+  fill(tab, [("Jo", height)])
+  tab.type("Measured on", date)
+  tab.click("Save")
+  expect problem_in(tab) == problem
+  tab.type("Measured on", "2027-03-01")
+  fill(tab, [("Jo", "")])
+  tab.type("Measured on", date)
+  tab.click("Save")
+  expect not is_open(tab) and stored(tab) == family
+}
+
+// Each has what another tab does, and what's then said about measuring Ivy and Jo but not Kit.
+fn meanwhile() -> List<(List<Change>, Text)> {
+  later = Profile { ..jo().profile, born: day("2019-10-01") }
+  [
+    ([:set_unit(:inches), :add_child(baby().profile), :add_coat(duffle())], ""),
+    ([:add_mark(3, mark("2027-02-01", 123)), :remove_mark(1, mark("2026-06-01", 120))], ""),
+    ([:edit_child(2, later), :add_mark(2, mark("2027-03-01", 121))], ""),
+    ([:remove_child(2)], ""),
+    ([:add_mark(3, mark("2027-03-01", 123))], "Jo already has a mark on that day"),
+    ([:edit_child(3, later)], "Jo has been edited"),
+    ([:edit_child(1, ivy(name: "Evie").profile)], "Ivy has been edited"),
+    ([:remove_child(3)], "Jo has been removed"),
+    ([:remove_child(3), :add_child(baby().profile)], "Jo has been edited"),
+  ]
+}
+
+test "the form loses nothing that was done meanwhile" {
+  (changes, refusal) = each(meanwhile())
+  var family = family_of([ivy(), kit(), jo()], [])
+  tab = open_form(family)
+  fill(tab, [("Ivy", "125"), ("Jo", "124")])
+  for change in changes { family.apply(change) }
+  tab.store(:local, storage_key, json.encode(family))
+  tab.click("Save")
+
+  if refusal.is_empty() {
+    family.apply(:add_mark(1, mark("2027-03-01", 125)))
+    family.apply(:add_mark(3, mark("2027-03-01", 124)))
+  }
+
+  expect stored(tab) == family and is_open(tab) == not refusal.is_empty()
+  expect problem_in(tab).starts_with(refusal)
 }
