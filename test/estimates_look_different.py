@@ -75,6 +75,16 @@ INSPECT = r"""async () => {
     expect("dialog .estimate", "light and italic");
     press("Cancel");
     await until(() => all("dialog").length === 0);
+
+    // So does a cousin's row, until it's ticked.
+    press("Measure everyone");
+    await until(() => all("dialog .estimate").length > 0);
+    all("dialog [type=checkbox]")[0].click();
+    await until(() => all("dialog .input:not(.estimate)").length > 0);
+    expect("dialog .estimate input", "light and italic");
+    expect("dialog .input:not(.estimate) input", "bold and upright");
+    press("Cancel");
+    await until(() => all("dialog").length === 0);
   }
 
   all("[role=tab]").find((tab) => tab.textContent === "Aligned by age").click();

@@ -41,6 +41,15 @@ NOTE_THE_GUESSES = f"""async () => {{
   await ({UNTIL})(() => notes() > before);
 }}"""
 
+MEASURE_EVERYONE = f"""async () => {{
+  const press = (label) => [...document.querySelectorAll("button")].find((it) => it.textContent.trim() === label).click();
+  press("Measure everyone");
+  await ({UNTIL})(() => document.querySelector("dialog [type=checkbox]"));
+  for (const tick of document.querySelectorAll("dialog [type=checkbox]")) tick.click();
+  press("Save");
+  await ({UNTIL})(() => !document.querySelector("dialog, .latest .estimate"));
+}}"""
+
 
 def cousin(at, days_after_2020, chart="girl", marks=()):
     born = datetime.date(2020, 1, 1) + datetime.timedelta(days_after_2020)
@@ -127,10 +136,12 @@ def longest_wait(name, browser, url):
     to_change = seconds_worked(send) - to_open
     run_in(send, NOTE_THE_GUESSES)
     to_note = seconds_worked(send) - to_open - to_change
+    run_in(send, MEASURE_EVERYONE)
+    to_measure = seconds_worked(send) - to_open - to_change - to_note
     send("Page.close")
-    times = f"opened in {to_open:.1f} s, took a change in {to_change:.1f} s and notes in {to_note:.1f} s"
-    print(f"With {name}, it {times}.", flush=True)
-    return max(to_open, to_change, to_note)
+    times = f"opened in {to_open:.1f} s, took a change in {to_change:.1f} s, notes in {to_note:.1f} s"
+    print(f"With {name}, it {times} and heights in {to_measure:.1f} s.", flush=True)
+    return max(to_open, to_change, to_note, to_measure)
 
 
 def main():

@@ -56,6 +56,21 @@ test "a big family with long names fits a phone" {
   expect not tab.overflows_horizontally(css("html"))
   tab.click("Where are the coats?")
   expect not tab.overflows_horizontally(css("dialog, dialog form, dialog li"))
+  tab.click("Cancel")
+  tab.click("Measure everyone")
+  expect not tab.overflows_horizontally(css("dialog, dialog form, dialog li"))
+}
+
+test "on a phone, five cousins are measured without scrolling, in fields that show all of a height" {
+  tab = open_tab("/")
+  tab.resize(360, 740)
+  tab.click("Measure everyone")
+  tab.type("Ada", "146 1/2")
+  wait(1s)
+  expect not tab.overflows_horizontally(css(".visit .input input"))
+  expect tab.attribute("Ada", "inputmode") == "decimal" and tab.bounding_box("Ada").height >= 44.0
+  (day, save) = (tab.bounding_box("Measured on"), tab.bounding_box("Save"))
+  expect 0.0 < day.y and save.y + save.height < 740.0
 }
 
 test "on a phone, the journeys open at this winter, and a mark's button is in reach" {
