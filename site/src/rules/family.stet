@@ -6,6 +6,8 @@ import ./length { Height, Unit }
 import ./note { Note, Whereabouts }
 import ./season { Year }
 
+part proofs/family
+
 pub type Family {
   pub readonly children: List<Child>,
   pub readonly coats: List<Coat>,
@@ -128,11 +130,41 @@ spec fn Family.has_room_for(self, id: Int, mark: Mark) -> Bool {
   }
 }
 
-spec fn is_entered(change: Change, id: Int, mark: Mark) -> Bool {
-  if change is :add_marks(date, rows) {
-    return date == mark.date and rows.has(Measuring { child: id, height: mark.height })
+// Each row is for a different child, who was born by that day and has no mark on it.
+pub spec fn can_measure(children: [Child], date: Day, rows: [Measuring]) -> Bool {
+  every at, row in rows {
+    rows[..at].all(earlier => earlier.child != row.child) and any child in children {
+      child.id == row.child
+        and child.profile.born <= date
+        and child.marks.all(it => it.date != date)
+    }
   }
+}
 
+// They're the same children, and each has the marks that they had and the one in their row.
+spec fn have_gained(before: [Child], after: [Child], date: Day, rows: [Measuring]) -> Bool {
+  after.size == before.size and every at, child in before {
+    (after[at] == child or rows.any(row => row.child == child.id))
+      and after[at].id == child.id
+      and after[at].profile == child.profile
+      and every mark: Mark {
+        after[at].marks.has(mark) == (child.marks.has(mark) or is_among(rows, date, child.id, mark))
+      }
+  }
+}
+
+spec fn is_among(rows: [Measuring], date: Day, id: Int, mark: Mark) -> Bool {
+  mark.date == date and rows.any(row => row.child == id and row.height == mark.height)
+}
+
+spec fn Family.is_measured_from(self, before: Family, date: Day, rows: [Measuring]) -> Bool {
+  @coats == before.coats
+    and @unit == before.unit
+    and have_gained(before.children, @children, date, rows)
+}
+
+spec fn is_entered(change: Change, id: Int, mark: Mark) -> Bool {
+  if change is :add_marks(date, rows) { return is_among(rows, date, id, mark) }
   change == :add_mark(id, mark)
 }
 
@@ -221,15 +253,14 @@ pub fn Family.apply(edit self, change: Change) {
     succeeds == (old self).has_room_for(id, mark) and (fails or @has_mark(id, mark))
   }
 
+  claim if change is :add_mark(id, mark) and succeeds {
+    @is_measured_from(old self, mark.date, [Measuring { child: id, height: mark.height }])
+  }
+
   // Several are all taken, unless one would be refused by itself or two are for one child.
   claim if change is :add_marks(date, rows) {
-    succeeds
-        == (are_distinct(rows.map(it => it.child))
-          and rows.all(row => (old self).has_room_for(row.child, Mark {
-            date,
-            height: row.height,
-          })))
-      and (fails or rows.all(row => @has_mark(row.child, Mark { date, height: row.height })))
+    succeeds == can_measure(old @children, date, rows)
+      and (fails or @is_measured_from(old self, date, rows))
   }
 
   claim if change is :remove_mark(id, mark) { not @has_mark(id, mark) }
@@ -252,6 +283,12 @@ pub fn Family.apply(edit self, change: Change) {
     } else {
       @has_details(coat) or change == :remove_coat(coat.id)
     }
+  }
+
+  // Noting some coats does nothing to the others, or to anyone.
+  claim if change is :set_notes(_, rows) {
+    @children == old @children
+      and every coat in old @coats { @coats.has(coat) or rows.any(row => row.coat == coat.id) }
   }
 
   // No edit alters, adds or removes a note but its own, except by removing a coat or a cousin.
@@ -319,10 +356,24 @@ pub fn Family.apply(edit self, change: Change) {
 
 // The marks go on a copy, so a row that's refused leaves none of them behind.
 fn measured(before: [Child], date: Day, rows: [Measuring]) -> List<Child> {
+  proved require every i, a in before {
+    every j, b in before { i == j or a.id != b.id }
+  }
+
+  claim succeeds == can_measure(before, date, rows)
+  claim if succeeds { have_gained(before, result, date, rows) }
+
   var children: List<Child> = before
-  for row in rows {
+  for done, row in rows {
+    invariant can_measure(before, date, rows[..done])
+    invariant have_gained(before, children, date, rows[..done])
+
     at = children.find_where(child => child.id == row.child)
       else fail Unmeasured { child: row.child, obstacle: :removed }
+    prove every earlier in rows[..done] {
+      earlier.child != row.child or children[at].marks.has(Mark { date, height: earlier.height })
+    }
+
     children[at].add_mark(Mark { date, height: row.height }) catch refusal {
       fail Unmeasured { child: row.child, obstacle: :refused(refusal) }
     }
@@ -351,6 +402,21 @@ fn Family.edit_coat(edit self, edited: Coat) {
 
 // Every row is checked before any is taken. Of two rows for one coat, the first counts.
 fn Family.set_notes(edit self, winter: Year, rows: [Noting]) {
+  claim succeeds == rows.all(row => (old self).can_note(winter, row))
+  claim if fails { self == old self }
+  claim every coat in old @coats { @coats.has(coat) or rows.any(row => row.coat == coat.id) }
+  claim @coats.size == (old @coats).size and every at, coat in old @coats {
+    @coats[at].details() == coat.details()
+      and (fails or every year: Year {
+        @coats[at].note_for(year)
+          == if year == winter and rows.first_where(row => row.coat == coat.id) is some(row) {
+            row.whereabouts
+          } else {
+            coat.note_for(year)
+          }
+      })
+  }
+
   for row in rows {
     first_winter = @coats[@coat_position(row.coat)].first_winter
     if row.whereabouts is some(:with_cousin(id)) and @child(id) is none { fail Gone {} }

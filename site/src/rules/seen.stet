@@ -1,7 +1,7 @@
 // A person decides on a change by the family that they saw as its form opened. Another tab or an
 // Undo may have changed that since, and even given an id to someone else.
 import ./coat { Coat }
-import ./family { Change, Family, Unmeasured }
+import ./family { Change, Family, Unmeasured, can_measure }
 
 // The child or the coat is no longer as the person saw it.
 pub data Changed {}
@@ -46,6 +46,15 @@ pub fn apply_as_seen(edit family: Family, seen: Family, change: Change) {
         }
       }
     }
+  }
+
+  // Several heights are refused if one of their children isn't as was seen, and otherwise only if
+  // `apply` would refuse them.
+  claim if change is :add_marks(date, rows) {
+    succeeds
+      == (can_measure((old family).children, date, rows) and every child in (old family).children {
+        seen.has_profile(child.id, child.profile) or rows.all(row => row.child != child.id)
+      })
   }
 
   // Where a change measures several children, its refusal says which one.
