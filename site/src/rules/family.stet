@@ -370,6 +370,8 @@ fn measured(before: [Child], date: Day, rows: [Measuring]) -> List<Child> {
 
     at = children.find_where(child => child.id == row.child)
       else fail Unmeasured { child: row.child, obstacle: :removed }
+
+    // An earlier row for this child would have left a mark on that day.
     prove every earlier in rows[..done] {
       earlier.child != row.child or children[at].marks.has(Mark { date, height: earlier.height })
     }

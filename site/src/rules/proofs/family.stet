@@ -28,6 +28,7 @@ fn one_at_a_time(before: Family, date: Day, rows: [Measuring]) -> Family {
 
   var family = copy before
   for done, row in rows {
+    // The rows so far could have been taken together, and have done just what that would.
     invariant can_measure(before.children, date, rows[..done])
     invariant family.is_measured_from(before, date, rows[..done])
 
