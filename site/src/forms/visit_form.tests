@@ -2,7 +2,7 @@
 import json
 import test_tabs { BrowserTab, css, open_tab }
 import ../page_helpers { open_with, problem_in, turns_on }
-import ../rules/child { Mark, Profile }
+import ../rules/child { Child, Mark, Profile }
 import ../rules/family { Change, Family }
 import ../rules/helpers { baby, day, duffle, family_of, ivy, jo, kit, mark }
 
@@ -202,6 +202,39 @@ test "a day or a height that can't be right is refused, unless there's nothing t
   fill(tab, [("Jo", "")])
   tab.type("Measured on", date)
   tab.click("Save")
+  expect not is_open(tab) and stored(tab) == family
+}
+
+const ivy_is_unborn = "Ivy wasn’t born by that day. Clear that row to save the others."
+
+test "a mistyped year is refused, and the heights are still there when it's put right" {
+  family = family_of([ivy(), jo()], [])
+  tab = open_form(family)
+  fill(tab, [("Ivy", "125"), ("Jo", "124")])
+  tab.type("Measured on", "2017-03-01")
+  tab.click("Save")
+  expect problem_in(tab) == ivy_is_unborn
+  expect rows(tab) == ["Ivy 125", "Jo 124"] and stored(tab) == family
+  expect statuses(tab) == ["Not born by then", "Not born by then"]
+  tab.type("Measured on", "2027-03-01")
+  tab.click("Save")
+  expect last_marks(tab) == ["125 cm on Mar 1, 2027", "124 cm on Mar 1, 2027"]
+}
+
+test "an elder cousin's height waits until the unborn one's row is unticked or cleared" {
+  una = Child(1, Profile { name: "Una", born: day("2014-01-01"), chart: :girl })
+  var family = family_of([ivy(), jo(), una], [])
+  tab = open_form(family)
+  fill(tab, [("Una", "110"), ("Ivy", "125")])
+  tab.type("Measured on", "2017-03-01")
+  expect rows(tab) == ["Una 110", "Ivy 125"]
+  tab.click("Save")
+  expect problem_in(tab) == ivy_is_unborn and stored(tab) == family
+
+  if each(false, true) { fill(tab, [("Ivy", "")]) } else { tab.click("Save the height of Ivy") }
+  expect rows(tab) == ["Una 110"]
+  tab.click("Save")
+  family.apply(:add_mark(3, mark("2017-03-01", 110)))
   expect not is_open(tab) and stored(tab) == family
 }
 
