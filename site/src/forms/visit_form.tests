@@ -1,5 +1,6 @@
 // The first seven tests are the cases of the ticket that asked for this form.
 import json
+import random
 import test_tabs { BrowserTab, css, open_tab }
 import ../page_helpers { open_with, problem_in, turns_on }
 import ../rules/child { Child, Mark, Profile }
@@ -236,6 +237,63 @@ test "an elder cousin's height waits until the unborn one's row is unticked or c
   tab.click("Save")
   family.apply(:add_mark(3, mark("2017-03-01", 110)))
   expect not is_open(tab) and stored(tab) == family
+}
+
+// Returns the family with these heights, each after its cousin's name, or none if the day or any of
+// them can't be right. An empty date is one that's half typed.
+fn measured_singly(take family: Family, date: Str, ticked: Map<Text, Int>) -> Family? {
+  for child in copy family.children {
+    height = ticked.get(child.profile.name) else continue
+    if height < 25 or not ("1900" <= date <= "2027-03-01") { return none }
+    family.apply(:add_mark(child.id, mark(date, height))) catch _ { return none }
+  }
+
+  family
+}
+
+test "whatever was typed, Save records every ticked height on the day shown, or none and says why" {
+  set_time_limit(120s)
+  var rng = random.new(u32(each(0..80)))
+  family = family_of([ivy(), jo(), baby()], [])
+  tab = open_form(family)
+
+  // Most are a birthday or its eve, and Ivy and Jo have a mark on one.
+  days = [
+    "", "0027-03-01", "2019-05-31", "2019-06-01", "2019-08-31", "2019-09-01", "2026-06-01",
+    "2026-12-31", "2027-01-01", "2027-03-01", "2027-03-02",
+  ]
+
+  var ticked = Map<Text, Int>(), date = "2027-03-01"
+  for _ in 0..3 {
+    for name in tab.texts(css(".visit label")) {
+      if rng.below(2) == 0 {
+        height = if rng.below(12) == 0 { 12 } else { 50 + rng.below(80) }
+        tab.type(name, "{height}")
+        ticked[name] = height
+      } else if rng.below(3) == 0 and ticked.swap_remove(name) is not none {
+        if rng.below(2) == 0 { tab.type(name, "") } else { tab.click("Save the height of {name}") }
+      }
+    }
+
+    date = days[rng.below(days.size)]
+    tab.type("Measured on", date)
+  }
+
+  tab.click("Save")
+  if measured_singly(family, date, ticked) is some(measured) {
+    expect stored(tab) == measured and not is_open(tab)
+    return
+  }
+
+  expect stored(tab) == family and not problem_in(tab).is_empty()
+  shown = family.children.filter(
+    child => date.is_empty() or "{child.profile.born}" <= date or ticked.has(child.profile.name)
+  )
+
+  expect tab.texts(css(".visit label")) == shown.map(child => child.profile.name)
+  for name, height in ticked {
+    expect tab.value(name) == "{height}" and tab.is_checked("Save the height of {name}")
+  }
 }
 
 // Each has what another tab does, and what's then said about measuring Ivy and Jo but not Kit.
