@@ -1,5 +1,5 @@
 h2 { margin: 0 }
-.visit { margin: 0; padding: 0; list-style: none }
+.visit { margin: 0; padding: 0; list-style: none; outline: none }
 
 li {
   display: grid;

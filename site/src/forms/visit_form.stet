@@ -38,7 +38,7 @@ pub view VisitForm() {
       if not @rows.any(row => row.is_shown(@date)) {
         <p class="muted">"Nobody was born by that day."</p>
       }
-      <ul class="visit">
+      <ul class="visit" tabindex="-1">
         for at, row in @rows {
           if not row.is_shown(@date) { continue }
           <HeightRow child={row.child} date={@date} entry={edit @rows[at].entry}/>
@@ -54,7 +54,12 @@ pub view VisitForm() {
 }
 
 view HeightRow(child: Child, date: Date?, edit entry: Text?) {
-  live reading = date.map(day => reading_on(child, day.day_number()))
+  live reading = if date is some(day) and child.profile.born <= day {
+    some(reading_on(child, day.day_number()))
+  } else {
+    none
+  }
+
   live start = @reading.map(it => editing.seen.unit.rough_number(it.height())) else ""
   live is_estimate = @entry is none and @reading is some(:estimated(_))
 
@@ -65,7 +70,9 @@ view HeightRow(child: Child, date: Date?, edit entry: Text?) {
     <div>
       <label for="height-{child.id}">{name}</label>
       <small id="status-{child.id}">
-        if @reading is some(:measured(height)) {
+        if is_unborn(child, date) {
+          "Not born by then"
+        } else if @reading is some(:measured(height)) {
           "Measured: " <strong>{unit.exact(height)}</strong>
         } else if @is_estimate {
           "Estimate"
@@ -98,10 +105,11 @@ view HeightRow(child: Child, date: Date?, edit entry: Text?) {
   </li>
 }
 
-// The rows all stay while the day is missing, as it is when it's half typed.
-fn Row.is_shown(self, date: Date?) -> Bool {
-  if date is some(day) { @child.profile.born <= day } else { true }
-}
+// A ticked row stays whatever the day is, so that a mistyped year can't hide a height.
+fn Row.is_shown(self, date: Date?) -> Bool { is_taken(@entry) or not is_unborn(@child, date) }
+
+// It's false while the day is missing, as it is when it's half typed.
+fn is_unborn(child: Child, date: Date?) -> Bool { date is some(day) and day < child.profile.born }
 
 fn is_taken(entry: Text?) -> Bool { entry is some(typed) and not typed.is_blank() }
 
@@ -111,10 +119,10 @@ fn save(date: Date?, rows: [Row]) {
   var heights = List<Measuring>()
   for row in rows {
     typed = row.entry else continue
-    if typed.is_blank() or not row.is_shown(day) { continue }
+    if typed.is_blank() { continue }
     height = likely_height(typed, editing.seen.unit, "{row.child.profile.name}’s height")
     heights.push(Measuring { child: row.id, height })
   }
 
-  if not heights.is_empty() { save_change(:add_marks(day, heights)) }
+  save_change(:add_marks(day, heights))
 }

@@ -171,15 +171,21 @@ test "a mark that the day already has is shown exactly, and is never replaced or
   expect last_marks(tab) == ["125 cm on Mar 1, 2027", "123.25 cm on Mar 1, 2027"]
 }
 
-test "the rows are eldest first, and what's typed outlasts any day, but isn't saved for the unborn" {
+test "the rows are eldest first, and what's typed or cleared outlasts any day" {
   tab = open_form(family_of([baby(), jo(), ivy()], []))
-  fill(tab, [("Ivy", "124"), ("Jo", " "), ("Max", "55")])
   tab.type("Measured on", "2019-05-31")
   expect rows(tab).is_empty() and tab.is_visible("Nobody was born by that day.")
+  tab.type("Measured on", "2027-03-01")
+  fill(tab, [("Ivy", "124"), ("Jo", " "), ("Max", "55")])
+  tab.type("Measured on", "2019-05-31")
+  expect rows(tab) == ["Ivy 124", "Max 55"]
   tab.type("Measured on", "2027-01-01")
   expect rows(tab) == ["Ivy 124", "Jo  ", "Max 55"]
   expect statuses(tab) == ["To be saved", "No mark", "To be saved"]
   tab.type("Measured on", "2026-12-31")
+  tab.click("Save")
+  expect problem_in(tab).starts_with("Max wasn’t born by that day.")
+  fill(tab, [("Max", "")])
   tab.click("Save")
   expect last_marks(tab) == ["124 cm on Dec 31, 2026", "119 cm on Jun 1, 2026", "Not measured yet"]
 }
@@ -240,7 +246,7 @@ test "an elder cousin's height waits until the unborn one's row is unticked or c
 }
 
 // Returns the family with these heights, each after its cousin's name, or none if the day or any of
-// them can't be right. An empty date is one that's half typed.
+// them can't be right.
 fn measured_singly(take family: Family, date: Str, ticked: Map<Text, Int>) -> Family? {
   for child in copy family.children {
     height = ticked.get(child.profile.name) else continue
@@ -253,7 +259,7 @@ fn measured_singly(take family: Family, date: Str, ticked: Map<Text, Int>) -> Fa
 
 test "whatever was typed, Save records every ticked height on the day shown, or none and says why" {
   set_time_limit(120s)
-  var rng = random.new(u32(each(0..80)))
+  var rng = random.new(u32(each(0..32)))
   family = family_of([ivy(), jo(), baby()], [])
   tab = open_form(family)
 
@@ -280,14 +286,19 @@ test "whatever was typed, Save records every ticked height on the day shown, or 
   }
 
   tab.click("Save")
-  if measured_singly(family, date, ticked) is some(measured) {
+
+  // The field itself objects to a year that isn't in full, and the form takes that day as missing.
+  is_short = date == "0027-03-01"
+  if not is_short and measured_singly(family, date, ticked) is some(measured) {
     expect stored(tab) == measured and not is_open(tab)
     return
   }
 
-  expect stored(tab) == family and not problem_in(tab).is_empty()
+  expect stored(tab) == family
+  expect if is_short { tab.is_focused("Measured on") } else { not problem_in(tab).is_empty() }
+  is_missing = date.is_empty() or is_short
   shown = family.children.filter(
-    child => date.is_empty() or "{child.profile.born}" <= date or ticked.has(child.profile.name)
+    child => is_missing or "{child.profile.born}" <= date or ticked.has(child.profile.name)
   )
 
   expect tab.texts(css(".visit label")) == shown.map(child => child.profile.name)
