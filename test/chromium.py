@@ -65,6 +65,11 @@ class Chromium:
         send("Page.navigate", url=url)
         self.wait_for(lambda message: message.get("method") == "Page.loadEventFired")
 
+    def store(self, send, url, family):
+        """Saves a family for the next visit to find."""
+        self.visit(send, url + "icon.svg")
+        run_in(send, f"() => localStorage.setItem('coat-and-cousins', {json.dumps(json.dumps(family))})")
+
 
 def run_in(send, function):
     """Calls a JavaScript function in a tab, and waits for its result."""

@@ -2,7 +2,6 @@
 # Sixty cousins who compete for 40 coats have to open, and take a change, within three seconds,
 # even if each coat is noted for ten winters.
 import datetime
-import json
 import random
 import sys
 
@@ -122,9 +121,7 @@ def seconds_worked(send):
 
 def longest_wait(name, browser, url):
     send = browser.new_tab()
-    browser.visit(send, url + "icon.svg")
-    saved = json.dumps(json.dumps(FAMILIES[name]))
-    run_in(send, f"() => localStorage.setItem('coat-and-cousins', {saved})")
+    browser.store(send, url, FAMILIES[name])
     send("Performance.enable")
     browser.visit(send, url)
     cards = run_in(send, READ_CARDS)
