@@ -60,6 +60,7 @@ pub fn remove_as_seen(change: Change, seen: Family, notice: Str) {
 // `what` names the date in a sentence, as in "The birthday".
 pub fn past_day(date: Date?, what: Str) -> Day {
   given = date else refuse("{what} is missing.")
+  saved.read_the_clock()
   if given > saved.today { refuse("{what} can’t be in the future.") }
   Day.of(given) else refuse("{what} is too long ago. Check its year.")
 }

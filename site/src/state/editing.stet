@@ -17,6 +17,9 @@ pub var form: Form? = none
 // The family as it was when the form opened, which is what the person is going by.
 pub var seen = Family()
 
-pub fn open(wanted: Form) { (@form, @seen) = (wanted, saved.family) }
+pub fn open(wanted: Form) {
+  saved.read_the_clock()
+  (@form, @seen) = (wanted, saved.family)
+}
 
 pub fn close() { @form = none }

@@ -14,6 +14,7 @@ import ./unread
 
 pub const family_key = "coat-and-cousins"
 
+// It can be a minute behind, so call `read_the_clock` before anything is decided by it.
 pub var today = current_day()
 
 var history = undo.History<Family>.new(max_steps: 100)
@@ -101,9 +102,11 @@ action offer_undo(notice: Text) {
 task follow_the_calendar {
   loop {
     await sleep(1m)
-    @today = current_day()
+    read_the_clock()
   }
 }
+
+pub fn read_the_clock() { @today = current_day() }
 
 fn current_day() -> Day {
   date = locale.local_date(Clock.now()) else panic("the clock is out of range")
