@@ -1,11 +1,13 @@
 // The first eight tests are the cases of the ticket that asked for notes.
 import json
 import test_tabs { BrowserTab, css, open_tab }
-import ../page_helpers { notes_on, open_copy, open_with, problem_in, turns_on }
+import ../page_helpers { notes_on, open_copy, open_with, open_with_text, problem_in, turns_on }
 import ../rules/child { Profile }
 import ../rules/coat { Coat }
 import ../rules/family { Change, Family }
-import ../rules/helpers { baby, cm, day, duffle, family_of, ivy, jo, kit, mark, noting, parka }
+import ../rules/helpers {
+  anorak, baby, cm, day, duffle, family_of, ivy, jo, kit, mark, noting, parka,
+}
 
 with test_tabs
 
@@ -191,6 +193,48 @@ test "a winter from before any coat came has nothing to note" {
   expect tab.is_visible("No coat has come by this winter.")
   tab.click("Save")
   expect tab.count(css("dialog")) == 0 and tab.is_disabled("Undo the last change")
+}
+
+fn all_turns(tab: BrowserTab) -> List<Text> { [1, 2].map(card => turns_on(tab, card).join(", ")) }
+
+test "agreeing with the guesses leaves Jo in her new coat, and a later edit doesn't reopen that" {
+  tab = open_with(family_of([jo()], [parka(), anorak(owner: 1)]))
+  turns: List<Text> = ["Jo 2026–27, Attic 2027–28, Jo 2028–29", "Jo 2027–28"]
+  expect all_turns(tab) == turns
+  tab.click("Where are the coats?")
+  expect guesses(tab) == ["≈ Jo", "≈ Jo"]
+  tab.click("The guesses are right")
+  tab.click("Save")
+  expect tab.texts(css(".notes li")) == ["With Jo 2027–28", "With Jo 2027–28"]
+  expect all_turns(tab) == turns
+  tab.reload()
+  expect all_turns(tab) == turns
+
+  tab.click("Edit Navy parka")
+  tab.type("Fits from (cm)", "125")
+  tab.click("Save")
+  expect all_turns(tab) == ["Jo 2028–29", "Jo 2027–28"]
+}
+
+test "by hand too, a note that agrees with its guess leaves a coat old, and any other makes it new" {
+  tab = open_with(family_of([jo()], [parka(), anorak()]))
+  expect outfits(tab) == ["Navy parka kept on"]
+  tab.click("Where are the coats?")
+  expect guesses(tab) == ["≈ Jo", "≈ In the attic"]
+  tab.click("Cancel")
+  note(tab, [("Navy parka", "Jo"), ("Green anorak", "Jo")])
+  expect outfits(tab) == ["Green anorak kept on"]
+}
+
+test "a note that was saved before notes could leave a coat old still makes it new" {
+  unnoted = json.encode(family_of([jo()], [parka(), anorak()]))
+  notes = `"notes":[{"winter":2027,"whereabouts":{"with_cousin":1}}]`
+  tab = open_with_text(unnoted.replace(`"notes":[]`, notes))
+  expect tab.count(css(".notes li")) == 2 and outfits(tab) == ["Navy parka kept on"]
+
+  // Saving the form again leaves them as they are.
+  note(tab, [("Navy parka", "Jo")])
+  expect outfits(tab) == ["Navy parka kept on"] and tab.is_disabled("Undo the last change")
 }
 
 // Each has what another tab does, and whether that stops the parka's being noted with Jo.

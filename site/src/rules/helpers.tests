@@ -63,3 +63,7 @@ pub fn duffle(owner: Int? = none) -> Coat {
 }
 
 pub fn parka() -> Coat { Coat { ..coat(118, 136, 2026), name: "Navy parka" } }
+
+pub fn anorak(owner: Int? = none) -> Coat {
+  Coat { ..coat(122, 134, 2027), name: "Green anorak", owner }
+}
