@@ -1,7 +1,12 @@
 // A person decides on a change by the family that they saw as its form opened. Another tab or an
 // Undo may have changed that since, and even given an id to someone else.
 import ./coat { Coat }
-import ./family { Change, Family, Unmeasured, can_measure }
+import ./family { Change, Family, Noting, Unmeasured, can_measure }
+import ./plan { Plan }
+import ./season { Year }
+import ./story
+
+part proofs/seen
 
 // The child or the coat is no longer as the person saw it.
 pub data Changed {}
