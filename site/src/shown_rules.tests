@@ -89,7 +89,7 @@ fn expected_row(family: Family, child: Size, winter: Shown, news: [News]) -> Tex
 
   coat = family.coats[at]
   from: Text = match news[at] {
-    :noted(:with_cousin(id)) => name_of(id, family)
+    :noted(:with_cousin(id), _) => name_of(id, family)
     :worn(wearer) => family.children[wearer].profile.name
     :given(_) if coat.first_winter == winter.year => return "{start} {coat.name} new this winter"
     else => "the attic"
@@ -111,7 +111,7 @@ fn expected_attic(family: Family, winters: [Shown], news: [News]) -> List<Text> 
   for at, coat in family.coats {
     if coat.first_winter > winters[0].year or winters[0].outfits.has(some(at)) { continue }
     if model.is_gone(coat, winters[0].year) { continue }
-    if news[at] is :noted(:with_cousin(id)) {
+    if news[at] is :noted(:with_cousin(id), _) {
       attic.push("{coat.name} with {name_of(id, family)}")
       continue
     }

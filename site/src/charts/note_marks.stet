@@ -18,7 +18,7 @@ pub data NoteMark { key coat: Size, whereabouts: Whereabouts, row: Size? }
 pub fn marks_in(plan: Plan, at: Size) -> List<NoteMark> {
   var marks = List<NoteMark>()
   for coat in 0..plan.coats.size {
-    whereabouts = plan.coats[coat].note_for(plan.winters[at].year) else continue
+    whereabouts = plan.coats[coat].note_for(plan.winters[at].year)?.whereabouts else continue
     marks.push(NoteMark { coat, whereabouts, row: row_of(whereabouts, plan, coat, at) })
   }
 

@@ -91,7 +91,7 @@ fn rows_for(year: Year) -> List<Row> {
   var rows = List<Row>()
   for at, coat in saved.plan.coats {
     if coat.first_winter > year { continue }
-    noted = if coat.note_for(year) is some(said) { @choices.find(said) } else { none }
+    noted = if coat.note_for(year) is some(note) { @choices.find(note.whereabouts) } else { none }
     guess = story.guess_for(saved.plan, at, saved.plan.position_of(year))
     rows.push(Row { id: coat.id, coat, guess, noted, chosen: noted })
   }

@@ -237,6 +237,19 @@ test "a note that was saved before notes could leave a coat old still makes it n
   expect outfits(tab) == ["Navy parka kept on"] and tab.is_disabled("Undo the last change")
 }
 
+test "a note is settled by the family that it's saved in, even if this tab hasn't heard of that" {
+  // The parka is Jo's, but she's too small for it in 2026–27 until another tab measures her.
+  var family = family_of([jo()], [Coat { ..parka(), low: cm(123), owner: 1 }, anorak(owner: 1)])
+  tab = open_with(family)
+  expect outfits(tab) == ["Navy parka from the attic"]
+  tab.click("Where are the coats?")
+  tab.click("The guesses are right")
+  family.apply(:add_mark(1, mark("2026-12-01", 123)))
+  tab.store(:local, storage_key, json.encode(family), is_heard: each(true, false))
+  tab.click("Save")
+  expect outfits(tab) == ["Green anorak kept on"]
+}
+
 // Each has what another tab does, and whether that stops the parka's being noted with Jo.
 fn meanwhile() -> List<(List<Change>, Bool)> {
   [
@@ -265,7 +278,12 @@ test "the form loses nothing that was done meanwhile" {
   tab.store(:local, storage_key, json.encode(family))
   tab.click("Save")
 
-  if not clashes { family.apply(noting(2, 2027, :with_cousin(2))) }
+  // Without Ivy, Jo wore the parka last winter, so the note agrees with the guess.
+  is_old = family.child(1) is none
+  if not clashes {
+    family.apply(noting(2, 2027, :with_cousin(2), is_old: is_old))
+  }
+
   expect tab.stored(:local, storage_key) == json.encode(family)
   expect tab.has_text(css("body"), "That cousin or coat has") == clashes
 }

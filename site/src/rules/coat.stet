@@ -20,8 +20,8 @@ pub data Coat {
 
 pub Coat is Json
 
-// Who was last said to have a coat, if anyone, and as which winter began.
-pub data Word { since: Year, owner: Int? }
+// Who was last said to have a coat, if anyone, as which winter began, and whether it was old then.
+pub data Word { since: Year, owner: Int?, is_old: Bool }
 
 // There's one at most for a winter, and none from before the coat came.
 fn are_in_order(notes: [Note], first_winter: Year) -> Bool {
@@ -34,9 +34,7 @@ fn are_in_order(notes: [Note], first_winter: Year) -> Bool {
 // All that the coat's own form shows and edits.
 pub fn Coat.details(self) -> Coat { Coat { ..self, notes: [] } }
 
-pub fn Coat.note_for(self, year: Int) -> Whereabouts? {
-  @notes.first_where(note => note.winter == year)?.whereabouts
-}
+pub fn Coat.note_for(self, year: Int) -> Note? { @notes.first_where(note => note.winter == year) }
 
 // Returns the note for this winter, or else the latest before it.
 pub fn Coat.latest_note(self, year: Int) -> Note? {
@@ -68,19 +66,19 @@ pub fn Coat.is_at_hand(self, year: Int) -> Bool { @first_winter <= year and not 
 
 // A note overrules "Who has it then", and earlier notes.
 pub fn Coat.last_word(self, year: Int) -> Word {
-  note = @latest_note(year) else return Word { since: @first_winter, owner: @owner }
-  Word { since: note.winter, owner: note.cousin() }
+  note = @latest_note(year) else return Word { since: @first_winter, owner: @owner, is_old: false }
+  Word { since: note.winter, owner: note.cousin(), is_old: note.is_old }
 }
 
 // Replaces the note for a winter, or removes it if `whereabouts` is none.
-pub fn Coat.noted(self, winter: Year, whereabouts: Whereabouts?) -> Coat {
+pub fn Coat.noted(self, winter: Year, whereabouts: Whereabouts?, is_old: Bool = false) -> Coat {
   require whereabouts is none or @first_winter <= winter
 
   var notes = copy @notes
   if notes.find_where(note => note.winter == winter) is some(at) { _ = notes.remove(at) }
   if whereabouts is some(said) {
     at = notes.find_where(note => note.winter > winter) else notes.size
-    notes.insert(at, Note { winter, whereabouts: said })
+    notes.insert(at, Note { winter, whereabouts: said, is_old })
   }
 
   Coat { ..self, notes }

@@ -53,14 +53,16 @@ pub fn crowded_family(seed: u32) -> Family {
   family_of(children, coats)
 }
 
-// Gives each coat up to four notes, in its first few winters up to 2027–28.
+// Gives each coat up to four notes, in its first few winters up to 2027–28. A third of them
+// leave it old.
 pub fn with_notes(take family: Family, seed: u32) -> Family {
   var rng = random.new(seed ^ 0x5eed)
   for coat in copy family.coats {
     for _ in 0..rng.below(5) {
       winter = coat.first_winter + rng.below(7)
       if winter <= 2027 {
-        family.apply(noting(coat.id, winter, drawn_whereabouts(edit rng, family)))
+        is_old = (Int(seed) + coat.id + winter) % 3 == 0
+        family.apply(noting(coat.id, winter, drawn_whereabouts(edit rng, family), is_old: is_old))
       }
     }
   }
@@ -168,7 +170,7 @@ test "with notes, they have coats that come back, wait with a cousin, or are giv
       for at, coat in plan.coats {
         wearer = winter.picks.find(some(at))
         if wearer is not none and model.is_gone(coat, winter.year - 1) { returns += 1 }
-        :noted(:with_cousin(id)) = model.news_of(coat, at, winter.year, earlier) else continue
+        :noted(:with_cousin(id), _) = model.news_of(coat, at, winter.year, earlier) else continue
         if wearer is some(child) {
           given_up += Int(plan.children[child].id != id)
         } else {

@@ -75,7 +75,11 @@ fn are_distinct(ids: [Int]) -> Bool {
 }
 
 // What a coat's note for some winter is to be, where none removes it.
-pub data Noting { coat: Int, whereabouts: Whereabouts? }
+pub data Noting { coat: Int, whereabouts: Whereabouts?, is_old: Bool = false }
+
+pub spec fn Noting.note(self, winter: Year) -> Note? {
+  Note { winter, whereabouts: try @whereabouts, is_old: @is_old }
+}
 
 // One cousin's height, among several that were taken on one day.
 pub data Measuring { child: Int, height: Height }
@@ -214,16 +218,16 @@ pub spec fn Family.has_details(self, coat: Coat) -> Bool {
 }
 
 // What a coat's note for a winter should be once a change has been taken.
-pub spec fn note_after(change: Change, coat: Coat, winter: Year) -> Whereabouts? {
+pub spec fn note_after(change: Change, coat: Coat, winter: Year) -> Note? {
   if change is :set_notes(noted, rows)
       and noted == winter
       and rows.first_where(row => row.coat == coat.id) is some(row) {
-    return row.whereabouts
+    return row.note(winter)
   }
 
-  note = coat.note_for(winter)
-  if change is :remove_child(removed) and note is some(:with_cousin(id)) and id == removed {
-    return :attic
+  note = try coat.note_for(winter)
+  if change is :remove_child(removed) and note.whereabouts is :with_cousin(id) and id == removed {
+    return Note { ..note, whereabouts: :attic }
   }
 
   note
@@ -412,7 +416,7 @@ fn Family.set_notes(edit self, winter: Year, rows: [Noting]) {
       and (fails or every year: Year {
         @coats[at].note_for(year)
           == if year == winter and rows.first_where(row => row.coat == coat.id) is some(row) {
-            row.whereabouts
+            row.note(winter)
           } else {
             coat.note_for(year)
           }
@@ -427,7 +431,7 @@ fn Family.set_notes(edit self, winter: Year, rows: [Noting]) {
 
   @coats = @coats.map(coat => {
     row = rows.first_where(row => row.coat == coat.id) else return coat
-    coat.noted(winter, row.whereabouts)
+    coat.noted(winter, row.whereabouts, is_old: row.is_old)
   })
 }
 

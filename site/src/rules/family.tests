@@ -133,8 +133,11 @@ test "a family is saved as the first release saved it, but for its notes, and th
 
   family.apply(noting(1, 2027, :worn_out))
   family.apply(noting(1, 2026, :with_cousin(1)))
-  notes =
-    `[{"winter":2026,"whereabouts":{"with_cousin":1}},{"winter":2027,"whereabouts":"worn_out"}]`
+  notes = `[{"winter":2026,"whereabouts":{"with_cousin":1},"is_old":false},`
+    + `{"winter":2027,"whereabouts":"worn_out","is_old":false}]`
   noted = saved.replace(`"duffle"}`, `"duffle","notes":` + notes + "}")
   expect json.encode(family) == noted and json.decode<Family>(noted) == family
+
+  // The first notes didn't say whether a coat was old.
+  expect json.decode<Family>(noted.replace(`,"is_old":false`, "")) == family
 }

@@ -31,14 +31,21 @@ pub fn family_of(children: [Child], coats: [Coat]) -> Family {
 
   for at, each_coat in coats {
     family.apply(:add_coat(each_coat))
-    for note in each_coat.notes { family.apply(noting(at + 1, note.winter, note.whereabouts)) }
+    for note in each_coat.notes {
+      family.apply(noting(at + 1, note.winter, note.whereabouts, is_old: note.is_old))
+    }
   }
 
   family
 }
 
-pub fn noting(coat_id: Int, winter: Year, whereabouts: Whereabouts?) -> Change {
-  :set_notes(winter, [Noting { coat: coat_id, whereabouts }])
+pub fn noting(
+  coat_id: Int,
+  winter: Year,
+  whereabouts: Whereabouts?,
+  is_old: Bool = false,
+) -> Change {
+  :set_notes(winter, [Noting { coat: coat_id, whereabouts, is_old }])
 }
 
 fn named_girl(name: Str, born: Str, height: Int) -> Child {

@@ -4,8 +4,8 @@ import ./choosing { choose_in_turn, has_favorite, is_useful, is_worth_most }
 
 part proofs/matching
 
-// What a coat is to a child. One that they wore last winter is their `own`, and one that they were
-// said to have, which nobody has worn since, is a `gift`, but only if it fits.
+// What a coat is to a child, if it fits. One that they wore last winter is their `own`. One that
+// they were said to have, which nobody has worn since, is a `gift`, or their `own` if it was old.
 pub type Bond = unfit | fits | own | gift
 
 // No coat has two wearers, and each fits its wearer.

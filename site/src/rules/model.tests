@@ -47,13 +47,13 @@ pub fn is_gone(coat: Coat, year: Int) -> Bool {
 
 // The latest thing that's known of a coat as a winter begins. `given` has an id, and `worn` the
 // position of the child who wore it in the winter before.
-pub type News = noted(Whereabouts) | given(Int?) | worn(Size) | rested
+pub type News = noted(whereabouts: Whereabouts, is_old: Bool) | given(Int?) | worn(Size) | rested
 
 // Looks back a winter at a time. `earlier` has what was worn in each winter up to the last.
 pub fn news_of(coat: Coat, at: Size, year: Int, earlier: [Outfits]) -> News {
   for back in 0..=year - coat.first_winter {
     for note in coat.notes {
-      if note.winter == year - back { return :noted(note.whereabouts) }
+      if note.winter == year - back { return :noted(note.whereabouts, note.is_old) }
     }
 
     if back < earlier.size and earlier[earlier.size - 1 - back].find(some(at)) is some(child) {
@@ -79,7 +79,8 @@ pub fn Choices.new(children: [Child], coats: [Coat], year: Int, earlier: [Outfit
 
       // A coat belongs to whoever was said to have it, until somebody wears it.
       some(match news_of(coat, at, year, earlier) {
-        :noted(:with_cousin(id)) | :given(some(id)) if id == children[child].id => (1, 1, 1)
+        :noted(:with_cousin(id), false) | :given(some(id)) if id == children[child].id => (1, 1, 1)
+        :noted(:with_cousin(id), true) if id == children[child].id => (1, 1, 0)
         :worn(wearer) if wearer == child => (1, 1, 0)
         else => (1, 0, 0)
       })

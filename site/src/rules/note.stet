@@ -4,7 +4,8 @@ import ./season { Year }
 
 pub type Whereabouts = with_cousin(id: Int) | attic | worn_out | lost | given_away
 
-pub data Note { key winter: Year, whereabouts: Whereabouts }
+// A coat that's noted with a cousin counts as a new coat of hers, unless `is_old`.
+pub data Note { key winter: Year, whereabouts: Whereabouts, is_old: Bool = false }
 
 pub Note is Json
 
@@ -17,7 +18,7 @@ pub fn Note.cousin(self) -> Int? {
 // A note that names a cousin who isn't among these puts the coat in the attic.
 pub fn Note.among(self, cousins: [Int]) -> Note {
   if @cousin() is some(id) and not cousins.has(id) {
-    Note { winter: @winter, whereabouts: :attic }
+    Note { ..self, whereabouts: :attic }
   } else {
     self
   }

@@ -212,7 +212,8 @@ test "once every coat is noted or gone, who wore what before makes no difference
   var other = copy family
   for each_coat in copy family.coats {
     if each_coat.first_winter > winter or model.is_gone(each_coat, winter) { continue }
-    note = noting(each_coat.id, winter, drawn_whereabouts(edit rng, family))
+    is_old = rng.below(2) == 0
+    note = noting(each_coat.id, winter, drawn_whereabouts(edit rng, family), is_old: is_old)
     family.apply(note)
     other.apply(note)
     for year in each_coat.first_winter..winter {

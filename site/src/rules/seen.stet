@@ -69,7 +69,25 @@ pub fn apply_as_seen(edit family: Family, seen: Family, change: Change) {
   }
 
   if meets_the_unseen(family, seen, change) { fail Changed {} }
-  family.apply(change)
+  if change is :set_notes(winter, rows) {
+    family.apply(:set_notes(winter, settled(rows, Plan(family, winter), winter)))
+  } else {
+    family.apply(change)
+  }
+}
+
+// Settles which coats the rows leave old. It goes by the family that they're saved in, since a
+// height from another tab may have changed a guess.
+fn settled(rows: [Noting], plan: Plan, winter: Year) -> List<Noting> {
+  rows.map(row => Noting { ..row, is_old: leaves_old(row, plan, plan.position_of(winter)) })
+}
+
+// A note that agrees with the guess leaves a cousin's coat as new, or as old, as it was.
+fn leaves_old(row: Noting, plan: Plan, at: Size) -> Bool {
+  some(:with_cousin(noted)) = row.whereabouts else return false
+  coat = plan.coats.find_where(coat => coat.id == row.coat) else return false
+  :with_cousin(guessed) = story.guess_for(plan, coat, at) else return false
+  noted == guessed and story.would_be_old(plan, coat, at)
 }
 
 // One that has simply gone is left for `apply` to refuse.

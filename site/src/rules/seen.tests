@@ -1,5 +1,7 @@
 import random
-import ./drawn { crowded_family, with_notes }
+import ./drawn { crowded_family, drawn_whereabouts, with_notes }
+import ./helpers { noting }
+import ./model
 
 fn picks_in(plan: Plan, winter: Year) -> List<Size?> {
   plan.winters[plan.position_of(winter)].picks
@@ -23,5 +25,29 @@ test "saving any of a winter's guesses changes nobody's coat in it, winter after
     seen = copy family
     apply_as_seen(edit family, seen, :set_notes(winter, rows))
     expect (winter, picks_in(Plan(family, 2027), winter)) == (winter, picks_in(before, winter))
+  }
+}
+
+test "a note leaves a coat old just if it names the cousin whose old coat it already was" (
+  seed: u32,
+) {
+  var rng = random.new(seed)
+  family = with_notes(crowded_family(seed), seed)
+  plan = Plan(family, 2027)
+  winter = plan.winters[rng.below(plan.position_of(2027) + 1)].year
+  earlier = plan.winters[..plan.position_of(winter)].map(it => it.picks)
+  for at, coat in family.coats {
+    if coat.first_winter > winter { continue }
+    old_owner = match model.news_of(coat.noted(winter, none), at, winter, earlier) {
+      :worn(child) => some(plan.children[child].id)
+      :noted(:with_cousin(id), true) => some(id)
+      else => none
+    }
+
+    whereabouts = drawn_whereabouts(edit rng, family)
+    var noted = copy family
+    apply_as_seen(edit noted, family, noting(coat.id, winter, whereabouts))
+    is_old = whereabouts is :with_cousin(id) and id == old_owner
+    expect noted.coats[at] == coat.noted(winter, whereabouts, is_old: is_old)
   }
 }

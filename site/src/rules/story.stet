@@ -79,6 +79,14 @@ pub fn guess_for(plan: Plan, coat: Size, at: Size) -> Whereabouts {
   :attic
 }
 
+// Whether a coat would count as old as the winter `at` begins, if it had no note for that winter.
+pub fn would_be_old(plan: Plan, coat: Size, at: Size) -> Bool {
+  require coat < plan.coats.size and at < plan.winters.size
+
+  word = plan.coats[coat].last_word(plan.winters[at].year - 1)
+  word.is_old or was_worn(plan.winters[..at], coat, word.since)
+}
+
 spec fn is_worn(plan: Plan, coat: Size, at: Size) -> Bool {
   require coat < plan.coats.size and at < plan.winters.size
 

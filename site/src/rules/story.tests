@@ -66,7 +66,7 @@ test "the guess is gone, the owner or the attic, whatever that winter's own note
       if each_coat.first_winter > winter.year { continue }
       unnoted = each_coat.noted(winter.year, none)
       expected: Whereabouts = match model.news_of(unnoted, position, winter.year, earlier) {
-        :noted(said) => said
+        :noted(said, _) => said
         :given(some(id)) => :with_cousin(id)
         :worn(child) => :with_cousin(plan.children[child].id)
         :given(none) | :rested => :attic

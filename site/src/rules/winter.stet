@@ -60,22 +60,25 @@ spec fn wore_last(earlier: [Winter], child: Int, coat: Int) -> Bool {
 
 // A coat belongs to whoever was last said to have it until somebody wears it, however long that
 // takes, and whoever wore it before.
-spec fn true_bond(child: Child, coat: Coat, year: Year, is_new: Bool, wore_it: Bool) -> Bond {
+spec fn true_bond(child: Child, coat: Coat, year: Year, is_waiting: Bool, wore_it: Bool) -> Bond {
   if not can_wear(child, coat, year) { return :unfit }
-  if not is_new {
+  if not is_waiting {
     return if wore_it { :own } else { :fits }
   }
 
-  is_named = match coat.latest_note(year) {
-    some(note) => note.whereabouts is :with_cousin(id) and id == child.id
-    none => coat.owner == child.id
+  match coat.latest_note(year) {
+    some(note) if note.whereabouts is :with_cousin(id) and id == child.id => if note.is_old {
+      :own
+    } else {
+      :gift
+    }
+    none if coat.owner == child.id => :gift
+    else => :fits
   }
-
-  if is_named { :gift } else { :fits }
 }
 
 // Nobody has worn the coat since its latest note, or since it came if it has none.
-spec fn counts_as_new(earlier: [Winter], at: Int, coat: Coat, year: Int) -> Bool {
+spec fn waits(earlier: [Winter], at: Int, coat: Coat, year: Int) -> Bool {
   is_unworn(earlier, at, coat.latest_note(year)?.winter else coat.first_winter)
 }
 
@@ -132,8 +135,8 @@ pub spec fn bond_in(
 ) -> Bond {
   require 0 <= child < children.size and 0 <= coat < coats.size
 
-  is_new = counts_as_new(earlier, coat, coats[coat], year)
-  true_bond(children[child], coats[coat], year, is_new, wore_last(earlier, child, coat))
+  is_waiting = waits(earlier, coat, coats[coat], year)
+  true_bond(children[child], coats[coat], year, is_waiting, wore_last(earlier, child, coat))
 }
 
 pub spec fn has_true_needs(children: [Child], winter: Winter) -> Bool {
@@ -173,12 +176,12 @@ pub fn Winter.new(children: [Child], coats: [Coat], year: Year, earlier: [Winter
   claim wastes_no_coat(children, coats, result)
 
   needs = children.map(child => need_of(child, year))
-  are_new =
+  are_waiting =
     List.filled_by(coats.size, at => not was_worn(earlier, at, coats[at].last_word(year).since))
   worn: List<Pick> = earlier.last()?.picks else children.map(_ => none)
   bonds = List.filled_by(
     children.size,
-    at => bonds_of(children[at], needs[at], worn[at], coats, are_new, year),
+    at => bonds_of(children[at], needs[at], worn[at], coats, are_waiting, year),
   )
   highs = coats.map(coat => Int(coat.high))
   winter = Winter { year, needs, picks: matching.match_coats(bonds, highs) }
@@ -226,21 +229,23 @@ fn bonds_of(
   need: Span?,
   worn: Pick,
   coats: [Coat],
-  are_new: [Bool],
+  are_waiting: [Bool],
   year: Year,
 ) -> List<Bond> {
-  proved require is_need(child, year, need) and are_new.size == coats.size
+  proved require is_need(child, year, need) and are_waiting.size == coats.size
   claim result.size == coats.size
   claim every at, bond in result {
-    bond == true_bond(child, coats[at], year, are_new[at], worn == some(at))
+    bond == true_bond(child, coats[at], year, are_waiting[at], worn == some(at))
   }
 
   List.filled_by(coats.size, at => {
     coat = coats[at]
     span = need else return Bond.unfit
     if not (span.is_within(coat) and coat.is_at_hand(year)) { return :unfit }
-    if are_new[at] {
-      return if coat.last_word(year).owner == child.id { :gift } else { :fits }
+    if are_waiting[at] {
+      word = coat.last_word(year)
+      if word.owner != child.id { return :fits }
+      return if word.is_old { :own } else { :gift }
     }
 
     if worn == some(at) { :own } else { :fits }

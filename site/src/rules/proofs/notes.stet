@@ -97,9 +97,9 @@ proof fn same_latest_note(coat: Coat, other: Coat, from: Year, year: Year) {
   }
 
   if coat.latest_note(year) is some(note) and from <= note.winter {
-    prove coat.note_for(note.winter) == note.whereabouts and other.notes.has(note)
+    prove coat.note_for(note.winter) == note and other.notes.has(note)
     if other.latest_note(year) is some(rival) {
-      prove other.note_for(rival.winter) == rival.whereabouts and coat.notes.has(rival)
+      prove other.note_for(rival.winter) == rival and coat.notes.has(rival)
     }
   }
 }
