@@ -2,9 +2,11 @@
 // Undo may have changed that since, and even given an id to someone else.
 import ./coat { Coat }
 import ./family { Change, Family, Noting, Unmeasured, can_measure }
-import ./plan { Plan }
+import ./note { Note }
+import ./plan { Plan, have_one_past, notes_leave_the_past_alone, same_latest_note }
 import ./season { Year }
 import ./story
+import ./winter { bond_in, can_wear, is_unworn, same_bonds_same_picks }
 
 part proofs/seen
 
@@ -53,6 +55,13 @@ pub fn apply_as_seen(edit family: Family, seen: Family, change: Change) {
     }
   }
 
+  // Notes are settled by a plan of the family as it is, and not as it was seen.
+  claim if change is :set_notes(winter, rows) and succeeds {
+    family.children == (old family).children and any plan: Plan {
+      is_plan_for(plan, old family, winter) and are_settled(plan, winter, rows, family.coats)
+    }
+  }
+
   // Several heights are refused if one of their children isn't as was seen, and otherwise only if
   // `apply` would refuse them.
   claim if change is :add_marks(date, rows) {
@@ -73,6 +82,26 @@ pub fn apply_as_seen(edit family: Family, seen: Family, change: Change) {
     family.apply(:set_notes(winter, settled(rows, Plan(family, winter), winter)))
   } else {
     family.apply(change)
+  }
+}
+
+spec fn is_plan_for(plan: Plan, family: Family, winter: Year) -> Bool {
+  plan.children == family.eldest_first()
+    and plan.coats == family.coats
+    and plan.first_year() <= winter <= plan.last_year()
+}
+
+// `noted` has the plan's coats, with the rows' notes and no other change.
+spec fn are_settled(plan: Plan, winter: Year, rows: [Noting], noted: [Coat]) -> Bool {
+  noted.size == plan.coats.size and every at, coat in plan.coats {
+    noted[at].details() == coat.details() and every year: Year {
+      noted[at].note_for(year)
+        == if year == winter and rows.first_where(row => row.coat == coat.id) is some(row) {
+          Noting { ..row, is_old: leaves_old(row, plan, plan.position_of(winter)) }.note(winter)
+        } else {
+          coat.note_for(year)
+        }
+    }
   }
 }
 

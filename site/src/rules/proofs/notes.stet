@@ -87,7 +87,48 @@ proof fn unworn_by_years(plan: Plan, coat: Size, since: Int, year: Year) {
     }
 }
 
-proof fn same_latest_note(coat: Coat, other: Coat, from: Year, year: Year) {
+// Both plans have this winter, and the same cousins wore the same coats before it.
+pub spec fn have_one_past(a: Plan, b: Plan, winter: Year) -> Bool {
+  (at_a, at_b) = (winter - a.first_year(), winter - b.first_year())
+  a.children == b.children
+    and a.coats.size == b.coats.size
+    and 0 <= at_a < a.winters.size
+    and 0 <= at_b < b.winters.size
+    and every coat in 0..a.coats.size {
+      (every since: Year {
+        is_unworn(a.winters[..at_a], coat, since) == is_unworn(b.winters[..at_b], coat, since)
+      })
+        and every child in 0..a.children.size {
+          (at_a > 0 and a.winters[at_a - 1].picks[child] == some(coat))
+            == (at_b > 0 and b.winters[at_b - 1].picks[child] == some(coat))
+        }
+    }
+}
+
+pub proof fn notes_leave_the_past_alone(a: Plan, b: Plan, winter: Year) {
+  require a.first_year() <= winter <= a.last_year() and b.first_year() <= winter <= b.last_year()
+  require a.children == b.children and a.coats.size == b.coats.size
+  require every at, coat in a.coats {
+    coat.details() == b.coats[at].details() and every year: Year {
+      year >= winter or coat.note_for(year) == b.coats[at].note_for(year)
+    }
+  }
+
+  claim have_one_past(a, b, winter)
+
+  notes_leave_earlier_winters_alone(a, b, winter)
+  prove every coat in 0..a.coats.size {
+    every since: Year {
+      is_unworn(a.winters[..winter - a.first_year()], coat, since)
+        == is_unworn(b.winters[..winter - b.first_year()], coat, since)
+    }
+  } by {
+    unworn_by_years(a, coat, since, winter)
+    unworn_by_years(b, coat, since, winter)
+  }
+}
+
+pub proof fn same_latest_note(coat: Coat, other: Coat, from: Year, year: Year) {
   require every noted: Year {
     if from <= noted <= year { coat.note_for(noted) == other.note_for(noted) }
   }
