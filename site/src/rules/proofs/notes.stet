@@ -117,15 +117,6 @@ pub proof fn notes_leave_the_past_alone(a: Plan, b: Plan, winter: Year) {
   claim have_one_past(a, b, winter)
 
   notes_leave_earlier_winters_alone(a, b, winter)
-  prove every coat in 0..a.coats.size {
-    every since: Year {
-      is_unworn(a.winters[..winter - a.first_year()], coat, since)
-        == is_unworn(b.winters[..winter - b.first_year()], coat, since)
-    }
-  } by {
-    unworn_by_years(a, coat, since, winter)
-    unworn_by_years(b, coat, since, winter)
-  }
 }
 
 pub proof fn same_latest_note(coat: Coat, other: Coat, from: Year, year: Year) {

@@ -77,6 +77,7 @@ spec fn is_as_guessed(plan: Plan, at: Size, winter: Year, noted: Coat) -> Bool {
       or coat.note_for(winter) is none and noted.note_for(winter) == guessed_note(plan, at, winter))
 }
 
+// The plan that settles the rows needn't be the one that was shown, but it has the same guesses.
 proof fn guesses_are_noted_as_guessed(
   shown: Plan,
   settling: Plan,
@@ -92,22 +93,12 @@ proof fn guesses_are_noted_as_guessed(
   notes_leave_the_past_alone(shown, settling, winter)
   prove every at in 0..shown.coats.size { is_as_guessed(shown, at, winter, noted[at]) } by {
     same_guess(shown, settling, winter, at)
-    if rows.first_where(row => row.coat == shown.coats[at].id) is some(row) {
-      guess_is_settled_as_guessed(settling, at, winter, row)
-    }
   }
 }
 
 proof fn same_guess(a: Plan, b: Plan, winter: Year, coat: Size) {
   require have_one_past(a, b, winter) and a.coats == b.coats and coat < a.coats.size
   claim guessed_note(a, coat, winter) == guessed_note(b, coat, winter)
-}
-
-proof fn guess_is_settled_as_guessed(plan: Plan, at: Size, winter: Year, row: Noting) {
-  require at < plan.coats.size and row.coat == plan.coats[at].id
-  require every other in 0..at { plan.coats[other].id != row.coat }
-  require row.whereabouts == guessed_note(plan, at, winter).whereabouts
-  claim leaves_old(row, plan, plan.position_of(winter)) == guessed_note(plan, at, winter).is_old
 }
 
 proof fn guessed_notes_keep_the_picks(a: Plan, b: Plan, winter: Year) {
@@ -150,16 +141,14 @@ proof fn guessed_note_keeps_the_bond(a: Plan, b: Plan, winter: Year, child: Size
     same_latest_note(a.coats[coat], b.coats[coat], 1899, winter)
     same_latest_note(b.coats[coat], a.coats[coat], 1899, winter)
   } else {
-    prove a.coats[coat].latest_note(winter) == a.coats[coat].latest_note(winter - 1)
+    // The coat now waits under its guess, so that alone says whose it is and whether it's new.
     prove b.coats[coat].latest_note(winter) == guessed_note(a, coat, winter)
     prove is_unworn(b.winters[..winter - b.first_year()], coat, winter)
-    prove a.coats[coat].is_gone(winter) == b.coats[coat].is_gone(winter)
-    prove can_wear(a.children[child], a.coats[coat], winter)
-      == can_wear(b.children[child], b.coats[coat], winter)
     guess_has_the_bond(a, winter, child, coat)
   }
 }
 
+// A coat that has no note for the winter is to each child just what its guess would make it.
 proof fn guess_has_the_bond(plan: Plan, winter: Year, child: Size, coat: Size) {
   require has_distinct_ids(plan) and plan.first_year() <= winter <= plan.last_year()
   require child < plan.children.size and coat < plan.coats.size
