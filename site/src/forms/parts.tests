@@ -3,6 +3,7 @@ import clock { FakeClock }
 import test_tabs { BrowserTab, css, wait }
 import time
 import ../page_helpers { open_with, problem_in }
+import ../rules/family { Family }
 import ../rules/helpers { family_of, ivy }
 
 with test_tabs
@@ -65,4 +66,39 @@ test "every form refuses a day just until it has come" {
   wait(6s)
   tab.press_in(first_field, "enter")
   expect problem_in(tab) == "" and tab.stored(:local, "coat-and-cousins")?.contains(today) == true
+}
+
+// Ivy has seven younger cousins.
+fn big_family() -> Family {
+  family_of([ivy()] + List.filled_by(7, at => helpers.girl("{2020 + at}-01-01")), [])
+}
+
+// All of it is inside both the window and the form.
+fn expect_refusal_in_sight(tab: BrowserTab, window_height: Int) {
+  wait(1s)
+  (refusal, form) = (tab.bounding_box(css("dialog .alert")), tab.bounding_box(css("dialog")))
+  expect max(form.y, 0.0) <= refusal.y
+  expect refusal.y + refusal.height <= min(form.y + form.height, F64(window_height))
+}
+
+test "on a phone, a refusal after Enter comes into sight, and does so again" {
+  set_time_limit(120s)
+  (width, height, button, field, typed, problem) = each(
+    (390, 664, "Measure everyone", "Ivy", "12", "Ivy’s height has to be from 25 to 230 cm."),
+    (390, 664, "Add a cousin", "Name", "Kit", "The birthday is missing."),
+    (360, 640, "Add a coat", "Name", "Mac", "The height that it fits from has to be a number"),
+  )
+
+  tab = open_with(big_family())
+  tab.resize(width, height)
+  tab.click(button)
+  tab.type(field, typed)
+  for _ in 0..2 {
+    tab.press("enter")
+    expect problem_in(tab).starts_with(problem) and tab.is_focused(field)
+    expect_refusal_in_sight(tab, height)
+    tab.scroll_by(css("dialog .alert"), 0.0, -2000.0)
+    wait(1s)
+    expect tab.bounding_box(css("dialog h2")).y > 0.0
+  }
 }
