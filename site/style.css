@@ -73,6 +73,8 @@ dialog { width: min(32rem, 100vw - 1rem); max-width: none }
 .new-mark { display: flex; flex-wrap: wrap; align-items: end; gap: 0.75rem }
 .new-mark label { flex: 1 1 8.5rem; min-width: 0 }
 .hint { display: block; margin-top: 0.4rem }
+/* A refusal is scrolled clear of the window's foot, where a notice may be showing. */
+#problem { scroll-margin-block: 1rem 6rem }
 .remove { margin-inline-end: auto }
 .swatches { display: flex; flex-flow: row wrap; gap: 0.4rem; margin: 0; padding: 0; border: 0 }
 .swatches legend { font-size: 1rem; font-weight: 500 }

@@ -19,7 +19,11 @@ const gone_message = "That cousin or coat has been removed in another tab."
 pub const changed_message =
   "That cousin or coat has changed since the form was opened. Open it again to see how."
 
-pub fn refuse(message: Str) -> never { fail Problem { message } }
+// The form may be taller than the screen, so this scrolls to where it will show the message.
+pub fn refuse(message: Str) -> never {
+  Window.scroll_into_view("problem")
+  fail Problem { message }
+}
 
 // Makes the open form's change, unless the form is out of date.
 pub fn save_change(change: Change) {
@@ -71,7 +75,9 @@ pub fn likely_height(typed: Str, unit: Unit, what: Str) -> Height {
 }
 
 pub view ProblemNote(problem: Text?) {
-  if problem is some(message) { <p class="alert danger" role="alert">{message}</p> }
+  if problem is some(message) {
+    <p id="problem" class="alert danger" role="alert">{message}</p>
+  }
 }
 
 pub view ColorField(legend: Str, edit color: Color) {
