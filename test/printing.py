@@ -2,6 +2,8 @@
 # A page test sees the print styles, but not what becomes of them as they're split into sheets. So this
 # prints the built site to PDF in Chromium, and looks there for all the text that should be on paper.
 import base64
+import collections
+import datetime
 import sys
 
 from chromium import browser_and_site, run_in
@@ -9,7 +11,17 @@ from pdf import Pdf
 
 LETTER = {"paperWidth": 8.5, "paperHeight": 11}
 HALF_INCH = {f"margin{side}": 0.5 for side in ["Top", "Bottom", "Left", "Right"]}
-UPRIGHT_LETTER = {"Letter": LETTER, "Letter with half-inch margins": LETTER | HALF_INCH}
+A4 = {"paperWidth": 8.27, "paperHeight": 11.69}
+PAPERS = {
+    "Letter": LETTER,
+    "Letter with half-inch margins": LETTER | HALF_INCH,
+    "A4": A4,
+    "Letter turned sideways": LETTER | {"landscape": True},
+    "A4 turned sideways": A4 | {"landscape": True},
+}
+
+# Each has a number of cousins and of coats. The largest have sections that take several sheets.
+SIZES = [(1, 0), (3, 2), (6, 9), (9, 12), (14, 20), (40, 25)]
 
 UNTIL = """async (condition) => {
   do await new Promise((resolve) => requestAnimationFrame(() => setTimeout(resolve)));
@@ -33,30 +45,68 @@ READ_SECTIONS = f"""async () => {{
   return [...document.querySelectorAll(".masthead, .sheet")].map(textsIn);
 }}"""
 
+READ_CHART = """() => [...document.querySelectorAll(".growth text")].map((it) => it.textContent.replace(/\\s/g, ""))"""
 
-def problems_printing(send, family, papers):
+
+def missing_from(printed, texts):
+    """A name is in several sections, and may be part of a longer text, so it's counted."""
+    counts = collections.Counter(texts)
+    due = {text: sum(other.count(text) * times for other, times in counts.items()) for text in counts}
+    return [text for text in counts if printed.count(text) < due[text]]
+
+
+def new_tab(browser):
+    """It has the print styles, and nothing glides in it, so what's read there is what should be printed."""
+    send = browser.new_tab()
     still = [{"name": "prefers-reduced-motion", "value": "reduce"}]
     send("Emulation.setEmulatedMedia", media="print", features=still)
+    return send
+
+
+def problems_printing(send, family):
     sections = run_in(send, READ_SECTIONS)
-    [chart] = [texts for texts in sections if texts[0] == "Howtheygrow"]
-    for paper, settings in papers.items():
+    chart = ["Howtheygrow", *run_in(send, READ_CHART)]
+    for paper, settings in PAPERS.items():
         pages = Pdf(base64.b64decode(send("Page.printToPDF", **settings)["data"])).pages()
         if not any(all(text in page for text in chart) for page in pages):
             yield f"With {family} on {paper}, no page has the whole growth chart."
+        if missing := missing_from("".join(pages), [text for texts in sections for text in texts]):
+            yield f"With {family} on {paper}, {len(missing)} texts are missing, such as {missing[:5]}."
 
 
 def problems_with_the_example(browser, url):
-    send = browser.new_tab()
+    send = new_tab(browser)
     browser.visit(send, url)
     for cousins in [5, 4, 3, 2]:
-        yield from problems_printing(send, f"{cousins} of the example's cousins", UPRIGHT_LETTER)
+        yield from problems_printing(send, f"{cousins} of the example's cousins")
         run_in(send, REMOVE_THE_YOUNGEST)
     send("Page.close")
 
 
+def family_of(cousins, coats):
+    def cousin(at):
+        born = datetime.date(2016, 1, 1) + datetime.timedelta(at * 3000 // cousins)
+        return {"id": at + 1, "profile": {"name": f"Kid{at:02}", "born": str(born)}, "marks": []}
+
+    def coat(at):
+        low = 600_000 + at * 900_000 // coats
+        return {"id": at + 1, "name": f"Coat{at:02}", "low": low, "high": low + 200_000, "first_winter": 2016}
+
+    return {"children": [cousin(at) for at in range(cousins)], "coats": [coat(at) for at in range(coats)]}
+
+
+def problems_with_other_sizes(browser, url):
+    for cousins, coats in SIZES:
+        send = new_tab(browser)
+        browser.store(send, url, family_of(cousins, coats))
+        browser.visit(send, url)
+        yield from problems_printing(send, f"{cousins} cousins and {coats} coats")
+        send("Page.close")
+
+
 def main():
     with browser_and_site() as (browser, url):
-        problems = list(problems_with_the_example(browser, url))
+        problems = [*problems_with_the_example(browser, url), *problems_with_other_sizes(browser, url)]
 
     if problems:
         sys.exit("\n".join(problems))
