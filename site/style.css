@@ -94,4 +94,13 @@ dialog { width: min(32rem, 100vw - 1rem); max-width: none }
   .sidebar { contain: none }
   .tools, .timeline, .keeping, .tiles button, .chapter > header button { display: none !important }
   .sheet { break-inside: avoid }
+
+  /* Chromium can leave out a grid's row that it moves to the next page, so the sections are blocks. */
+  main { display: block }
+  main > :is(.stage, .chapter, .alert) { margin-top: 1.25rem }
+}
+
+@media print and (max-width: 960px) {
+  .stage { display: block }
+  .sidebar { margin-top: 1.25rem }
 }
