@@ -45,4 +45,9 @@
   .cell { grid-template-columns: minmax(0, 1fr) }
   .bead, .snowflake { max-width: 100%; grid-template-columns: minmax(0, 1fr); --coat-size: 100% }
   .bead { width: 1.7rem }
+
+  /* An inline box is cut straight across at a sheet's end, which keeps each name beside its row. */
+  section.chapter { display: block }
+  .scroller { display: inline-flex; width: 100%; margin-block: 1rem; vertical-align: top }
+  .legend { margin-top: 0.5rem }
 }
