@@ -74,7 +74,8 @@ fn are_distinct(ids: [Int]) -> Bool {
   }
 }
 
-// What a coat's note for some winter is to be, where none removes it.
+// What a coat's note for some winter is to be, where none removes it. A form leaves `is_old` out,
+// since `apply_as_seen` settles that.
 pub data Noting { coat: Int, whereabouts: Whereabouts?, is_old: Bool = false }
 
 pub spec fn Noting.note(self, winter: Year) -> Note? {

@@ -66,15 +66,9 @@ spec fn true_bond(child: Child, coat: Coat, year: Year, is_waiting: Bool, wore_i
     return if wore_it { :own } else { :fits }
   }
 
-  match coat.latest_note(year) {
-    some(note) if note.whereabouts is :with_cousin(id) and id == child.id => if note.is_old {
-      :own
-    } else {
-      :gift
-    }
-    none if coat.owner == child.id => :gift
-    else => :fits
-  }
+  note = coat.latest_note(year) else return if coat.owner == child.id { :gift } else { :fits }
+  is_named = note.whereabouts is :with_cousin(id) and id == child.id
+  if not is_named { :fits } else if note.is_old { :own } else { :gift }
 }
 
 // Nobody has worn the coat since its latest note, or since it came if it has none.
