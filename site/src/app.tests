@@ -10,7 +10,7 @@ import ./rules/looks { Color, Cut, Hair, Look }
 with test_tabs
 
 // Sixteen cousins, born half a year apart, compete for thirty coats that overlap.
-fn big_family() -> Family {
+fn long_named_family() -> Family {
   var family = Family()
   for at in 0..16 {
     born = Date { year: 2016 + at / 2, month: 1 + at % 2 * 6, day: 9 }
@@ -41,16 +41,16 @@ fn big_family() -> Family {
   family
 }
 
-fn open_big_family() -> BrowserTab {
+fn open_long_named_family() -> BrowserTab {
   tab = open_tab("/")
-  tab.store(:local, "coat-and-cousins", json.encode(big_family()))
+  tab.store(:local, "coat-and-cousins", json.encode(long_named_family()))
   tab.reload()
   tab
 }
 
 test "a big family with long names fits a phone" {
   set_time_limit(120s)
-  tab = open_big_family()
+  tab = open_long_named_family()
   tab.resize(360, 740)
   expect tab.count(css(".wearers li")) == 16
   expect not tab.overflows_horizontally(css("html"))
@@ -99,7 +99,7 @@ test "on paper, the journeys reach the last winter" {
 
 test "paper can't be scrolled, so every drawing fits on it, even a big family's" {
   set_time_limit(120s)
-  tab = if each(false, true) { open_big_family() } else { open_tab("/") }
+  tab = if each(false, true) { open_long_named_family() } else { open_tab("/") }
   on_paper(tab)
   expect not tab.overflows_horizontally(css("html, main div, main section"))
 }

@@ -6,24 +6,14 @@ import ../page_helpers { open_with, problem_in }
 import ../rules/child { Profile }
 import ../rules/coat { Coat }
 import ../rules/family { Change, Family }
-import ../rules/helpers { cm, day, family_of, girl, mark }
+import ../rules/helpers { cm, day, family_of, ivy, kit, mark, parka }
 
 with test_tabs
 
 const storage_key = "coat-and-cousins"
 
-fn ivy() -> Profile {
-  Profile { name: "Ivy", born: day("2024-01-01"), chart: :girl }
-}
-
-fn parka() -> Coat { Coat { ..helpers.coat(80, 95, 2027), id: 1, name: "Parka" } }
-
 // Ivy and the parka have the highest ids, so a newcomer would be given theirs.
-fn at_first() -> Family {
-  var family = family_of([girl("2022-01-01")], [parka()])
-  family.apply(:add_child(ivy()))
-  family
-}
+fn at_first() -> Family { family_of([kit(), ivy()], [parka()]) }
 
 type Act = rename_ivy | remove_ivy | measure_ivy | give_ivy_a_coat | rename_parka | remove_parka
 
@@ -45,11 +35,11 @@ fn begin(tab: BrowserTab, act: Act) -> (Text, Change) {
       tab.click("Edit Ivy")
       if act == :remove_ivy { return ("Remove", :remove_child(2)) }
       tab.type("Name", "Evie")
-      ("Save", :edit_child(2, Profile { ..ivy(), name: "Evie" }))
+      ("Save", :edit_child(2, ivy(name: "Evie").profile))
     }
     :measure_ivy => {
       tab.click("Heights of Ivy")
-      tab.type("Height (cm)", "89")
+      tab.type("Height (cm)", "89")  // It would pass for a height in inches too.
       ("Add mark", :add_mark(2, mark("2027-03-01", 89)))
     }
     :give_ivy_a_coat => {
@@ -62,26 +52,27 @@ fn begin(tab: BrowserTab, act: Act) -> (Text, Change) {
       ("Save", :add_coat(Coat { ..helpers.coat(70, 89, 2027, owner: 2), name: "Gift" }))
     }
     :rename_parka | :remove_parka => {
-      tab.click("Edit Parka")
+      tab.click("Edit Navy parka")
       if act == :remove_parka { return ("Remove", :remove_coat(1)) }
       tab.type("Name", "Anorak")
-      ("Save", :edit_coat(Coat { ..parka(), name: "Anorak" }))
+      ("Save", :edit_coat(Coat { ..parka(), id: 1, name: "Anorak" }))
     }
   }
 }
 
 fn changes_of(meanwhile: Meanwhile) -> List<Change> {
-  (jo, duffle) = (Profile { ..ivy(), name: "Jo" }, Coat { ..parka(), name: "Duffle" })
+  // Each newcomer differs from the one that it replaces only in name.
+  (twin, lookalike) = (ivy(name: "Bea").profile, Coat { ..parka(), name: "Old parka" })
   match meanwhile {
     :unit_switched => [:set_unit(:inches)]
-    :others_added => [:add_child(jo), :add_coat(duffle), :add_mark(1, mark("2026-01-01", 100))]
-    :ivy_measured => [:add_mark(2, mark("2026-01-01", 85))]
-    :ivy_corrected => [:edit_child(2, Profile { ..ivy(), born: day("2024-02-01") })]
+    :others_added => [:add_child(twin), :add_coat(lookalike), :add_mark(1, mark("2026-01-01", 115))]
+    :ivy_measured => [:add_mark(2, mark("2026-01-01", 117))]
+    :ivy_corrected => [:edit_child(2, Profile { ..ivy().profile, born: day("2019-07-01") })]
     :ivy_removed => [:remove_child(2)]
-    :ivy_replaced => [:remove_child(2), :add_child(jo)]
-    :parka_corrected => [:edit_coat(Coat { ..parka(), high: cm(99) })]
+    :ivy_replaced => [:remove_child(2), :add_child(twin)]
+    :parka_corrected => [:edit_coat(Coat { ..parka(), id: 1, high: cm(139) })]
     :parka_removed => [:remove_coat(1)]
-    :parka_replaced => [:remove_coat(1), :add_coat(duffle)]
+    :parka_replaced => [:remove_coat(1), :add_coat(lookalike)]
   }
 }
 

@@ -70,7 +70,7 @@ test "every form refuses a day just until it has come" {
 }
 
 // Ivy has seven younger cousins, and there are eight coats.
-fn big_family() -> Family {
+fn eight_cousins() -> Family {
   family_of(
     [ivy()] + List.filled_by(7, at => helpers.girl("{2020 + at}-01-01")),
     List.filled(8, duffle()),
@@ -96,7 +96,7 @@ test "on a phone, a refusal after Enter comes into sight, and does so again" {
     (360, 640, "Add a coat", "Name", "Mac", "The height that it fits from has to be a number"),
   )
 
-  tab = open_with(big_family())
+  tab = open_with(eight_cousins())
   tab.resize(width, height)
   tab.click(button)
   tab.type(field, typed)
@@ -125,7 +125,7 @@ test "in every form the whole refusal is in sight each time, even with a notice 
   set_time_limit(120s)
   (opener, field, button) = each(forms)
   (width, height) = each((320, 568), (664, 340))
-  tab = open_with(big_family())
+  tab = open_with(eight_cousins())
   tab.resize(width, height)
   tab.click(css(".coat-card:last-child .edit"))
   tab.click("Remove")
@@ -149,7 +149,7 @@ test "in every form the whole refusal is in sight each time, even with a notice 
 }
 
 test "so is the word that the form for heights is out of date, when a mark is refused for that" {
-  tab = open_with(big_family())
+  tab = open_with(eight_cousins())
   tab.resize(320, 300)
   tab.click("Heights of Ivy")
   tab.type("Height (cm)", "125")

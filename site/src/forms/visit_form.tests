@@ -3,9 +3,9 @@ import json
 import random
 import test_tabs { BrowserTab, css, open_tab }
 import ../page_helpers { open_with, problem_in, turns_on }
-import ../rules/child { Child, Mark, Profile }
+import ../rules/child { Mark, Profile }
 import ../rules/family { Change, Family }
-import ../rules/helpers { baby, day, duffle, family_of, ivy, jo, kit, mark }
+import ../rules/helpers { baby, day, duffle, family_of, girl, ivy, jo, kit, mark }
 
 with test_tabs
 
@@ -229,7 +229,7 @@ test "a mistyped year is refused, and the heights are still there when it's put 
 }
 
 test "an elder cousin's height waits until the unborn one's row is unticked or cleared" {
-  una = Child(1, Profile { name: "Una", born: day("2014-01-01"), chart: :girl })
+  una = girl("2014-01-01", name: "Una")
   var family = family_of([ivy(), jo(), una], [])
   tab = open_form(family)
   fill(tab, [("Una", "110"), ("Ivy", "125")])

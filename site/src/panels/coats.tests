@@ -1,22 +1,19 @@
 import test_tabs { BrowserTab, css }
 import time { Date }
 import ../page_helpers { notes_on, open_with, unworn_line }
-import ../rules/child { Child, Mark, Profile }
+import ../rules/child { Child, Mark }
 import ../rules/coat { Coat }
-import ../rules/helpers { family_of, girl, mark }
+import ../rules/helpers { day, family_of, girl, mark }
 import ../rules/season { Year }
 
 with test_tabs
 
-fn cousin(name: Str, born: Str, marks: [Mark] = []) -> Child {
-  var child = girl(born, marks)
-  child.set_profile(Profile { ..child.profile, name })
-  child
+// Tess is grown up after 2029–30, and the peacoat fits her until then.
+fn tess() -> Child { girl("2012-06-01", [mark("2026-06-01", 160)], name: "Tess") }
+
+fn peacoat() -> Coat {
+  Coat { ..helpers.coat(155, 170, 2026), name: "Navy peacoat" }
 }
-
-fn ivy() -> Child { cousin("Ivy", "2012-06-01", [mark("2026-06-01", 160)]) }
-
-fn parka() -> Coat { Coat { ..helpers.coat(155, 170, 2026), name: "Navy parka" } }
 
 fn open_family(children: [Child], coats: [Coat]) -> BrowserTab {
   open_with(family_of(children, coats))
@@ -29,69 +26,69 @@ fn card(tab: BrowserTab, at: Size) -> List<Text> {
 }
 
 test "a card ends with its last wearer, who has the coat until she's grown up" {
-  jo = cousin("Jo", "2016-06-01", [Mark { ..mark("2026-06-01", 138), height: 1_386_000 }])
-  expect card(open_family([ivy(), jo], [parka()]), 0)
-    == ["Could serve 8 winters, on 2 cousins", "Ivy 2026–27 to 2029–30", "Jo 2030–31 to 2033–34"]
+  una = girl("2016-06-01", [Mark { date: day("2026-06-01"), height: 1_386_000 }], name: "Una")
+  expect card(open_family([tess(), una], [peacoat()]), 0)
+    == ["Could serve 8 winters, on 2 cousins", "Tess 2026–27 to 2029–30", "Una 2030–31 to 2033–34"]
 }
 
 test "a card lists its only wearer" {
-  expect card(open_family([ivy()], [parka()]), 0)
-    == ["Could serve 4 winters, on 1 cousin", "Ivy 2026–27 to 2029–30"]
+  expect card(open_family([tess()], [peacoat()]), 0)
+    == ["Could serve 4 winters, on 1 cousin", "Tess 2026–27 to 2029–30"]
 }
 
 test "a card goes on past a rest in the attic" {
-  expect card(open_family([ivy(), cousin("Kit", "2020-06-01")], [parka()]), 0) == [
+  expect card(open_family([tess(), girl("2020-06-01", name: "Bea")], [peacoat()]), 0) == [
     "Could serve 9 winters, on 2 cousins",
-    "Ivy 2026–27 to 2029–30",
+    "Tess 2026–27 to 2029–30",
     "Attic 2030–31 to 2032–33",
-    "Kit 2033–34 to 2037–38",
+    "Bea 2033–34 to 2037–38",
   ]
 }
 
 test "a card lists a coat that's worn only in the last winter" {
-  expect card(open_family([ivy()], [Coat { ..parka(), first_winter: 2029 }]), 0)
-    == ["Could serve 1 winter, on 1 cousin", "Ivy 2029–30"]
+  expect card(open_family([tess()], [Coat { ..peacoat(), first_winter: 2029 }]), 0)
+    == ["Could serve 1 winter, on 1 cousin", "Tess 2029–30"]
 }
 
 test "a cousin who changes coats is on both cards" {
-  duffle = Coat { ..helpers.coat(160, 175, 2028, owner: 1), name: "Red duffle" }
-  tab = open_family([ivy()], [parka(), duffle])
-  expect card(tab, 0) == ["Could serve 2 winters, on 1 cousin", "Ivy 2026–27 to 2027–28"]
-  expect card(tab, 1) == ["Could serve 2 winters, on 1 cousin", "Ivy 2028–29 to 2029–30"]
+  puffer = Coat { ..helpers.coat(160, 175, 2028, owner: 1), name: "Red puffer" }
+  tab = open_family([tess()], [peacoat(), puffer])
+  expect card(tab, 0) == ["Could serve 2 winters, on 1 cousin", "Tess 2026–27 to 2027–28"]
+  expect card(tab, 1) == ["Could serve 2 winters, on 1 cousin", "Tess 2028–29 to 2029–30"]
 }
 
 test "a card doesn't end with the attic" {
-  expect card(open_family([ivy()], [Coat { ..parka(), high: 1_627_000 }]), 0)
-    == ["Could serve 2 winters, on 1 cousin", "Ivy 2026–27 to 2027–28"]
+  expect card(open_family([tess()], [Coat { ..peacoat(), high: 1_627_000 }]), 0)
+    == ["Could serve 2 winters, on 1 cousin", "Tess 2026–27 to 2027–28"]
 }
 
 test "a coat that comes too late isn't said to be the wrong height for a cousin who has none" {
-  // It would fit Ivy now, but she's grown up by the time that it comes.
-  expect card(open_family([ivy()], [Coat { ..parka(), first_winter: 2030 }]), 0)
+  // It would fit Tess now, but she's grown up by the time that it comes.
+  expect card(open_family([tess()], [Coat { ..peacoat(), first_winter: 2030 }]), 0)
     == ["It stays in the attic. From 2030–31 on, it fits no child for a whole winter."]
 }
 
 test "nor is a spare coat, which is just the right height" {
-  expect card(open_family([ivy()], [Coat { ..parka(), owner: 1 }, parka()]), 1)
+  expect card(open_family([tess()], [Coat { ..peacoat(), owner: 1 }, peacoat()]), 1)
     == ["It stays in the attic as a spare. Whoever it fits has another coat."]
 }
 
 test "a coat that's gone isn't said to stay in the attic, or to fit nobody while it was away" {
-  lost = parka().noted(2026, :lost)
-  expect card(open_family([ivy()], [lost]), 0) == ["Nobody wears it before it’s gone."]
-  expect card(open_family([ivy()], [lost.noted(2030, :attic)]), 0)
+  lost = peacoat().noted(2026, :lost)
+  expect card(open_family([tess()], [lost]), 0) == ["Nobody wears it before it’s gone."]
+  expect card(open_family([tess()], [lost.noted(2030, :attic)]), 0)
     == ["It stays in the attic. From 2030–31 on, it fits no child for a whole winter."]
 }
 
 test "a card lists its notes in order, and each can be removed, and put back" {
-  tab = open_family([ivy()], [parka().noted(2028, :with_cousin(1)).noted(2027, :given_away)])
-  expect card(tab, 0)[1..] == ["Ivy 2026–27", "Gone 2027–28", "Ivy 2028–29 to 2029–30"]
-  expect notes_on(tab, 1) == ["Given away 2027–28", "With Ivy 2028–29"]
-  tab.click("Remove the note on Navy parka for 2027–28")
-  expect card(tab, 0)[1..] == ["Ivy 2026–27 to 2029–30"]
-    and notes_on(tab, 1) == ["With Ivy 2028–29"]
+  tab = open_family([tess()], [peacoat().noted(2028, :with_cousin(1)).noted(2027, :given_away)])
+  expect card(tab, 0)[1..] == ["Tess 2026–27", "Gone 2027–28", "Tess 2028–29 to 2029–30"]
+  expect notes_on(tab, 1) == ["Given away 2027–28", "With Tess 2028–29"]
+  tab.click("Remove the note on Navy peacoat for 2027–28")
+  expect card(tab, 0)[1..] == ["Tess 2026–27 to 2029–30"]
+    and notes_on(tab, 1) == ["With Tess 2028–29"]
   tab.click("Undo")
-  expect notes_on(tab, 1) == ["Given away 2027–28", "With Ivy 2028–29"]
+  expect notes_on(tab, 1) == ["Given away 2027–28", "With Tess 2028–29"]
 }
 
 const names: List<Text> = ["Ivy", "Jo", "Kit"]
@@ -151,7 +148,7 @@ test "every card agrees with the journeys, each winter's list and its own counts
   var children = List<Child>(), coats = List<Coat>()
   for at, birth in births {
     days = birth else continue
-    children.push(cousin(names[at], "{Date.from_day_number(15_000 + days)}"))
+    children.push(girl("{Date.from_day_number(15_000 + days)}", name: names[at]))
   }
 
   for at, it in drawn_coats {

@@ -1,3 +1,4 @@
+// The cousins and the coats that the tests share, and short ways to make others.
 import time { Date }
 import ./child { Child, Day, Mark, Profile }
 import ./coat { Coat }
@@ -11,8 +12,8 @@ pub fn cm(count: Int) -> Int { count * 10_000 }
 
 pub fn mark(date: Str, height: Int) -> Mark { Mark { date: day(date), height: cm(height) } }
 
-pub fn girl(born: Str, marks: [Mark] = []) -> Child {
-  var child = Child(1, Profile { name: "Ada", born: day(born), chart: :girl })
+pub fn girl(born: Str, marks: [Mark] = [], name: Str = "Ada") -> Child {
+  var child = Child(1, Profile { name, born: day(born), chart: :girl })
   for each_mark in marks { child.add_mark(each_mark) }
   child
 }
@@ -48,18 +49,12 @@ pub fn noting(
   :set_notes(winter, [Noting { coat: coat_id, whereabouts, is_old }])
 }
 
-fn named_girl(name: Str, born: Str, height: Int) -> Child {
-  var child = girl(born, [mark("2026-06-01", height)])
-  child.set_profile(Profile { ..child.profile, name })
-  child
-}
+// Ivy, Jo and Kit all fit both the duffle and the parka in 2026–27.
+pub fn ivy(name: Str = "Ivy") -> Child { girl("2019-06-01", [mark("2026-06-01", 120)], name: name) }
 
-// All three of these cousins fit both of these coats in 2026–27.
-pub fn ivy(name: Str = "Ivy") -> Child { named_girl(name, "2019-06-01", 120) }
+pub fn jo() -> Child { girl("2019-09-01", [mark("2026-06-01", 119)], name: "Jo") }
 
-pub fn jo() -> Child { named_girl("Jo", "2019-09-01", 119) }
-
-pub fn kit() -> Child { named_girl("Kit", "2020-01-01", 118) }
+pub fn kit() -> Child { girl("2020-01-01", [mark("2026-06-01", 118)], name: "Kit") }
 
 pub fn baby() -> Child {
   Child(1, Profile { name: "Max", born: day("2027-01-01"), chart: :boy })
