@@ -1,6 +1,6 @@
-import json
 import test_tabs { BrowserTab, css, open_tab, wait }
 import time { Date }
+import ./page_helpers { open_with }
 import ./rules/child { Mark, Profile }
 import ./rules/coat { Coat }
 import ./rules/family { Family }
@@ -41,16 +41,9 @@ fn long_named_family() -> Family {
   family
 }
 
-fn open_long_named_family() -> BrowserTab {
-  tab = open_tab("/")
-  tab.store(:local, "coat-and-cousins", json.encode(long_named_family()))
-  tab.reload()
-  tab
-}
-
 test "a big family with long names fits a phone" {
   set_time_limit(120s)
-  tab = open_long_named_family()
+  tab = open_with(long_named_family())
   tab.resize(360, 740)
   expect tab.count(css(".wearers li")) == 16
   expect not tab.overflows_horizontally(css("html"))
@@ -99,7 +92,7 @@ test "on paper, the journeys reach the last winter" {
 
 test "paper can't be scrolled, so every drawing fits on it, even a big family's" {
   set_time_limit(120s)
-  tab = if each(false, true) { open_long_named_family() } else { open_tab("/") }
+  tab = if each(false, true) { open_with(long_named_family()) } else { open_tab("/") }
   on_paper(tab)
   expect not tab.overflows_horizontally(css("html, main div, main section"))
 }

@@ -3,9 +3,12 @@ import json
 import test_tabs { BrowserTab, css, open_blank_tab }
 import ./rules/child { Child }
 import ./rules/coat { Coat }
-import ./rules/family { Family }
+import ./rules/family { Change, Family }
 import ./rules/model
 import ./rules/season
+
+// It isn't taken from the page's code, since people's families are saved under this very key.
+pub const storage_key = "coat-and-cousins"
 
 // Nothing glides in this tab, so a test needn't wait for the drawings.
 pub fn open_still() -> BrowserTab {
@@ -19,7 +22,7 @@ pub fn open_with(family: Family) -> BrowserTab { open_with_text(json.encode(fami
 
 pub fn open_with_text(saved: Str) -> BrowserTab {
   tab = open_blank_tab()
-  tab.store(:local, "coat-and-cousins", saved)
+  tab.store(:local, storage_key, saved)
   tab.visit("/")
   tab
 }
@@ -27,6 +30,39 @@ pub fn open_with_text(saved: Str) -> BrowserTab {
 pub fn open_copy(tab: BrowserTab, contents: [u8]) {
   tab.add_file("copy.json", "application/json", contents)
   tab.type(css("input[type=file]"), "copy.json")
+}
+
+// Returns the saved family, whose text has to be just as the page would write it.
+pub fn stored(tab: BrowserTab) -> Family {
+  text = tab.stored(:local, storage_key) else panic("nothing is saved")
+  family = json.decode<Family>(text)
+  expect json.encode(family) == text
+  family
+}
+
+// Saves a family as another tab would.
+pub fn store(tab: BrowserTab, family: Family, is_heard: Bool = true) {
+  tab.store(:local, storage_key, json.encode(family), is_heard: is_heard)
+}
+
+// Another tab makes these changes to the saved family. It returns the family that they leave.
+pub fn change_meanwhile(tab: BrowserTab, changes: [Change], is_heard: Bool = true) -> Family {
+  var family = stored(tab)
+  for change in changes { family.apply(change) }
+  store(tab, family, is_heard: is_heard)
+  family
+}
+
+// Enters a girl through the forms, with her height on 1 June 2026.
+pub fn add_girl(tab: BrowserTab, name: Str, born: Str, height: Str) {
+  tab.click("Add a cousin")
+  tab.type("Name", name)
+  tab.type("Birthday", born)
+  tab.type("Grows like This picks the growth curve that their estimates follow.", "A girl")
+  tab.click("Save")
+  tab.type("Measured on", "2026-06-01")
+  tab.type("Height (cm)", height)
+  tab.click("Done")
 }
 
 // Returns the numbers in an attribute, such as a transform or a path.
@@ -37,6 +73,8 @@ pub fn numbers_in(tab: BrowserTab, selector: Str, attribute: Str) -> List<F64> {
 }
 
 pub fn problem_in(tab: BrowserTab) -> Text { tab.texts(css("dialog [role=alert]")).join("") }
+
+pub fn has_open_form(tab: BrowserTab) -> Bool { tab.count(css("dialog")) > 0 }
 
 pub fn cousin_names(tab: BrowserTab) -> List<Text> { tab.texts(css(".cousin-card h3")) }
 

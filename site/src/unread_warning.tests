@@ -1,7 +1,7 @@
 import json
 import random
 import test_tabs { BrowserTab, css, open_tab, wait }
-import ./page_helpers { cousin_names, open_copy, open_with, open_with_text }
+import ./page_helpers { cousin_names, open_copy, open_with, open_with_text, storage_key }
 import ./rules/helpers { duffle, family_of, ivy, jo }
 
 with test_tabs
@@ -64,9 +64,9 @@ fn click_if_offered(tab: BrowserTab, label: Str) {
 
 fn take_step(tab: BrowserTab, step: Step, text: Str) {
   match step {
-    :spoil => tab.store(:local, "coat-and-cousins", text)
+    :spoil => tab.store(:local, storage_key, text)
     :spoil_unheard => {
-      tab.store(:local, "coat-and-cousins", text, is_heard: false)
+      tab.store(:local, storage_key, text, is_heard: false)
       switch_unit(tab)
     }
     :change => switch_unit(tab)
@@ -114,7 +114,7 @@ test "the latest text that an earlier release set aside is offered, and discardi
   count = each(1, 2, 10)
   for number in 1..=count {
     suffix = if number == 1 { "" } else { ".{number}" }
-    tab.store(:local, "coat-and-cousins.unread{suffix}", "text {number}")
+    tab.store(:local, "{storage_key}.unread{suffix}", "text {number}")
   }
 
   tab.reload()
@@ -128,7 +128,7 @@ test "the latest text that an earlier release set aside is offered, and discardi
 test "a text that turns up while the question is open isn't discarded" {
   tab = open_with_text("first")
   tab.click("Discard it")
-  tab.store(:local, "coat-and-cousins", "second", is_heard: each(true, false))
+  tab.store(:local, storage_key, "second", is_heard: each(true, false))
   tab.click("Discard")
   expect rescued(tab) == "second"
 }

@@ -1,5 +1,5 @@
 import test_tabs { BrowserTab, css, open_tab }
-import ../page_helpers { problem_in }
+import ../page_helpers { has_open_form, problem_in }
 
 with test_tabs
 
@@ -46,7 +46,7 @@ test "Done adds a height that was typed, and stays open for one that isn't a num
   expect problem_in(tab) == "The height has to be a number, such as 104, 98.25 or 41 1/2."
   tab.type("Height (cm)", "92")
   tab.click("Done")
-  expect tab.count(css("dialog")) == 0
+  expect not has_open_form(tab)
   expect tab.texts(css(".latest"))[4] == "92 cm on Mar 1, 2027"
 }
 

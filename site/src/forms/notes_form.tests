@@ -1,17 +1,18 @@
 // The first eight tests are the cases of the ticket that asked for notes.
 import json
 import test_tabs { BrowserTab, css, open_tab }
-import ../page_helpers { notes_on, open_copy, open_with, open_with_text, problem_in, turns_on }
+import ../page_helpers {
+  add_girl, change_meanwhile, has_open_form, notes_on, open_copy, open_with, open_with_text,
+  problem_in, stored, turns_on,
+}
 import ../rules/child { Profile }
 import ../rules/coat { Coat }
-import ../rules/family { Change, Family }
+import ../rules/family { Change }
 import ../rules/helpers {
   anorak, baby, cm, day, duffle, family_of, ivy, jo, kit, mark, noting, parka,
 }
 
 with test_tabs
-
-const storage_key = "coat-and-cousins"
 
 fn note(tab: BrowserTab, rows: [(Str, Str)]) {
   tab.click("Where are the coats?")
@@ -91,7 +92,7 @@ test "a lost coat is nowhere, until a later note finds it" {
 }
 
 test "a guess that's been noted isn't changed by a new height" {
-  var family = family_of([ivy(), jo()], [Coat { ..parka(), low: cm(116), first_winter: 2025 }])
+  family = family_of([ivy(), jo()], [Coat { ..parka(), low: cm(116), first_winter: 2025 }])
   tab = open_with(family)
   expect outfits(tab)[0] == "Navy parka kept on"
   tab.click("Where are the coats?")
@@ -123,14 +124,7 @@ test "a coat waits with a baby, and its note outlasts edits and the baby's remov
   tab.click("Edit Max")
   tab.click("Remove")
   expect notes_on(tab, 1) == ["In the attic 2027–28"]
-  tab.click("Add a cousin")
-  tab.type("Name", "Kit")
-  tab.type("Birthday", "2020-01-01")
-  tab.type("Grows like This picks the growth curve that their estimates follow.", "A girl")
-  tab.click("Save")
-  tab.type("Measured on", "2026-06-01")
-  tab.type("Height (cm)", "118")
-  tab.click("Done")
+  add_girl(tab, "Kit", "2020-01-01", "118")
   expect notes_on(tab, 1) == ["In the attic 2027–28"]
   expect outfits(tab)[1] == "Paddington from the attic"
 }
@@ -192,7 +186,7 @@ test "a winter from before any coat came has nothing to note" {
   tab.click("Where are the coats?")
   expect tab.is_visible("No coat has come by this winter.")
   tab.click("Save")
-  expect tab.count(css("dialog")) == 0 and tab.is_disabled("Undo the last change")
+  expect not has_open_form(tab) and tab.is_disabled("Undo the last change")
 }
 
 fn all_turns(tab: BrowserTab) -> List<Text> { [1, 2].map(card => turns_on(tab, card).join(", ")) }
@@ -239,13 +233,11 @@ test "a note that was saved before notes could leave a coat old still makes it n
 
 test "a note is settled by the family that it's saved in, even if this tab hasn't heard of that" {
   // The parka is Jo's, but she's too small for it in 2026–27 until another tab measures her.
-  var family = family_of([jo()], [Coat { ..parka(), low: cm(123), owner: 1 }, anorak(owner: 1)])
-  tab = open_with(family)
+  tab = open_with(family_of([jo()], [Coat { ..parka(), low: cm(123), owner: 1 }, anorak(owner: 1)]))
   expect outfits(tab) == ["Navy parka from the attic"]
   tab.click("Where are the coats?")
   tab.click("The guesses are right")
-  family.apply(:add_mark(1, mark("2026-12-01", 123)))
-  tab.store(:local, storage_key, json.encode(family), is_heard: each(true, false))
+  _ = change_meanwhile(tab, [:add_mark(1, mark("2026-12-01", 123))], is_heard: each(true, false))
   tab.click("Save")
   expect outfits(tab) == ["Green anorak kept on"]
 }
@@ -270,12 +262,10 @@ fn meanwhile() -> List<(List<Change>, Bool)> {
 
 test "the form loses nothing that was done meanwhile" {
   (changes, clashes) = each(meanwhile())
-  var family = family_of([ivy(), jo()], [duffle().noted(2027, :with_cousin(1)), parka()])
-  tab = open_with(family)
+  tab = open_with(family_of([ivy(), jo()], [duffle().noted(2027, :with_cousin(1)), parka()]))
   tab.click("Where are the coats?")
   tab.type("Navy parka", "Jo")
-  for change in changes { family.apply(change) }
-  tab.store(:local, storage_key, json.encode(family))
+  var family = change_meanwhile(tab, changes)
   tab.click("Save")
 
   // Without Ivy, Jo wore the parka last winter, so the note agrees with the guess.
@@ -284,6 +274,6 @@ test "the form loses nothing that was done meanwhile" {
     family.apply(noting(2, 2027, :with_cousin(2), is_old: is_old))
   }
 
-  expect tab.stored(:local, storage_key) == json.encode(family)
+  expect stored(tab) == family
   expect tab.has_text(css("body"), "That cousin or coat has") == clashes
 }

@@ -1,16 +1,13 @@
 // A form can stay open while another tab changes the family. These tests pair each thing that a
 // form can do with each kind of change.
-import json
 import test_tabs { BrowserTab, css }
-import ../page_helpers { open_with, problem_in }
+import ../page_helpers { change_meanwhile, has_open_form, open_with, problem_in, store, stored }
 import ../rules/child { Profile }
 import ../rules/coat { Coat }
 import ../rules/family { Change, Family }
 import ../rules/helpers { cm, day, family_of, ivy, kit, mark, parka }
 
 with test_tabs
-
-const storage_key = "coat-and-cousins"
 
 // Ivy and the parka have the highest ids, so a newcomer would be given theirs.
 fn at_first() -> Family { family_of([kit(), ivy()], [parka()]) }
@@ -89,15 +86,13 @@ fn clashes(act: Act, meanwhile: Meanwhile) -> Bool {
 
 // The form does just what was meant and keeps the other tab's work, or else says why it can't.
 fn expect_nothing_lost(act: Act, meanwhile: Meanwhile) {
-  var family = at_first()
-  tab = open_with(family)
+  tab = open_with(at_first())
   (button, meant) = begin(tab, act)
-  for change in changes_of(meanwhile) { family.apply(change) }
-  tab.store(:local, storage_key, json.encode(family))
+  var family = change_meanwhile(tab, changes_of(meanwhile))
   tab.click(button)
 
   if not clashes(act, meanwhile) { family.apply(meant) }
-  expect tab.stored(:local, storage_key) == json.encode(family)
+  expect stored(tab) == family
   expect tab.has_text(css("body"), "That cousin or coat has") == clashes(act, meanwhile)
 }
 
@@ -115,8 +110,8 @@ test "nor does the form for heights" {
 test "the form for heights says at once that it's out of date, and Done then closes it" {
   tab = open_with(at_first())
   _ = begin(tab, :measure_ivy)
-  tab.store(:local, storage_key, json.encode(Family()))
+  store(tab, Family())
   expect problem_in(tab).starts_with("That cousin or coat has changed")
   tab.click("Done")
-  expect tab.count(css("dialog")) == 0
+  expect not has_open_form(tab)
 }

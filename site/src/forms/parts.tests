@@ -1,9 +1,8 @@
 // What every form has in common.
 import clock { FakeClock }
-import json
 import test_tabs { BrowserTab, css, wait }
 import time
-import ../page_helpers { open_with, problem_in }
+import ../page_helpers { open_with, problem_in, storage_key, store }
 import ../rules/family { Family }
 import ../rules/helpers { duffle, family_of, ivy }
 
@@ -66,7 +65,7 @@ test "every form refuses a day just until it has come" {
   expect problem_in(tab).ends_with("can’t be in the future.")
   wait(6s)
   tab.press_in(first_field, "enter")
-  expect problem_in(tab) == "" and tab.stored(:local, "coat-and-cousins")?.contains(today) == true
+  expect problem_in(tab) == "" and tab.stored(:local, storage_key)?.contains(today) == true
 }
 
 // Ivy has seven younger cousins, and there are eight coats.
@@ -137,7 +136,7 @@ test "in every form the whole refusal is in sight each time, even with a notice 
     expect_refusal_in_sight(tab, height)
   } else {
     tab.press_in("The guesses are right", "space")
-    tab.store(:local, "coat-and-cousins", json.encode(Family()))
+    store(tab, Family())
   }
 
   // The keyboard can press a button that a notice covers.
@@ -153,7 +152,7 @@ test "so is the word that the form for heights is out of date, when a mark is re
   tab.resize(320, 300)
   tab.click("Heights of Ivy")
   tab.type("Height (cm)", "125")
-  tab.store(:local, "coat-and-cousins", json.encode(Family()))
+  store(tab, Family())
   tab.press("enter")
   expect_refusal_in_sight(tab, 300)
 }

@@ -1,15 +1,14 @@
 // The first seven tests are the cases of the ticket that asked for this form.
-import json
 import random
 import test_tabs { BrowserTab, css, open_tab }
-import ../page_helpers { open_with, problem_in, turns_on }
+import ../page_helpers {
+  change_meanwhile, has_open_form, open_with, problem_in, store, stored, turns_on,
+}
 import ../rules/child { Mark, Profile }
 import ../rules/family { Change, Family }
 import ../rules/helpers { baby, day, duffle, family_of, girl, ivy, jo, kit, mark }
 
 with test_tabs
-
-const storage_key = "coat-and-cousins"
 
 fn open_form(family: Family) -> BrowserTab {
   tab = open_with(family)
@@ -29,12 +28,6 @@ fn rows(tab: BrowserTab) -> List<Text> {
 // The last mark on each cousin's card, from the eldest down.
 fn last_marks(tab: BrowserTab) -> List<Text> { tab.texts(css(".latest p:first-child")) }
 
-fn stored(tab: BrowserTab) -> Family {
-  json.decode<Family>(tab.stored(:local, storage_key) else panic("nothing is saved"))
-}
-
-fn is_open(tab: BrowserTab) -> Bool { tab.count(css("dialog")) == 1 }
-
 test "corrected rows become marks and change the plan, and one Undo takes them all back" {
   family = family_of([ivy(), jo()], [duffle()])
   tab = open_form(family)
@@ -42,7 +35,7 @@ test "corrected rows become marks and change the plan, and one Undo takes them a
   expect tab.value("Measured on") == "2027-03-01" and rows(tab) == ["Ivy 124.3", "Jo 123.3"]
   fill(tab, [("Ivy", "123"), ("Jo", "125.5")])
   tab.click("Save")
-  expect not is_open(tab)
+  expect not has_open_form(tab)
   expect last_marks(tab) == ["123 cm on Mar 1, 2027", "125.5 cm on Mar 1, 2027"]
   expect turns_on(tab, 1) == ["Ivy 2026–27 to 2027–28"]
   tab.click("Undo the last change")
@@ -83,7 +76,7 @@ test "a refusal names its cousin and leaves the typing, and Cancel saves nothing
   tab.click("Save")
   expect problem_in(tab) == "The day can’t be in the future."
   tab.click("Cancel")
-  expect not is_open(tab) and stored(tab) == family
+  expect not has_open_form(tab) and stored(tab) == family
 }
 
 test "the rows are in the family's unit, and take fractions" {
@@ -116,9 +109,9 @@ test "with every row cleared there's nothing to undo, and with no cousins there'
   tab = open_form(family_of([ivy(), jo()], []))
   fill(tab, [("Ivy", ""), ("Jo", "")])
   tab.click("Save")
-  expect not is_open(tab) and tab.is_disabled("Undo the last change")
+  expect not has_open_form(tab) and tab.is_disabled("Undo the last change")
   expect tab.is_visible("Measure everyone")
-  tab.store(:local, storage_key, json.encode(Family()))
+  store(tab, Family())
   expect not tab.is_visible("Measure everyone")
 }
 
@@ -130,7 +123,9 @@ test "an estimate that's left alone never becomes a mark" {
   expect tab.texts(css(".visit .estimate span:first-child")) == ["≈", "≈", "≈"]
   tab.type("Measured on", "2027-02-01")
   tab.click("Save")
-  expect not is_open(tab) and stored(tab) == family and tab.is_disabled("Undo the last change")
+  expect not has_open_form(tab)
+    and stored(tab) == family
+    and tab.is_disabled("Undo the last change")
 
   tab.click("Measure everyone")
   fill(tab, [("Ivy", "125")])
@@ -209,7 +204,7 @@ test "a day or a height that can't be right is refused, unless there's nothing t
   fill(tab, [("Jo", "")])
   tab.type("Measured on", date)
   tab.click("Save")
-  expect not is_open(tab) and stored(tab) == family
+  expect not has_open_form(tab) and stored(tab) == family
 }
 
 const ivy_is_unborn = "Ivy wasn’t born by that day. Clear that row to save the others."
@@ -242,7 +237,7 @@ test "an elder cousin's height waits until the unborn one's row is unticked or c
   expect rows(tab) == ["Una 110"]
   tab.click("Save")
   family.apply(:add_mark(3, mark("2017-03-01", 110)))
-  expect not is_open(tab) and stored(tab) == family
+  expect not has_open_form(tab) and stored(tab) == family
 }
 
 // Returns the family with these heights, each after its cousin's name, or none if the day or any of
@@ -290,7 +285,7 @@ test "whatever was typed, Save records every ticked height on the day shown, or 
   // The field itself objects to a year that isn't in full, and the form takes that day as missing.
   is_short = date == "0027-03-01"
   if not is_short and measured_singly(family, date, ticked) is some(measured) {
-    expect stored(tab) == measured and not is_open(tab)
+    expect stored(tab) == measured and not has_open_form(tab)
     return
   }
 
@@ -325,11 +320,9 @@ fn meanwhile() -> List<(List<Change>, Text)> {
 
 test "the form loses nothing that was done meanwhile" {
   (changes, refusal) = each(meanwhile())
-  var family = family_of([ivy(), kit(), jo()], [])
-  tab = open_form(family)
+  tab = open_form(family_of([ivy(), kit(), jo()], []))
   fill(tab, [("Ivy", "125"), ("Jo", "124")])
-  for change in changes { family.apply(change) }
-  tab.store(:local, storage_key, json.encode(family))
+  var family = change_meanwhile(tab, changes)
   tab.click("Save")
 
   if refusal.is_empty() {
@@ -337,6 +330,6 @@ test "the form loses nothing that was done meanwhile" {
     family.apply(:add_mark(3, mark("2027-03-01", 124)))
   }
 
-  expect stored(tab) == family and is_open(tab) == not refusal.is_empty()
+  expect stored(tab) == family and has_open_form(tab) == not refusal.is_empty()
   expect problem_in(tab).starts_with(refusal)
 }

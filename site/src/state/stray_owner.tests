@@ -1,7 +1,7 @@
 // A copy that was edited by hand can give a coat to an id that no cousin has.
 import json
 import test_tabs { BrowserTab, open_tab }
-import ../page_helpers { open_copy, open_with_text, problem_in, turns_on }
+import ../page_helpers { add_girl, open_copy, open_with_text, problem_in, turns_on }
 import ../rules/helpers { duffle, family_of, ivy }
 
 with test_tabs
@@ -26,14 +26,7 @@ test "a coat whose owner isn't in the family is for whoever it fits, and can be 
 
 test "a cousin who's added later doesn't become its owner" {
   tab = open_stray(each(true, false))
-  tab.click("Add a cousin")
-  tab.type("Name", "Jo")
-  tab.type("Birthday", "2019-09-01")
-  tab.type("Grows like This picks the growth curve that their estimates follow.", "A girl")
-  tab.click("Save")
-  tab.type("Measured on", "2026-06-01")
-  tab.type("Height (cm)", "119")
-  tab.click("Done")
+  add_girl(tab, "Jo", "2019-09-01", "119")
   expect turns_on(tab, 1) == ["Ivy 2026–27", "Jo 2027–28"]
   tab.reload()
   expect turns_on(tab, 1) == ["Ivy 2026–27", "Jo 2027–28"]

@@ -1,5 +1,5 @@
 import test_tabs { BrowserTab, css, open_tab }
-import ../page_helpers { cousin_names, open_copy, open_with }
+import ../page_helpers { cousin_names, open_copy, open_with, storage_key }
 import ../rules/helpers { family_of }
 
 with test_tabs
@@ -74,7 +74,7 @@ test "a copy opens in another browser, and a damaged one changes nothing" {
 test "the page says so if what was saved can't be read" {
   tab = open_tab("/")
   expect tab.count(css(".alert.warning")) == 0
-  tab.store(:local, "coat-and-cousins", "scribbles")
+  tab.store(:local, storage_key, "scribbles")
   tab.reload()
   expect tab.count(css(".alert.warning")) == 1
 }
