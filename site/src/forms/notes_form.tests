@@ -1,4 +1,3 @@
-// The first eight tests are the cases of the ticket that asked for notes.
 import json
 import test_tabs { BrowserTab, css, open_tab }
 import ../page_helpers {
@@ -24,6 +23,60 @@ fn guesses(tab: BrowserTab) -> List<Text> { tab.texts(css("dialog .estimate")) }
 
 // What each cousin wears in the chosen winter, from the eldest down, or why she has nothing.
 fn outfits(tab: BrowserTab) -> List<Text> { tab.texts(css(".wearers .coat-button, .cold small")) }
+
+fn all_turns(tab: BrowserTab) -> List<Text> { [1, 2].map(card => turns_on(tab, card).join(", ")) }
+
+// What the form offers.
+
+test "the guesses fill the rows that aren't noted or gone, and Not noted removes a note" {
+  huge = Coat { ..helpers.coat(200, 210, 2026), name: "Huge" }
+  tab = open_with(
+    family_of(
+      [ivy(), jo()],
+      [
+        duffle().noted(2026, :worn_out),
+        parka().noted(2027, :lost),
+        huge,
+        Coat { ..huge, name: "Gift", owner: 2, first_winter: 2027 },
+        Coat { ..huge, name: "Lent", owner: 2 }.noted(2026, :with_cousin(1)),
+        Coat { ..huge, name: "Later", first_winter: 2028 },
+      ],
+    )
+  )
+
+  tab.click("Where are the coats?")
+  expect tab.texts(css("dialog label")) == ["Red duffle", "Navy parka", "Huge", "Gift", "Lent"]
+  expect guesses(tab) == ["≈ Gone", "≈ In the attic", "≈ Jo", "≈ Ivy"]
+  tab.click("The guesses are right")
+  expect guesses(tab) == ["≈ Gone"]
+  tab.click("Save")
+  expect List.filled_by(6, at => notes_on(tab, at + 1).join(", ")) == [
+    "Worn out 2026–27",
+    "Lost 2027–28",
+    "In the attic 2027–28",
+    "With Jo 2027–28",
+    "With Ivy 2026–27, With Ivy 2027–28",
+    "",
+  ]
+
+  // The guess leaves out the note that it would replace.
+  tab.click("Where are the coats?")
+  tab.type("Navy parka", "Not noted")
+  expect guesses(tab) == ["≈ Gone", "≈ Ivy"]
+  tab.click("Save")
+  expect notes_on(tab, 2).is_empty() and notes_on(tab, 3).size == 1
+}
+
+test "a winter from before any coat came has nothing to note" {
+  tab = open_with(family_of([ivy()], [parka()]))
+  tab.type("Winter", "2020")
+  tab.click("Where are the coats?")
+  expect tab.is_visible("No coat has come by this winter.")
+  tab.click("Save")
+  expect not has_open_form(tab) and tab.is_disabled("Undo the last change")
+}
+
+// What a note does to its coat.
 
 test "a coat that's noted with a cousin is hers, after a reload and in a copy, until that's removed" {
   tab = open_with(family_of([ivy(), jo(), kit()], [parka()]))
@@ -68,15 +121,6 @@ test "cousins swap their noted coats if that clothes both, and one Undo removes 
   expect tab.texts(css(".notes li")) == ["With Ivy 2027–28", "With Jo 2027–28"]
   tab.click("Undo the last change")
   expect tab.count(css(".notes li")) == 0 and tab.is_disabled("Undo the last change")
-}
-
-test "a noted coat counts as new, so its owner wears it in place of her old one" {
-  tab = open_with(family_of([jo(), kit()], [duffle(), parka()]))
-  expect outfits(tab) == ["Navy parka kept on", "Red duffle kept on"]
-  note(tab, [("Red duffle", "Jo")])
-  expect outfits(tab) == ["Red duffle kept on", "Navy parka from Jo"]
-  tab.click("Previous winter")
-  expect outfits(tab) == ["Navy parka new this winter", "Red duffle new this winter"]
 }
 
 test "a lost coat is nowhere, until a later note finds it" {
@@ -129,67 +173,16 @@ test "a coat waits with a baby, and its note outlasts edits and the baby's remov
   expect outfits(tab)[1] == "Paddington from the attic"
 }
 
-test "nothing is saved if another tab has noted one of the coats" {
-  first = open_with(family_of([ivy(), jo()], [duffle(), parka()]))
-  second = open_tab("/")
-  first.click("Where are the coats?")
-  note(second, [("Red duffle", "Lost")])
-  first.type("Red duffle", "Jo")
-  first.type("Navy parka", "Ivy")
-  first.click("Save")
-  expect problem_in(first).starts_with("That cousin or coat has changed")
-  expect notes_on(second, 1) == ["Lost 2027–28"] and notes_on(second, 2).is_empty()
+// Whether it leaves that coat new or old.
+
+test "a coat that's noted with another cousin is new, so she wears it in place of her old one" {
+  tab = open_with(family_of([jo(), kit()], [duffle(), parka()]))
+  expect outfits(tab) == ["Navy parka kept on", "Red duffle kept on"]
+  note(tab, [("Red duffle", "Jo")])
+  expect outfits(tab) == ["Red duffle kept on", "Navy parka from Jo"]
+  tab.click("Previous winter")
+  expect outfits(tab) == ["Navy parka new this winter", "Red duffle new this winter"]
 }
-
-test "the guesses fill the rows that aren't noted or gone, and Not noted removes a note" {
-  huge = Coat { ..helpers.coat(200, 210, 2026), name: "Huge" }
-  tab = open_with(
-    family_of(
-      [ivy(), jo()],
-      [
-        duffle().noted(2026, :worn_out),
-        parka().noted(2027, :lost),
-        huge,
-        Coat { ..huge, name: "Gift", owner: 2, first_winter: 2027 },
-        Coat { ..huge, name: "Lent", owner: 2 }.noted(2026, :with_cousin(1)),
-        Coat { ..huge, name: "Later", first_winter: 2028 },
-      ],
-    )
-  )
-
-  tab.click("Where are the coats?")
-  expect tab.texts(css("dialog label")) == ["Red duffle", "Navy parka", "Huge", "Gift", "Lent"]
-  expect guesses(tab) == ["≈ Gone", "≈ In the attic", "≈ Jo", "≈ Ivy"]
-  tab.click("The guesses are right")
-  expect guesses(tab) == ["≈ Gone"]
-  tab.click("Save")
-  expect List.filled_by(6, at => notes_on(tab, at + 1).join(", ")) == [
-    "Worn out 2026–27",
-    "Lost 2027–28",
-    "In the attic 2027–28",
-    "With Jo 2027–28",
-    "With Ivy 2026–27, With Ivy 2027–28",
-    "",
-  ]
-
-  // The guess leaves out the note that it would replace.
-  tab.click("Where are the coats?")
-  tab.type("Navy parka", "Not noted")
-  expect guesses(tab) == ["≈ Gone", "≈ Ivy"]
-  tab.click("Save")
-  expect notes_on(tab, 2).is_empty() and notes_on(tab, 3).size == 1
-}
-
-test "a winter from before any coat came has nothing to note" {
-  tab = open_with(family_of([ivy()], [parka()]))
-  tab.type("Winter", "2020")
-  tab.click("Where are the coats?")
-  expect tab.is_visible("No coat has come by this winter.")
-  tab.click("Save")
-  expect not has_open_form(tab) and tab.is_disabled("Undo the last change")
-}
-
-fn all_turns(tab: BrowserTab) -> List<Text> { [1, 2].map(card => turns_on(tab, card).join(", ")) }
 
 test "agreeing with the guesses leaves Jo in her new coat, and a later edit doesn't reopen that" {
   tab = open_with(family_of([jo()], [parka(), anorak(owner: 1)]))
@@ -210,7 +203,7 @@ test "agreeing with the guesses leaves Jo in her new coat, and a later edit does
   expect all_turns(tab) == ["Jo 2028–29", "Jo 2027–28"]
 }
 
-test "by hand too, a note that agrees with its guess leaves a coat old, and any other makes it new" {
+test "a note that's chosen by hand leaves a coat old if it agrees with the guess, and else makes it new" {
   tab = open_with(family_of([jo()], [parka(), anorak()]))
   expect outfits(tab) == ["Navy parka kept on"]
   tab.click("Where are the coats?")
@@ -229,6 +222,20 @@ test "a note that was saved before notes could leave a coat old still makes it n
   // Saving the form again leaves them as they are.
   note(tab, [("Navy parka", "Jo")])
   expect outfits(tab) == ["Navy parka kept on"] and tab.is_disabled("Undo the last change")
+}
+
+// If another tab changes the family while the form is open.
+
+test "nothing is saved if another tab has noted one of the coats" {
+  first = open_with(family_of([ivy(), jo()], [duffle(), parka()]))
+  second = open_tab("/")
+  first.click("Where are the coats?")
+  note(second, [("Red duffle", "Lost")])
+  first.type("Red duffle", "Jo")
+  first.type("Navy parka", "Ivy")
+  first.click("Save")
+  expect problem_in(first).starts_with("That cousin or coat has changed")
+  expect notes_on(second, 1) == ["Lost 2027–28"] and notes_on(second, 2).is_empty()
 }
 
 test "a note is settled by the family that it's saved in, even if this tab hasn't heard of that" {

@@ -1,4 +1,3 @@
-// The first seven tests are the cases of the ticket that asked for this form.
 import random
 import test_tabs { BrowserTab, css, open_tab }
 import ../page_helpers {
@@ -25,8 +24,12 @@ fn rows(tab: BrowserTab) -> List<Text> {
   tab.texts(css(".visit label")).map(name => "{name} {tab.value(name)}")
 }
 
+fn statuses(tab: BrowserTab) -> List<Text> { tab.texts(css(".visit small")) }
+
 // The last mark on each cousin's card, from the eldest down.
 fn last_marks(tab: BrowserTab) -> List<Text> { tab.texts(css(".latest p:first-child")) }
+
+// Which rows are saved.
 
 test "corrected rows become marks and change the plan, and one Undo takes them all back" {
   family = family_of([ivy(), jo()], [duffle()])
@@ -43,42 +46,6 @@ test "corrected rows become marks and change the plan, and one Undo takes them a
   expect turns_on(tab, 1) == ["Ivy 2026–27", "Jo 2027–28"]
 }
 
-test "a cousin whose row is cleared gets no mark" {
-  tab = open_form(family_of([ivy(), jo(), kit()], []))
-  fill(tab, [("Ivy", "125"), ("Kit", "122"), ("Jo", "")])
-  tab.click("Save")
-  tab.reload()
-  expect last_marks(tab)
-    == ["125 cm on Mar 1, 2027", "119 cm on Jun 1, 2026", "122 cm on Mar 1, 2027"]
-  expect stored(tab).children.map(it => it.marks.size) == [2, 1, 2]
-}
-
-test "another day keeps a corrected row, starts the others afresh, and has none for the unborn" {
-  tab = open_form(family_of([ivy(), jo(), baby()], []))
-  expect tab.texts(css(".visit label")) == ["Ivy", "Jo", "Max"]
-  fill(tab, [("Ivy", "124")])
-  tab.type("Measured on", "2026-12-25")
-  expect rows(tab) == ["Ivy 124", "Jo 122.2"]
-  fill(tab, [("Jo", "122")])
-  tab.click("Save")
-  expect last_marks(tab) == ["124 cm on Dec 25, 2026", "122 cm on Dec 25, 2026", "Not measured yet"]
-}
-
-test "a refusal names its cousin and leaves the typing, and Cancel saves nothing" {
-  family = family_of([ivy(), jo()], [])
-  tab = open_form(family)
-  fill(tab, [("Ivy", "125"), ("Jo", "12.5")])
-  tab.click("Save")
-  expect problem_in(tab) == "Jo’s height has to be from 25 to 230 cm."
-  expect rows(tab) == ["Ivy 125", "Jo 12.5"]
-  fill(tab, [("Jo", "125")])
-  tab.type("Measured on", "2027-03-02")
-  tab.click("Save")
-  expect problem_in(tab) == "The day can’t be in the future."
-  tab.click("Cancel")
-  expect not has_open_form(tab) and stored(tab) == family
-}
-
 test "the rows are in the family's unit, and take fractions" {
   tab = open_with(family_of([ivy(), jo()], []))
   tab.click("Inches")
@@ -88,34 +55,6 @@ test "the rows are in the family's unit, and take fractions" {
   tab.click("Save")
   expect last_marks(tab) == ["49.25 in on Mar 1, 2027", "48 in on Mar 1, 2027"]
 }
-
-test "nothing is saved if another tab has removed one of the cousins" {
-  first = open_form(family_of([ivy(), jo()], []))
-  second = open_tab("/")
-  fill(first, [("Ivy", "125"), ("Jo", "124")])
-  second.click("Edit Jo")
-  second.click("Remove")
-  first.click("Save")
-  expect problem_in(first)
-    == "Jo has been removed since the form was opened. Clear that row to save the others."
-  expect rows(first) == ["Ivy 125", "Jo 124"] and last_marks(second) == ["120 cm on Jun 1, 2026"]
-
-  fill(first, [("Jo", "")])
-  first.click("Save")
-  expect last_marks(second) == ["125 cm on Mar 1, 2027"]
-}
-
-test "with every row cleared there's nothing to undo, and with no cousins there's no form" {
-  tab = open_form(family_of([ivy(), jo()], []))
-  fill(tab, [("Ivy", ""), ("Jo", "")])
-  tab.click("Save")
-  expect not has_open_form(tab) and tab.is_disabled("Undo the last change")
-  expect tab.is_visible("Measure everyone")
-  store(tab, Family())
-  expect not tab.is_visible("Measure everyone")
-}
-
-fn statuses(tab: BrowserTab) -> List<Text> { tab.texts(css(".visit small")) }
 
 test "an estimate that's left alone never becomes a mark" {
   family = family_of([ivy(), jo(), baby()], [])
@@ -149,6 +88,26 @@ test "an estimate that's right can be ticked or typed again, and unticking start
     == ["124.3 cm on Feb 1, 2027", "123.3 cm on Feb 1, 2027", "118 cm on Jun 1, 2026"]
 }
 
+test "a cousin whose row is cleared gets no mark" {
+  tab = open_form(family_of([ivy(), jo(), kit()], []))
+  fill(tab, [("Ivy", "125"), ("Kit", "122"), ("Jo", "")])
+  tab.click("Save")
+  tab.reload()
+  expect last_marks(tab)
+    == ["125 cm on Mar 1, 2027", "119 cm on Jun 1, 2026", "122 cm on Mar 1, 2027"]
+  expect stored(tab).children.map(it => it.marks.size) == [2, 1, 2]
+}
+
+test "with every row cleared there's nothing to undo, and with no cousins there's no form" {
+  tab = open_form(family_of([ivy(), jo()], []))
+  fill(tab, [("Ivy", ""), ("Jo", "")])
+  tab.click("Save")
+  expect not has_open_form(tab) and tab.is_disabled("Undo the last change")
+  expect tab.is_visible("Measure everyone")
+  store(tab, Family())
+  expect not tab.is_visible("Measure everyone")
+}
+
 test "a mark that the day already has is shown exactly, and is never replaced or removed" {
   var family = family_of([ivy(), jo()], [])
   family.apply(:add_mark(2, Mark { date: day("2027-03-01"), height: 1_232_500 }))
@@ -164,6 +123,19 @@ test "a mark that the day already has is shown exactly, and is never replaced or
   if each(false, true) { fill(tab, [("Jo", "")]) } else { tab.click("Save the height of Jo") }
   tab.click("Save")
   expect last_marks(tab) == ["125 cm on Mar 1, 2027", "123.25 cm on Mar 1, 2027"]
+}
+
+// Changing the day.
+
+test "another day keeps a corrected row, starts the others afresh, and has none for the unborn" {
+  tab = open_form(family_of([ivy(), jo(), baby()], []))
+  expect tab.texts(css(".visit label")) == ["Ivy", "Jo", "Max"]
+  fill(tab, [("Ivy", "124")])
+  tab.type("Measured on", "2026-12-25")
+  expect rows(tab) == ["Ivy 124", "Jo 122.2"]
+  fill(tab, [("Jo", "122")])
+  tab.click("Save")
+  expect last_marks(tab) == ["124 cm on Dec 25, 2026", "122 cm on Dec 25, 2026", "Not measured yet"]
 }
 
 test "the rows are eldest first, and what's typed or cleared outlasts any day" {
@@ -183,28 +155,6 @@ test "the rows are eldest first, and what's typed or cleared outlasts any day" {
   fill(tab, [("Max", "")])
   tab.click("Save")
   expect last_marks(tab) == ["124 cm on Dec 31, 2026", "119 cm on Jun 1, 2026", "Not measured yet"]
-}
-
-test "a day or a height that can't be right is refused, unless there's nothing to record" {
-  (date, height, problem) = each(
-    ("", "124", "The day is missing."),
-    ("1899-12-31", "124", "The day is too long ago. Check its year."),
-    ("9999-12-31", "124", "The day can’t be in the future."),
-    ("2027-03-01", "124.125", "Jo’s height has to be a number, such as 104, 98.25 or 41 1/2."),
-    ("2027-03-01", "230.01", "Jo’s height has to be from 25 to 230 cm."),
-  )
-
-  family = family_of([ivy(), jo()], [])
-  tab = open_form(family)
-  fill(tab, [("Jo", height)])
-  tab.type("Measured on", date)
-  tab.click("Save")
-  expect problem_in(tab) == problem
-  tab.type("Measured on", "2027-03-01")
-  fill(tab, [("Jo", "")])
-  tab.type("Measured on", date)
-  tab.click("Save")
-  expect not has_open_form(tab) and stored(tab) == family
 }
 
 const ivy_is_unborn = "Ivy wasn’t born by that day. Clear that row to save the others."
@@ -237,6 +187,45 @@ test "an elder cousin's height waits until the unborn one's row is unticked or c
   expect rows(tab) == ["Una 110"]
   tab.click("Save")
   family.apply(:add_mark(3, mark("2017-03-01", 110)))
+  expect not has_open_form(tab) and stored(tab) == family
+}
+
+// Saving every ticked height or none.
+
+test "a refusal names its cousin and leaves the typing, and Cancel saves nothing" {
+  family = family_of([ivy(), jo()], [])
+  tab = open_form(family)
+  fill(tab, [("Ivy", "125"), ("Jo", "12.5")])
+  tab.click("Save")
+  expect problem_in(tab) == "Jo’s height has to be from 25 to 230 cm."
+  expect rows(tab) == ["Ivy 125", "Jo 12.5"]
+  fill(tab, [("Jo", "125")])
+  tab.type("Measured on", "2027-03-02")
+  tab.click("Save")
+  expect problem_in(tab) == "The day can’t be in the future."
+  tab.click("Cancel")
+  expect not has_open_form(tab) and stored(tab) == family
+}
+
+test "a day or a height that can't be right is refused, unless there's nothing to record" {
+  (date, height, problem) = each(
+    ("", "124", "The day is missing."),
+    ("1899-12-31", "124", "The day is too long ago. Check its year."),
+    ("9999-12-31", "124", "The day can’t be in the future."),
+    ("2027-03-01", "124.125", "Jo’s height has to be a number, such as 104, 98.25 or 41 1/2."),
+    ("2027-03-01", "230.01", "Jo’s height has to be from 25 to 230 cm."),
+  )
+
+  family = family_of([ivy(), jo()], [])
+  tab = open_form(family)
+  fill(tab, [("Jo", height)])
+  tab.type("Measured on", date)
+  tab.click("Save")
+  expect problem_in(tab) == problem
+  tab.type("Measured on", "2027-03-01")
+  fill(tab, [("Jo", "")])
+  tab.type("Measured on", date)
+  tab.click("Save")
   expect not has_open_form(tab) and stored(tab) == family
 }
 
@@ -300,6 +289,24 @@ test "whatever was typed, Save records every ticked height on the day shown, or 
   for name, height in ticked {
     expect tab.value(name) == "{height}" and tab.is_checked("Save the height of {name}")
   }
+}
+
+// If another tab changes the family while the form is open.
+
+test "nothing is saved if another tab has removed one of the cousins" {
+  first = open_form(family_of([ivy(), jo()], []))
+  second = open_tab("/")
+  fill(first, [("Ivy", "125"), ("Jo", "124")])
+  second.click("Edit Jo")
+  second.click("Remove")
+  first.click("Save")
+  expect problem_in(first)
+    == "Jo has been removed since the form was opened. Clear that row to save the others."
+  expect rows(first) == ["Ivy 125", "Jo 124"] and last_marks(second) == ["120 cm on Jun 1, 2026"]
+
+  fill(first, [("Jo", "")])
+  first.click("Save")
+  expect last_marks(second) == ["125 cm on Mar 1, 2027"]
 }
 
 // Each has what another tab does, and what's then said about measuring Ivy and Jo but not Kit.
