@@ -1,5 +1,6 @@
 import test_tabs { BrowserTab, css, open_tab }
-import ../page_helpers { problem_in }
+import ../page_helpers { open_with, problem_in }
+import ../rules/helpers { family_of, ivy, parka }
 
 with test_tabs
 
@@ -44,6 +45,19 @@ test "a coat needs a range that runs upward" {
   expect problem_in(tab) == "It has to fit up to a greater height than it fits from."
   set_range(tab, "200", "210")
   expect tab.texts(css(".service"))[8].starts_with("It stays in the attic.")
+}
+
+test "a range can't end where it starts, and a coat with no name is called by its color and style" {
+  tab = open_with(family_of([ivy()], [parka()]))
+  tab.click("Edit Navy parka")
+  tab.type("Name", "  ")
+  tab.click("Plum")
+  tab.type("Fits up to (cm)", "118")
+  tab.click("Save")
+  expect problem_in(tab) == "It has to fit up to a greater height than it fits from."
+  tab.type("Fits up to (cm)", "136,5")
+  tab.click("Save")
+  expect tab.texts(css(".coat-card header :is(h3, small)")) == ["Plum parka", "Fits 118–136.5 cm"]
 }
 
 test "an owner gives up a coat that still fits, if that clothes another cousin" {

@@ -203,6 +203,29 @@ test "agreeing with the guesses leaves Jo in her new coat, and a later edit does
   expect all_turns(tab) == ["Jo 2028–29", "Jo 2027–28"]
 }
 
+test "saving the guesses can change a later winter, since a noted coat is hers while it waits" {
+  family = family_of(
+    [jo()],
+    [
+      Coat { ..parka(), low: cm(110), first_winter: 2025 },
+      Coat { ..anorak(owner: 1), low: cm(118), first_winter: 2026 },
+    ],
+  )
+
+  tab = open_with(family)
+  turns: List<Text> = ["Jo 2025–26, Attic 2026–27 to 2027–28, Jo 2028–29", "Jo 2026–27 to 2027–28"]
+  expect all_turns(tab) == turns
+  tab.click("Previous winter")
+  tab.click("Where are the coats?")
+  tab.click("The guesses are right")
+  tab.click("Save")
+  expect outfits(tab) == ["Green anorak kept on"]
+  expect tab.texts(css(".resting li")) == ["Navy parka with Jo"]
+  expect all_turns(tab) == ["Jo 2025–26, Attic 2026–27, Jo 2027–28 to 2028–29", "Jo 2026–27"]
+  tab.click("Undo the last change")
+  expect all_turns(tab) == turns and stored(tab) == family
+}
+
 test "a note that's chosen by hand leaves a coat old if it agrees with the guess, and else makes it new" {
   tab = open_with(family_of([jo()], [parka(), anorak()]))
   expect outfits(tab) == ["Navy parka kept on"]

@@ -1,5 +1,4 @@
-// A form can stay open while another tab changes the family. These tests pair each thing that a
-// form can do with each kind of change.
+// What holds of every form while it's open.
 import test_tabs { BrowserTab, css }
 import ../page_helpers { change_meanwhile, has_open_form, open_with, problem_in, store, stored }
 import ../rules/child { Profile }
@@ -8,6 +7,28 @@ import ../rules/family { Change, Family }
 import ../rules/helpers { cm, day, family_of, ivy, kit, mark, parka }
 
 with test_tabs
+
+test "Escape closes any form, and saves nothing" {
+  family = family_of([ivy()], [parka()])
+  tab = open_with(family)
+  for (opener, field) in [
+    ("Heights of Ivy", some("Height (cm)")),
+    ("Measure everyone", some("Ivy")),
+    ("Edit Ivy", some("Name")),
+    ("Edit Navy parka", some("Name")),
+    ("Where are the coats?", none),
+  ] {
+    tab.click(opener)
+    if field is some(name) { tab.type(name, "125") } else { tab.click("The guesses are right") }
+    expect has_open_form(tab)
+    tab.press("escape")
+    expect not has_open_form(tab) and stored(tab) == family
+    expect tab.is_disabled("Undo the last change")
+  }
+}
+
+// A form can stay open while another tab changes the family. The rest of these tests pair each
+// thing that a form can do with each kind of change.
 
 // Ivy and the parka have the highest ids, so a newcomer would be given theirs.
 fn at_first() -> Family { family_of([kit(), ivy()], [parka()]) }

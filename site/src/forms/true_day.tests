@@ -1,9 +1,9 @@
-// Every form goes by the true day, as it opens and as it saves.
+// Every form goes by the true day, and the rest of the page catches up within a minute.
 import clock { FakeClock }
 import test_tabs { BrowserTab, css, wait }
 import time
 import ../page_helpers { open_with, problem_in, storage_key }
-import ../rules/helpers { family_of, ivy }
+import ../rules/helpers { family_of, ivy, parka }
 
 with test_tabs
 with Clock = FakeClock()
@@ -11,7 +11,7 @@ with Clock = FakeClock()
 // A page takes the test's clock only as it loads, so jumps are left to test/clock_jumps.py.
 fn open_just_before_midnight(eve: Str) -> BrowserTab {
   Clock.ms = time.parse("{eve}T23:59:57Z")?.ms() else panic("not a date")
-  open_with(family_of([ivy()], []))
+  open_with(family_of([ivy()], [parka()]))
 }
 
 test "a form that's open at midnight keeps its day, and takes the new one" {
@@ -65,4 +65,13 @@ test "every form refuses a day just until it has come" {
   wait(6s)
   tab.press_in(first_field, "enter")
   expect problem_in(tab) == "" and tab.stored(:local, storage_key)?.contains(today) == true
+}
+
+test "a page that's left open as a winter ends stays on that winter, and offers the next" {
+  tab = open_just_before_midnight("2028-02-29")
+  expect tab.texts(css(".winter header > *")) == ["Winter 2027–28", "This winter"]
+  wait(65s)
+  expect tab.texts(css(".winter header > *")) == ["Winter 2027–28", "Back to now"]
+  tab.click("Back to now")
+  expect tab.texts(css(".winter header > *")) == ["Winter 2028–29", "This winter"]
 }

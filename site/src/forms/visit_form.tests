@@ -229,6 +229,22 @@ test "a day or a height that can't be right is refused, unless there's nothing t
   expect not has_open_form(tab) and stored(tab) == family
 }
 
+test "a wrong day is refused first, then a wrong height, and then a cousin who wasn't born" {
+  family = family_of([ivy(), jo()], [])
+  tab = open_form(family)
+  fill(tab, [("Ivy", "125"), ("Jo", "12")])
+  tab.type("Measured on", "2027-03-02")
+  tab.click("Save")
+  expect problem_in(tab) == "The day can’t be in the future."
+  tab.type("Measured on", "2017-03-01")
+  tab.click("Save")
+  expect problem_in(tab) == "Jo’s height has to be from 25 to 230 cm."
+  fill(tab, [("Jo", "124")])
+  tab.click("Save")
+  expect problem_in(tab) == ivy_is_unborn
+  expect stored(tab) == family and tab.is_disabled("Undo the last change")
+}
+
 // Returns the family with these heights, each after its cousin's name, or none if the day or any of
 // them can't be right.
 fn measured_singly(take family: Family, date: Str, ticked: Map<Text, Int>) -> Family? {

@@ -64,7 +64,7 @@ pub fn duffle(owner: Int? = none) -> Coat {
   Coat { ..coat(115, 130, 2026), name: "Red duffle", owner }
 }
 
-pub fn parka() -> Coat { Coat { ..coat(118, 136, 2026), name: "Navy parka" } }
+pub fn parka() -> Coat { Coat { ..coat(118, 136, 2026), name: "Navy parka", cut: :parka } }
 
 pub fn anorak(owner: Int? = none) -> Coat {
   Coat { ..coat(122, 134, 2027), name: "Green anorak", owner }

@@ -1,5 +1,6 @@
 import test_tabs { BrowserTab, css, open_tab }
-import ../page_helpers { cousin_names, problem_in }
+import ../page_helpers { cousin_names, open_with, problem_in }
+import ../rules/helpers { family_of, ivy }
 
 with test_tabs
 
@@ -33,6 +34,23 @@ test "a notice's Undo goes once there's a later change" {
   expect tab.is_visible("Removed Ben.")
   rename(tab, "Ada", "Addie")
   expect not tab.is_visible("Removed Ben.")
+}
+
+test "Undo goes back a hundred changes, and a reload leaves nothing to redo" {
+  tab = open_with(family_of([ivy()], []))
+  for change in 0..101 {
+    tab.click(if change % 2 == 0 { "Inches" } else { "Centimeters" })
+  }
+
+  for _ in 0..100 {
+    expect not tab.is_disabled("Undo the last change")
+    tab.click("Undo the last change")
+  }
+
+  expect tab.is_disabled("Undo the last change") and not tab.is_disabled("Redo")
+  expect tab.texts(css(".latest strong")) == ["47.24 in"]
+  tab.reload()
+  expect tab.texts(css(".latest strong")) == ["47.24 in"] and tab.is_disabled("Redo")
 }
 
 test "two tabs keep each other's changes, and neither can undo over the other's" {
