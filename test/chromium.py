@@ -9,6 +9,21 @@ import sys
 import tempfile
 import threading
 
+STORAGE_KEY = "coat-and-cousins"
+
+# Any function that `run_in` calls can use these. `until` returns once what it waits for has been painted.
+PAGE_HELPERS = """
+  const all = (selector) => [...document.querySelectorAll(selector)];
+  const one = (selector) => document.querySelector(selector);
+  const press = (label) => all("button").find((it) => it.textContent.trim() === label).click();
+  const nextPaint = () => new Promise((resolve) => requestAnimationFrame(() => setTimeout(resolve)));
+  const until = async (condition) => {
+    do await nextPaint();
+    while (!condition());
+    await nextPaint();
+  };
+"""
+
 
 class QuietHandler(http.server.SimpleHTTPRequestHandler):
     def log_message(self, *_):
@@ -68,12 +83,13 @@ class Chromium:
     def store(self, send, url, family):
         """Saves a family for the next visit to find."""
         self.visit(send, url + "icon.svg")
-        run_in(send, f"() => localStorage.setItem('coat-and-cousins', {json.dumps(json.dumps(family))})")
+        run_in(send, "(key, text) => localStorage.setItem(key, text)", STORAGE_KEY, json.dumps(family))
 
 
-def run_in(send, function):
+def run_in(send, function, *arguments):
     """Calls a JavaScript function in a tab, and waits for its result."""
-    found = send("Runtime.evaluate", expression=f"({function})()", awaitPromise=True, returnByValue=True)
+    call = f"{{ {PAGE_HELPERS} ({function})(...{json.dumps(arguments)}) }}"
+    found = send("Runtime.evaluate", expression=call, awaitPromise=True, returnByValue=True)
     return found["result"].get("value")
 
 

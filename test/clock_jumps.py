@@ -1,10 +1,10 @@
 #!/usr/bin/env python3
 # When a device wakes, its date jumps before any of the page's timers fire. A page test can't do that,
 # so this opens the built site in Chromium on 1 March 2027, moves the clock, and at once measures Ivy.
-import json
 import sys
 
-from chromium import browser_and_site, run_in
+from chromium import STORAGE_KEY, browser_and_site, run_in
+from families import cousin, family
 
 CLOCK = """{
   window.clockOffset = new Date(2027, 2, 1, 9) - Date.now();
@@ -16,23 +16,18 @@ CLOCK = """{
 }"""
 
 # It returns what the form's fields start at, and then the day of Ivy's last mark.
-MEASURE_IVY = """async (days, button) => {
-  const all = (selector) => [...document.querySelectorAll(selector)];
-  const until = async (selector) => {
-    while (all(selector).length === 0) await new Promise((resolve) => setTimeout(resolve, 20));
-  };
-
-  await until(".cousin-card");
+MEASURE_IVY = """async (days, button, key) => {
+  await until(() => one(".cousin-card"));
   window.clockOffset += days * 86_400_000;
-  all("button").find((it) => it.textContent.trim() === button).click();
-  await until("dialog [type=date]");
+  press(button);
+  await until(() => one("dialog [type=date]"));
   const fields = all("dialog input:not([type=checkbox])");
   const atFirst = fields.map((field) => field.value);
   fields[1].value = "125";
   fields[1].dispatchEvent(new Event("input", { bubbles: true }));
   fields[1].form.requestSubmit();
-  await new Promise((resolve) => requestAnimationFrame(() => setTimeout(resolve)));
-  return [...atFirst, JSON.parse(localStorage["coat-and-cousins"]).children[0].marks.at(-1).date];
+  await nextPaint();
+  return [...atFirst, JSON.parse(localStorage[key]).children[0].marks.at(-1).date];
 }"""
 
 # Each has the days that the clock jumps, the button, and what MEASURE_IVY should return.
@@ -42,13 +37,7 @@ CASES = [
     (-1, "Heights", ["2027-02-28", "", "2027-02-28"]),
 ]
 
-
-def girl(id, name, born, cm):
-    profile = {"name": name, "born": born, "chart": "girl"}
-    return {"id": id, "profile": profile, "marks": [{"date": "2026-06-01", "height": cm * 10_000}]}
-
-
-FAMILY = {"children": [girl(1, "Ivy", "2019-06-01", 120), girl(2, "Jo", "2019-09-01", 119)], "coats": []}
+FAMILY = family([cousin(0, "Ivy", "2019-06-01", cm=120), cousin(1, "Jo", "2019-09-01", cm=119)], [])
 
 
 def main():
@@ -59,7 +48,7 @@ def main():
             browser.store(send, url, FAMILY)
             send("Page.addScriptToEvaluateOnNewDocument", source=CLOCK)
             browser.visit(send, url)
-            found = run_in(send, f"() => ({MEASURE_IVY})({days}, {json.dumps(button)})")
+            found = run_in(send, MEASURE_IVY, days, button, STORAGE_KEY)
             send("Page.close")
             if found != expected:
                 problems.append(f"After a jump of {days} days, {button} gave {found}, and not {expected}.")

@@ -16,11 +16,6 @@ DEVICES = [
 # This runs in the page, which shows the example family. It returns what's wrong.
 INSPECT = r"""async () => {
   const problems = [];
-  const all = (selector) => [...document.querySelectorAll(selector)];
-  const until = async (condition) => {
-    while (!condition()) await new Promise((resolve) => setTimeout(resolve, 20));
-  };
-
   const isPainted = (paint) => paint !== "none" && !/^rgba\(.*, 0\)$/.test(paint);
   const isStroked = (style) => isPainted(style.stroke) && parseFloat(style.strokeWidth) > 0;
   const dashes = (style) => style.strokeDasharray.split(",").map(parseFloat);
@@ -60,7 +55,7 @@ INSPECT = r"""async () => {
   // In this winter, and at the age of 5 that comes up first, only some cousins were measured.
   const tags = () => all(".height-tag").map((tag) => tag.textContent);
   await until(() => tags().length > 0);
-  const slider = document.querySelector("input[type=range]");
+  const slider = one("input[type=range]");
   slider.value = "2026";
   slider.dispatchEvent(new Event("input", { bubbles: true }));
   await until(() => tags().includes("145 cm"));
@@ -69,7 +64,6 @@ INSPECT = r"""async () => {
   // Paper has no forms. Elsewhere, a guess at where a coat is looks like an estimate.
   expect(".notes :is(strong, small)", "bold and upright");
   if (!matchMedia("print").matches) {
-    const press = (label) => all("button").find((button) => button.textContent === label).click();
     press("Where are the coats?");
     await until(() => all("dialog .estimate").length > 0);
     expect("dialog .estimate", "light and italic");

@@ -1,71 +1,51 @@
 #!/usr/bin/env python3
 # Sixty cousins who compete for 40 coats have to open, and take a change, within three seconds,
 # even if each coat is noted for ten winters.
-import datetime
 import random
 import sys
 
 from chromium import browser_and_site, run_in
+from families import coat, cousin, days_after, family
 
 COUSINS, COATS, MOST_SECONDS = 60, 40, 3
 
-# These run in the page. Each returns once what it waits for has been painted.
-UNTIL = """async (condition) => {
-  do await new Promise((resolve) => requestAnimationFrame(() => setTimeout(resolve)));
-  while (!condition());
-  await new Promise((resolve) => requestAnimationFrame(() => setTimeout(resolve)));
+# These run in the page.
+READ_CARDS = """async () => {
+  await until(() => one(".coat-card"));
+  const turns = (card) => [...card.querySelectorAll(".turns li")].map((turn) => turn.textContent);
+  return all(".coat-card").map(turns);
 }"""
 
-READ_CARDS = f"""async () => {{
-  await ({UNTIL})(() => document.querySelector(".coat-card"));
-  const turns = (card) => [...card.querySelectorAll(".turns li")].map((turn) => turn.textContent);
-  return [...document.querySelectorAll(".coat-card")].map(turns);
-}}"""
+REMOVE_A_COAT = """async () => {
+  const before = all(".coat-card").length;
+  one(".coat-card .edit").click();
+  await until(() => one("dialog .remove"));
+  one("dialog .remove").click();
+  await until(() => all(".coat-card").length === before - 1);
+}"""
 
-REMOVE_A_COAT = f"""async () => {{
-  document.querySelector(".coat-card .edit").click();
-  await ({UNTIL})(() => document.querySelector("dialog .remove"));
-  document.querySelector("dialog .remove").click();
-  await ({UNTIL})(() => document.querySelectorAll(".coat-card").length === {COATS - 1});
-}}"""
-
-NOTE_THE_GUESSES = f"""async () => {{
-  const press = (label) => [...document.querySelectorAll("button")].find((it) => it.textContent === label).click();
-  const notes = () => document.querySelectorAll(".notes li").length;
-  const before = notes();
+NOTE_THE_GUESSES = """async () => {
+  const before = all(".notes li").length;
   press("Where are the coats?");
-  await ({UNTIL})(() => document.querySelector("dialog select"));
+  await until(() => one("dialog select"));
   press("The guesses are right");
   press("Save");
-  await ({UNTIL})(() => notes() > before);
-}}"""
+  await until(() => all(".notes li").length > before);
+}"""
 
-MEASURE_EVERYONE = f"""async () => {{
-  const press = (label) => [...document.querySelectorAll("button")].find((it) => it.textContent.trim() === label).click();
+MEASURE_EVERYONE = """async () => {
   press("Measure everyone");
-  await ({UNTIL})(() => document.querySelector("dialog [type=checkbox]"));
-  for (const tick of document.querySelectorAll("dialog [type=checkbox]")) tick.click();
+  await until(() => one("dialog [type=checkbox]"));
+  for (const tick of all("dialog [type=checkbox]")) tick.click();
   press("Save");
-  await ({UNTIL})(() => !document.querySelector("dialog, .latest .estimate"));
-}}"""
+  await until(() => !one("dialog, .latest .estimate"));
+}"""
 
 
-def cousin(at, days_after_2020, chart="girl", marks=()):
-    born = datetime.date(2020, 1, 1) + datetime.timedelta(days_after_2020)
-    profile = {"name": f"Cousin{at}", "born": str(born), "chart": chart}
-    return {"id": at + 1, "profile": profile, "marks": marks}
-
-
-def coat(at, low_cm, high_cm, first_winter=2020, owner=None):
-    fit = {"low": low_cm * 10_000, "high": high_cm * 10_000}
-    return {"id": at + 1, "name": f"Coat{at}", **fit, "first_winter": first_winter, "owner": owner}
-
-
-def family(make_cousin, make_coat):
-    return {
-        "children": [make_cousin(at) for at in range(COUSINS)],
-        "coats": [make_coat(at) for at in range(COATS)],
-    }
+def spaced_family(days_apart, make_coat):
+    """Its cousins are unmeasured girls, who were born at even gaps from 2020 on."""
+    cousins = [cousin(at, f"Cousin{at}", days_after(2020, at * days_apart)) for at in range(COUSINS)]
+    return family(cousins, map(make_coat, range(COATS)))
 
 
 def drawn_family(seed, years_of_births, years_of_coats):
@@ -73,15 +53,15 @@ def drawn_family(seed, years_of_births, years_of_coats):
 
     def drawn_cousin(at):
         days = rng.randrange(365 * years_of_births)
-        mark = {"date": "2026-06-01", "height": (rng.randint(108, 128) - days // 55) * 10_000}
-        return cousin(at, days, rng.choice(["girl", "boy", "either"]), [mark])
+        cm = rng.randint(108, 128) - days // 55
+        return cousin(at, f"Cousin{at}", days_after(2020, days), rng.choice(["girl", "boy", "either"]), cm)
 
     def drawn_coat(at):
         low, first_winter = rng.randint(50, 120), 2020 + rng.randrange(years_of_coats)
         owner = rng.choice([None, rng.randint(1, COUSINS)])
         return coat(at, low, low + rng.randint(15, 100), first_winter, owner)
 
-    return family(drawn_cousin, drawn_coat)
+    return family(map(drawn_cousin, range(COUSINS)), map(drawn_coat, range(COATS)))
 
 
 def noted(unnoted, seed):
@@ -98,10 +78,10 @@ def noted(unnoted, seed):
 
 
 FAMILIES = {
-    "coats that are alike": family(lambda at: cousin(at, at), lambda at: coat(at, 100, 150)),
-    "coats that always fit": family(lambda at: cousin(at, 0), lambda at: coat(at, 25, 230, owner=at // 2 + 1)),
-    "one range inside another": family(lambda at: cousin(at, 20 * at), lambda at: coat(at, 100 - at, 130 + at)),
-    "ranges that go up in steps": family(lambda at: cousin(at, 9 * at), lambda at: coat(at, 70 + at, 130 + at)),
+    "coats that are alike": spaced_family(1, lambda at: coat(at, 100, 150)),
+    "coats that always fit": spaced_family(0, lambda at: coat(at, 25, 230, owner=at // 2 + 1)),
+    "one range inside another": spaced_family(20, lambda at: coat(at, 100 - at, 130 + at)),
+    "ranges that go up in steps": spaced_family(9, lambda at: coat(at, 70 + at, 130 + at)),
     "mixed coats and similar ages": drawn_family(1, years_of_births=1, years_of_coats=1),
     "mixed coats that keep coming": drawn_family(2, years_of_births=2, years_of_coats=10),
     "mixed coats and mixed ages": drawn_family(3, years_of_births=6, years_of_coats=4),

@@ -3,10 +3,10 @@
 # prints the built site to PDF in Chromium, and looks there for all the text that should be on paper.
 import base64
 import collections
-import datetime
 import sys
 
 from chromium import browser_and_site, run_in
+from families import coat, cousin, days_after, family
 from pdf import Pdf
 
 LETTER = {"paperWidth": 8.5, "paperHeight": 11}
@@ -23,29 +23,24 @@ PAPERS = {
 # Each has a number of cousins and of coats. The largest have sections that take several sheets.
 SIZES = [(1, 0), (3, 2), (6, 9), (9, 12), (14, 20), (40, 25)]
 
-UNTIL = """async (condition) => {
-  do await new Promise((resolve) => requestAnimationFrame(() => setTimeout(resolve)));
-  while (!condition());
+REMOVE_THE_YOUNGEST = """async () => {
+  one(".cousin-card:last-child .ghost").click();
+  await until(() => one("dialog .remove"));
+  one("dialog .remove").click();
+  await until(() => !one("dialog"));
 }"""
 
-REMOVE_THE_YOUNGEST = f"""async () => {{
-  document.querySelector(".cousin-card:last-child .ghost").click();
-  await ({UNTIL})(() => document.querySelector("dialog .remove"));
-  document.querySelector("dialog .remove").click();
-  await ({UNTIL})(() => !document.querySelector("dialog"));
-}}"""
-
 # It returns the pieces of text that show in each section, with no spaces.
-READ_SECTIONS = f"""async () => {{
-  await ({UNTIL})(() => document.querySelector(".sheet"));
-  const textsIn = (node) => {{
-    if (node instanceof Text) return [node.data.replace(/\\s/g, "")].filter((text) => text);
+READ_SECTIONS = r"""async () => {
+  await until(() => one(".sheet"));
+  const textsIn = (node) => {
+    if (node instanceof Text) return [node.data.replace(/\s/g, "")].filter((text) => text);
     return node instanceof Element && node.checkVisibility() ? [...node.childNodes].flatMap(textsIn) : [];
-  }};
-  return [...document.querySelectorAll(".masthead, .sheet")].map(textsIn);
-}}"""
+  };
+  return all(".masthead, .sheet").map(textsIn);
+}"""
 
-READ_CHART = """() => [...document.querySelectorAll(".growth text")].map((it) => it.textContent.replace(/\\s/g, ""))"""
+READ_CHART = r"""() => all(".growth text").map((it) => it.textContent.replace(/\s/g, ""))"""
 
 
 def missing_from(printed, texts):
@@ -63,15 +58,15 @@ def new_tab(browser):
     return send
 
 
-def problems_printing(send, family):
+def problems_printing(send, whom):
     sections = run_in(send, READ_SECTIONS)
     chart = ["Howtheygrow", *run_in(send, READ_CHART)]
     for paper, settings in PAPERS.items():
         pages = Pdf(base64.b64decode(send("Page.printToPDF", **settings)["data"])).pages()
         if not any(all(text in page for text in chart) for page in pages):
-            yield f"With {family} on {paper}, no page has the whole growth chart."
+            yield f"With {whom} on {paper}, no page has the whole growth chart."
         if missing := missing_from("".join(pages), [text for texts in sections for text in texts]):
-            yield f"With {family} on {paper}, {len(missing)} texts are missing, such as {missing[:5]}."
+            yield f"With {whom} on {paper}, {len(missing)} texts are missing, such as {missing[:5]}."
 
 
 def problems_with_the_example(browser, url):
@@ -84,15 +79,12 @@ def problems_with_the_example(browser, url):
 
 
 def family_of(cousins, coats):
-    def cousin(at):
-        born = datetime.date(2016, 1, 1) + datetime.timedelta(at * 3000 // cousins)
-        return {"id": at + 1, "profile": {"name": f"Kid{at:02}", "born": str(born)}, "marks": []}
-
-    def coat(at):
-        low = 600_000 + at * 900_000 // coats
-        return {"id": at + 1, "name": f"Coat{at:02}", "low": low, "high": low + 200_000, "first_winter": 2016}
-
-    return {"children": [cousin(at) for at in range(cousins)], "coats": [coat(at) for at in range(coats)]}
+    birthdays = [days_after(2016, at * 3000 // cousins) for at in range(cousins)]
+    lows = [60 + at * 90 / coats for at in range(coats)]
+    return family(
+        [cousin(at, f"Kid{at:02}", born, chart="either") for at, born in enumerate(birthdays)],
+        [coat(at, low, low + 20, first_winter=2016) for at, low in enumerate(lows)],
+    )
 
 
 def problems_with_other_sizes(browser, url):
