@@ -29,7 +29,7 @@ fn long_named_family() -> Family {
       low,
       high: low + 150_000,
       first_winter: 2016 + at / 3,
-      owner: 1 + at % 3,
+      first_owner: 1 + at % 3,
       color: Color.all[at % 12],
       cut: Cut.all[at % 4],
     }))

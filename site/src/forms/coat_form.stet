@@ -18,7 +18,7 @@ data Draft {
   low: Text = "",
   high: Text = "",
   first_winter: Year,
-  owner: Int? = none,
+  first_owner: Int? = none,
   color: Color,
   cut: Cut = :duffle,
   unit: Unit,
@@ -114,7 +114,7 @@ view OwnerFields(edit draft: Draft) {
     </label>
     <label>
       "Who has it then"
-      <select value={edit @draft.owner}>
+      <select value={edit @draft.first_owner}>
         <option value="">"Whoever it fits"</option>
         for child in editing.seen.eldest_first() {
           <option value="{child.id}">{child.profile.name}</option>
@@ -130,7 +130,7 @@ fn draft_of(coat: Coat) -> Draft {
     low: saved.unit.exact_number(coat.low),
     high: saved.unit.exact_number(coat.high),
     first_winter: coat.first_winter,
-    owner: coat.owner,
+    first_owner: coat.first_owner,
     color: coat.color,
     cut: coat.cut,
     unit: saved.unit,
@@ -142,7 +142,13 @@ fn fresh_draft(wish: Wish?) -> Draft {
   blank = Draft { first_winter: saved.this_winter, color, unit: saved.unit }
   wanted = wish else return blank
   (low, high) = saved.unit.with_room_to_grow(wanted.need.low, wanted.need.high)
-  Draft { ..blank, low: "{low}", high: "{high}", first_winter: wanted.year, owner: wanted.child_id }
+  Draft {
+    ..blank,
+    low: "{low}",
+    high: "{high}",
+    first_winter: wanted.year,
+    first_owner: wanted.child_id,
+  }
 }
 
 fn plain_name(draft: Draft) -> Text { "{draft.color.label} {draft.cut.name}" }
@@ -161,7 +167,7 @@ fn save(draft: Draft, known: Coat?) {
     low,
     high,
     first_winter: draft.first_winter,
-    owner: draft.owner,
+    first_owner: draft.first_owner,
     color: draft.color,
     cut: draft.cut,
     notes: [],  // The family keeps those that it has.

@@ -37,8 +37,8 @@ test "the guesses fill the rows that aren't noted or gone, and Not noted removes
         duffle().noted(2026, :worn_out),
         parka().noted(2027, :lost),
         huge,
-        Coat { ..huge, name: "Gift", owner: 2, first_winter: 2027 },
-        Coat { ..huge, name: "Lent", owner: 2 }.noted(2026, :with_cousin(1)),
+        Coat { ..huge, name: "Gift", first_owner: 2, first_winter: 2027 },
+        Coat { ..huge, name: "Lent", first_owner: 2 }.noted(2026, :with_cousin(1)),
         Coat { ..huge, name: "Later", first_winter: 2028 },
       ],
     )
@@ -107,7 +107,7 @@ test "a coat that's noted with a cousin is hers, after a reload and in a copy, u
 }
 
 test "a coat that's noted in the attic has no owner" {
-  tab = open_with(family_of([ivy(), jo(), kit()], [Coat { ..parka(), owner: 2 }]))
+  tab = open_with(family_of([ivy(), jo(), kit()], [Coat { ..parka(), first_owner: 2 }]))
   expect turns_on(tab, 1) == ["Jo 2026–27 to 2028–29"]
   note(tab, [("Navy parka", "In the attic")])
   expect turns_on(tab, 1) == ["Jo 2026–27", "Ivy 2027–28", "Jo 2028–29"]
@@ -263,7 +263,9 @@ test "nothing is saved if another tab has noted one of the coats" {
 
 test "a note is settled by the family that it's saved in, even if this tab hasn't heard of that" {
   // The parka is Jo's, but she's too small for it in 2026–27 until another tab measures her.
-  tab = open_with(family_of([jo()], [Coat { ..parka(), low: cm(123), owner: 1 }, anorak(owner: 1)]))
+  tab = open_with(
+    family_of([jo()], [Coat { ..parka(), low: cm(123), first_owner: 1 }, anorak(owner: 1)])
+  )
   expect outfits(tab) == ["Navy parka from the attic"]
   tab.click("Where are the coats?")
   tab.click("The guesses are right")

@@ -2,7 +2,7 @@
 import time { Date }
 import widgets/toasts
 import ../rules/child { Day, Refusal }
-import ../rules/family { Change, Family, Gone, NotedTooEarly, Unmeasured }
+import ../rules/family { Change, Family, Removed, NotedTooEarly, Unmeasured }
 import ../rules/length { Height, Unit }
 import ../rules/looks { Color }
 import ../rules/season
@@ -14,7 +14,7 @@ import ../words
 // Why a form can't be saved, as a sentence for the person.
 pub data Problem { message: Text }
 
-const gone_message = "That cousin or coat has been removed in another tab."
+const removed_message = "That cousin or coat has been removed in another tab."
 
 pub const changed_message =
   "That cousin or coat has changed since the form was opened. Open it again to see how."
@@ -29,7 +29,7 @@ pub fn refuse(message: Str) -> never {
 pub fn save_change(change: Change) {
   saved.apply(change, editing.seen) catch failure {
     match failure {
-      Gone(_) => refuse(gone_message)
+      Removed(_) => refuse(removed_message)
       Changed(_) => refuse(changed_message)
       NotedTooEarly(early) => refuse(
         "This coat has a note for {season.label(early.winter)}, so its first winter can’t be later than that. Remove the note first."
@@ -57,7 +57,7 @@ pub fn save_removal(change: Change, notice: Str) { remove_as_seen(change, editin
 
 pub fn remove_as_seen(change: Change, seen: Family, notice: Str) {
   saved.remove(change, seen, notice) catch failure {
-    toasts.show(if failure is Gone(_) { gone_message } else { changed_message }, kind: :error)
+    toasts.show(if failure is Removed(_) { removed_message } else { changed_message }, kind: :error)
   }
 }
 

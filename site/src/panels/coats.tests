@@ -69,7 +69,7 @@ test "a coat that comes too late isn't said to be the wrong height for a cousin 
 }
 
 test "nor is a spare coat, which is just the right height" {
-  expect card(open_family([tess()], [Coat { ..peacoat(), owner: 1 }, peacoat()]), 1)
+  expect card(open_family([tess()], [Coat { ..peacoat(), first_owner: 1 }, peacoat()]), 1)
     == ["It stays in the attic as a spare. Whoever it fits has another coat."]
 }
 

@@ -4,21 +4,21 @@ import ./looks { Color, Cut }
 import ./note { Note, Whereabouts }
 import ./season { Year }
 
-// It fits any height from `low` to `high`. `owner` is the id of the child who has it from its first
-// winter until somebody wears it. The family gives it an id as it's added, and keeps its notes.
+// It fits any height from `low` to `high`. `first_owner` is the id of the child who has it as it
+// comes, which is "Who has it then". The family gives it an id as it's added, and keeps its notes.
 pub data Coat {
   key id: Int = 0,
   name: Text,
   low: Height,
   high: Height,
   first_winter: Year,
-  owner: Int? = none,
+  first_owner: Int? = none,
   color: Color = :red,
   cut: Cut = :duffle,
   notes: List<Note> = [],
 } where low <= high and are_in_order(notes, first_winter)
 
-pub Coat is Json
+pub Coat is Json { first_owner as "owner" }
 
 // Who was last said to have a coat, if anyone, as which winter began, and whether it was old then.
 pub data Word { since: Year, owner: Int?, is_old: Bool }
@@ -66,7 +66,8 @@ pub fn Coat.is_at_hand(self, year: Int) -> Bool { @first_winter <= year and not 
 
 // A note overrules "Who has it then", and earlier notes.
 pub fn Coat.last_word(self, year: Int) -> Word {
-  note = @latest_note(year) else return Word { since: @first_winter, owner: @owner, is_old: false }
+  note = @latest_note(year)
+    else return Word { since: @first_winter, owner: @first_owner, is_old: false }
   Word { since: note.winter, owner: note.cousin(), is_old: note.is_old }
 }
 
@@ -88,7 +89,7 @@ pub fn Coat.noted(self, winter: Year, whereabouts: Whereabouts?, is_old: Bool = 
 pub fn Coat.among(self, cousins: [Int]) -> Coat {
   Coat {
     ..self,
-    owner: cousins.first_where(id => id == @owner),
+    first_owner: cousins.first_where(id => id == @first_owner),
     notes: @notes.map(note => note.among(cousins)),
   }
 }

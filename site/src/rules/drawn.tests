@@ -131,7 +131,7 @@ fn drawn_coat(edit rng: Rng, name: Str, children: [Child], start: Int) -> Coat {
     low: ends[0],
     high: ends[1],
     first_winter: [start - 2, year - 1, year, year, year + 1][rng.below(5)],
-    owner: if owner == 0 { none } else { some(owner) },
+    first_owner: if owner == 0 { none } else { some(owner) },
   }
 }
 

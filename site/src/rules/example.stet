@@ -114,7 +114,7 @@ fn coat(
   owner: Int? = none,
 ) -> Change {
   (low, high) = (fits.0 * 10_000, fits.1 * 10_000)
-  :add_coat(Coat { name, color, cut, low, high, first_winter, owner })
+  :add_coat(Coat { name, color, cut, low, high, first_winter, first_owner: owner })
 }
 
 fn day(text: Str) -> Day { Date.parse(text) else panic("not a date") }

@@ -23,7 +23,7 @@ pub type Family {
   }
   // allow(slow-guard): And for their owners, each of whom is a cousin.
   claim every coat in @coats {
-    coat.owner is none or @children.any(child => child.id == coat.owner)
+    coat.first_owner is none or @children.any(child => child.id == coat.first_owner)
   }
   // allow(slow-guard): So is everyone whom a note names.
   claim every coat in @coats {
@@ -100,7 +100,7 @@ pub type Change =
   | set_unit(Unit)
 
 // The child or the coat was removed meanwhile, as it may be in another tab.
-pub data Gone {}
+pub data Removed {}
 
 // A coat would have a note for this winter, which is before its first.
 pub data NotedTooEarly { winter: Year }
@@ -186,7 +186,7 @@ spec fn Family.has_coat(self, id: Int) -> Bool {
 }
 
 spec fn Family.has_owner_of(self, coat: Coat) -> Bool {
-  if coat.owner is some(owner) { @has_child(owner) } else { true }
+  if coat.first_owner is some(owner) { @has_child(owner) } else { true }
 }
 
 spec fn Family.has_cousin_of(self, whereabouts: Whereabouts?) -> Bool {
@@ -195,8 +195,8 @@ spec fn Family.has_cousin_of(self, whereabouts: Whereabouts?) -> Bool {
 
 // `kept` is `coat`, but for an owner or a note that names somebody who isn't in this family.
 spec fn Family.has_adopted(self, coat: Coat, kept: Coat) -> Bool {
-  owner = if @has_owner_of(coat) { coat.owner } else { none }
-  kept.details() == Coat { ..coat.details(), owner }
+  owner = if @has_owner_of(coat) { coat.first_owner } else { none }
+  kept.details() == Coat { ..coat.details(), first_owner: owner }
     and kept.notes.size == coat.notes.size
     and every at, note in coat.notes {
       kept.notes[at]
@@ -283,8 +283,8 @@ pub fn Family.apply(edit self, change: Change) {
   claim every coat in old @coats {
     if change is :edit_coat(edited) and edited.id == coat.id and succeeds {
       @has_details(edited)
-    } else if change is :remove_child(id) and coat.owner == id and succeeds {
-      @has_details(Coat { ..coat, owner: none })
+    } else if change is :remove_child(id) and coat.first_owner == id and succeeds {
+      @has_details(Coat { ..coat, first_owner: none })
     } else {
       @has_details(coat) or change == :remove_coat(coat.id)
     }
@@ -311,14 +311,14 @@ pub fn Family.apply(edit self, change: Change) {
 
   // Nobody becomes a coat's owner without being named as that.
   claim every coat in @coats {
-    coat.owner is none
+    coat.first_owner is none
       or (old self).has_details(coat)
       or change is :edit_coat(edited) and coat.details() == edited.details()
       or change is :add_coat(added) and coat == Coat { ..added.details(), id: coat.id }
   }
 
-  // Any other edit is taken too, unless what it names has gone, a birthday would follow a mark, or
-  // a coat's first winter would follow one of its notes.
+  // Any other edit is taken too, unless what it names was removed, a birthday would follow a mark,
+  // or a coat's first winter would follow one of its notes.
   claim match change {
     :edit_child(id, profile) => succeeds == any child in old @children {
       child.id == id and child.marks.all(mark => profile.born <= mark.date)
@@ -339,8 +339,8 @@ pub fn Family.apply(edit self, change: Change) {
   claim @children.size <= (old @children).size + Int(change is :add_child(_))
   claim @coats.size <= (old @coats).size + Int(change is :add_coat(_))
 
-  if change is :add_coat(coat) | :edit_coat(coat) and coat.owner is some(owner) {
-    if @child(owner) is none { fail Gone {} }
+  if change is :add_coat(coat) | :edit_coat(coat) and coat.first_owner is some(owner) {
+    if @child(owner) is none { fail Removed {} }
   }
 
   match change {
@@ -426,7 +426,7 @@ fn Family.set_notes(edit self, winter: Year, rows: [Noting]) {
 
   for row in rows {
     first_winter = @coats[@coat_position(row.coat)].first_winter
-    if row.whereabouts is some(:with_cousin(id)) and @child(id) is none { fail Gone {} }
+    if row.whereabouts is some(:with_cousin(id)) and @child(id) is none { fail Removed {} }
     if row.whereabouts is not none and winter < first_winter { fail NotedTooEarly { winter } }
   }
 
@@ -437,11 +437,11 @@ fn Family.set_notes(edit self, winter: Year, rows: [Noting]) {
 }
 
 fn Family.child_position(self, id: Int) -> Size {
-  @children.find_where(child => child.id == id) else fail Gone {}
+  @children.find_where(child => child.id == id) else fail Removed {}
 }
 
 fn Family.coat_position(self, id: Int) -> Size {
-  @coats.find_where(coat => coat.id == id) else fail Gone {}
+  @coats.find_where(coat => coat.id == id) else fail Removed {}
 }
 
 fn unused_id(ids: [Int]) -> Int {

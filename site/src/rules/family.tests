@@ -8,14 +8,14 @@ test "a newcomer doesn't get the coats of a child who was removed" {
   var family = family_of([girl("2020-01-01")], [coat(90, 100, 2022, owner: 1)])
   family.apply(:remove_child(1))
   family.apply(:add_child(girl("2021-01-01").profile))
-  expect family.coats.map(it => it.owner) == [none]
+  expect family.coats.map(it => it.first_owner) == [none]
 }
 
-test "a change to someone who has gone is refused" {
+test "a change to someone who has been removed is refused" {
   var family = family_of([girl("2020-01-01")], [])
-  expect family.apply(:add_mark(2, mark("2022-01-01", 86))) fails Gone {}
-  expect family.apply(:edit_coat(coat(90, 100, 2022))) fails Gone {}
-  expect family.apply(:add_coat(coat(90, 100, 2022, owner: 2))) fails Gone {}
+  expect family.apply(:add_mark(2, mark("2022-01-01", 86))) fails Removed {}
+  expect family.apply(:edit_coat(coat(90, 100, 2022))) fails Removed {}
+  expect family.apply(:add_coat(coat(90, 100, 2022, owner: 2))) fails Removed {}
 }
 
 test "one height that's refused keeps out those that came with it, and says whose it is" {
@@ -85,7 +85,7 @@ test "a family is read with just the owners who are in it, and newcomers own not
   var family = family_of(List.filled(3, girl("2020-01-01")), [])
   family.apply(:set_unit(:inches))
   for id in absent {
-    family.apply(:remove_child(id)) catch Gone(_) { continue }
+    family.apply(:remove_child(id)) catch Removed(_) { continue }
   }
 
   var coats = List<Coat>()

@@ -19,7 +19,7 @@ pub fn girl(born: Str, marks: [Mark] = [], name: Str = "Ada") -> Child {
 }
 
 pub fn coat(low: Int, high: Int, first_winter: Year, owner: Int? = none) -> Coat {
-  Coat { name: "Coat", low: cm(low), high: cm(high), first_winter, owner }
+  Coat { name: "Coat", low: cm(low), high: cm(high), first_winter, first_owner: owner }
 }
 
 // The children get ids from 1 up, and so do the coats.
@@ -61,11 +61,13 @@ pub fn baby() -> Child {
 }
 
 pub fn duffle(owner: Int? = none) -> Coat {
-  Coat { ..coat(115, 130, 2026), name: "Red duffle", owner }
+  Coat { ..coat(115, 130, 2026), name: "Red duffle", first_owner: owner }
 }
 
-pub fn parka() -> Coat { Coat { ..coat(118, 136, 2026), name: "Navy parka", cut: :parka } }
+pub fn parka() -> Coat {
+  Coat { ..coat(118, 136, 2026), name: "Navy parka", cut: :parka }
+}
 
 pub fn anorak(owner: Int? = none) -> Coat {
-  Coat { ..coat(122, 134, 2027), name: "Green anorak", owner }
+  Coat { ..coat(122, 134, 2027), name: "Green anorak", first_owner: owner }
 }

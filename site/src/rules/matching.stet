@@ -4,9 +4,8 @@ import ./choosing { choose_in_turn, has_favorite, is_useful, is_worth_most }
 
 part proofs/matching
 
-// What a coat is to a child, if it fits. One that they wore last winter is their `own`. One that
-// they were said to have, which nobody has worn since, is a `gift`, or their `own` if it was old.
-pub type Bond = unfit | fits | own | gift
+// What a coat is to a child. If it fits them, they may also own it, as an old coat or a new one.
+pub type Bond = unfit | fits | owns_old | owns_new
 
 // No coat has two wearers, and each fits its wearer.
 pub spec fn is_fair(bonds: [List<Bond>], coats: Int, picks: [Pick]) -> Bool {
@@ -23,13 +22,14 @@ pub spec fn clothed(picks: [Pick]) -> Int { picks.count(pick => pick is not none
 spec fn kept(bonds: [List<Bond>], picks: [Pick]) -> Int {
   require picks.size == bonds.size
 
-  range_list(0, picks.size).count(child => bond_with(bonds[child], picks[child]) is :own | :gift)
+  range_list(0, picks.size)
+    .count(child => bond_with(bonds[child], picks[child]) is :owns_old | :owns_new)
 }
 
-spec fn gifts(bonds: [List<Bond>], picks: [Pick]) -> Int {
+spec fn kept_new(bonds: [List<Bond>], picks: [Pick]) -> Int {
   require picks.size == bonds.size
 
-  range_list(0, picks.size).count(child => bond_with(bonds[child], picks[child]) is :gift)
+  range_list(0, picks.size).count(child => bond_with(bonds[child], picks[child]) is :owns_new)
 }
 
 // Clothing a child comes first, and then leaving a coat with its owner. A child who owns two coats
@@ -39,7 +39,7 @@ spec fn is_no_better(bonds: [List<Bond>], other: [Pick], picks: [Pick]) -> Bool 
 
   if clothed(other) != clothed(picks) { return clothed(other) < clothed(picks) }
   if kept(bonds, other) != kept(bonds, picks) { return kept(bonds, other) < kept(bonds, picks) }
-  gifts(bonds, other) <= gifts(bonds, picks)
+  kept_new(bonds, other) <= kept_new(bonds, picks)
 }
 
 pub spec fn is_best(bonds: [List<Bond>], coats: Int, picks: [Pick]) -> Bool {
@@ -127,7 +127,7 @@ fn worth_of(bond: Bond, children: Size) -> Int {
   match bond {
     :unfit => 0
     :fits => step * step
-    :own => step * step + step
-    :gift => step * step + step + 1
+    :owns_old => step * step + step
+    :owns_new => step * step + step + 1
   }
 }

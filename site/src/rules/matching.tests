@@ -1,15 +1,19 @@
 test "a coat stays with its owner" {
-  expect match_coats([[:fits], [:own]], [100]) == [none, some(0)]
+  expect match_coats([[:fits], [:owns_old]], [100]) == [none, some(0)]
 }
 
 test "every owner moves up a coat if that clothes one more child" {
-  bonds: List<List<Bond>> = [[:fits, :unfit, :unfit], [:own, :fits, :unfit], [:unfit, :gift, :fits]]
+  bonds: List<List<Bond>> = [
+    [:fits, :unfit, :unfit],
+    [:owns_old, :fits, :unfit],
+    [:unfit, :owns_new, :fits],
+  ]
   expect match_coats(bonds, [100; 3]) == [some(0), some(1), some(2)]
 }
 
 test "a child who's given a new coat hands on the old one" {
-  expect match_coats([[:fits, :fits], [:own, :gift]], [100; 2]) == [some(0), some(1)]
-  expect match_coats([[:fits, :fits], [:gift, :own]], [100; 2]) == [some(1), some(0)]
+  expect match_coats([[:fits, :fits], [:owns_old, :owns_new]], [100; 2]) == [some(0), some(1)]
+  expect match_coats([[:fits, :fits], [:owns_new, :owns_old]], [100; 2]) == [some(1), some(0)]
 }
 
 // Tries every way to dress the children, and returns the best count of children clothed and of

@@ -61,7 +61,7 @@ pub fn news_of(coat: Coat, at: Size, year: Int, earlier: [Outfits]) -> News {
     }
   }
 
-  :given(coat.owner)
+  :given(coat.first_owner)
 }
 
 fn positions(count: Size) -> List<Size> { List.filled_by(count, at => Size(at)) }

@@ -1,6 +1,6 @@
 import json
 import ./coat { Coat }
-import ./family { Change, Family, Gone, NotedTooEarly, Noting }
+import ./family { Change, Family, Removed, NotedTooEarly, Noting }
 import ./helpers { duffle, family_of, ivy, jo, kit, noting, parka }
 import ./seen { Changed, apply_as_seen }
 
@@ -34,8 +34,8 @@ test "no row is taken if any is refused" {
   var family = noted_family()
   family.apply(:edit_coat(Coat { ..parka(), id: 2, first_winter: 2027 }))
   before = copy family
-  expect family.apply(two_rows(3, :lost)) fails Gone {}
-  expect family.apply(two_rows(2, :with_cousin(3))) fails Gone {}
+  expect family.apply(two_rows(3, :lost)) fails Removed {}
+  expect family.apply(two_rows(2, :with_cousin(3))) fails Removed {}
   expect family.apply(two_rows(2, :attic)) fails NotedTooEarly { winter: 2026 }
   expect family == before
 }
@@ -55,7 +55,7 @@ test "editing a coat keeps its notes, and can't move its first winter past one" 
   expect notes_of(family, 0) == [(2027, :with_cousin(2))]
 }
 
-test "a note that names a cousin who has gone is for the attic, and a newcomer doesn't inherit it" {
+test "a note that names a cousin who was removed is for the attic, and a newcomer doesn't inherit it" {
   var family = noted_family()
   if each(true, false) {
     family.apply(:remove_child(2))

@@ -3,7 +3,7 @@ import ./auction { Pick }
 import ./child { Child }
 import ./coat { Coat }
 import ./family { Family }
-import ./season { Year }
+import ./season { Year, earliest_winter, latest_winter }
 import ./winter {
   Winter, bond_in, breaks_ties_in_turn, can_wear, clothes_the_most, favors_owners, has_true_needs,
   is_idle, is_unworn, same_bonds_same_picks, wastes_no_coat,
@@ -160,11 +160,11 @@ pub proof fn notes_leave_earlier_winters_alone(a: Plan, b: Plan, winter: Year) {
       if year < winter { coat.latest_note(year) == b.coats[at].latest_note(year) }
     }
   } by {
-    same_latest_note(coat, b.coats[at], 1899, year)
-    same_latest_note(b.coats[at], coat, 1899, year)
+    same_latest_note(coat, b.coats[at], earliest_winter, year)
+    same_latest_note(b.coats[at], coat, earliest_winter, year)
   }
 
-  alike_plans_agree(a, b, 1899, winter)
+  alike_plans_agree(a, b, earliest_winter, winter)
 }
 
 // It's noted for this winter, or gone, or still to come.
@@ -182,7 +182,7 @@ pub proof fn noting_every_coat_cuts_off_the_past(a: Plan, b: Plan, winter: Year)
     is_accounted_for(coat, winter)
       and is_accounted_for(other, winter)
       and coat.first_winter == other.first_winter
-      and (coat.first_winter <= winter or coat.owner == other.owner)
+      and (coat.first_winter <= winter or coat.first_owner == other.first_owner)
       and every year: Year {
         year < winter
           or coat.note_for(year) == other.note_for(year) and every child in 0..a.children.size {
@@ -208,5 +208,5 @@ pub proof fn noting_every_coat_cuts_off_the_past(a: Plan, b: Plan, winter: Year)
     same_latest_note(b.coats[at], coat, winter, year)
   }
 
-  alike_plans_agree(a, b, winter, 2221)
+  alike_plans_agree(a, b, winter, latest_winter + 1)
 }

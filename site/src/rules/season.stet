@@ -2,8 +2,11 @@
 import time { Date, DayNumber }
 import ./child { Child, Day }
 
-// This has room for anyone who's born on a Day to grow up.
-pub type Year = Int where 1899 <= it <= 2220
+// These leave room for anyone who's born on a Day to grow up.
+pub const earliest_winter = 1899
+pub const latest_winter = 2220
+
+pub type Year = Int where earliest_winter <= it <= latest_winter
 
 pub const grown_up_age = 18
 

@@ -4,7 +4,7 @@ import ./coat { Coat }
 import ./family { Change, Family, Noting, Unmeasured, can_measure }
 import ./note { Note }
 import ./plan { Plan, have_one_past, notes_leave_the_past_alone, same_latest_note }
-import ./season { Year }
+import ./season { Year, earliest_winter }
 import ./story
 import ./winter { bond_in, can_wear, is_unworn, same_bonds_same_picks }
 
@@ -34,7 +34,7 @@ pub fn apply_as_seen(edit family: Family, seen: Family, change: Change) {
   claim every coat in (old family).coats {
     seen.has_details(coat)
       or family.has_details(coat)
-      or change is :remove_child(_) and family.has_details(Coat { ..coat, owner: none })
+      or change is :remove_child(_) and family.has_details(Coat { ..coat, first_owner: none })
   }
 
   // A coat that has changed in any way isn't removed, and keeps its notes unless a cousin goes.
@@ -119,7 +119,7 @@ fn leaves_old(row: Noting, plan: Plan, at: Size) -> Bool {
   noted == guessed and story.would_be_old(plan, coat, at)
 }
 
-// One that has simply gone is left for `apply` to refuse.
+// One that has simply been removed is left for `apply` to refuse.
 fn meets_the_unseen(family: Family, seen: Family, change: Change) -> Bool {
   claim if family == seen { not result }
 
@@ -128,9 +128,9 @@ fn meets_the_unseen(family: Family, seen: Family, change: Change) -> Bool {
     :add_marks(_, _) => false  // Its rows have been checked one by one.
     :edit_child(id, _) | :add_mark(id, _) | :remove_mark(id, _) => has_new_profile(family, seen, id)
     :remove_child(id) => family.children.any(it => it.id == id and not seen.children.has(it))
-    :add_coat(coat) => has_new_profile(family, seen, coat.owner)
+    :add_coat(coat) => has_new_profile(family, seen, coat.first_owner)
     :edit_coat(coat) =>
-      has_new_details(family, seen, coat.id) or has_new_profile(family, seen, coat.owner)
+      has_new_details(family, seen, coat.id) or has_new_profile(family, seen, coat.first_owner)
     :remove_coat(id) => has_new_coat(family, seen, id)
     :set_notes(_, rows) => rows.any(
       row => has_new_coat(family, seen, row.coat)

@@ -63,12 +63,13 @@ spec fn wore_last(earlier: [Winter], child: Int, coat: Int) -> Bool {
 spec fn true_bond(child: Child, coat: Coat, year: Year, is_waiting: Bool, wore_it: Bool) -> Bond {
   if not can_wear(child, coat, year) { return :unfit }
   if not is_waiting {
-    return if wore_it { :own } else { :fits }
+    return if wore_it { :owns_old } else { :fits }
   }
 
-  note = coat.latest_note(year) else return if coat.owner == child.id { :gift } else { :fits }
+  note = coat.latest_note(year)
+    else return if coat.first_owner == child.id { :owns_new } else { :fits }
   is_named = note.whereabouts is :with_cousin(id) and id == child.id
-  if not is_named { :fits } else if note.is_old { :own } else { :gift }
+  if not is_named { :fits } else if note.is_old { :owns_old } else { :owns_new }
 }
 
 // Nobody has worn the coat since its latest note, or since it came if it has none.
@@ -239,9 +240,9 @@ fn bonds_of(
     if are_waiting[at] {
       word = coat.last_word(year)
       if word.owner != child.id { return :fits }
-      return if word.is_old { :own } else { :gift }
+      return if word.is_old { :owns_old } else { :owns_new }
     }
 
-    if worn == some(at) { :own } else { :fits }
+    if worn == some(at) { :owns_old } else { :fits }
   })
 }

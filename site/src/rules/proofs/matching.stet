@@ -1,13 +1,13 @@
 // Why the sharing that's worth the most is the best matching. A matching's worth is a number in
-// base `step`, whose digits are the children clothed, the coats kept and the gifts kept.
+// base `step`, whose digits are the children clothed, the coats kept and the new coats kept.
 part of matching
 
-spec fn score(step: Int, clothed_count: Int, kept_count: Int, gift_count: Int) -> Int {
-  step * step * clothed_count + step * kept_count + gift_count
+spec fn score(step: Int, clothed_count: Int, kept_count: Int, new_count: Int) -> Int {
+  step * step * clothed_count + step * kept_count + new_count
 }
 
 spec fn exact_worth(bond: Bond, step: Int) -> Int {
-  score(step, Int(bond != :unfit), Int(bond is :own | :gift), Int(bond is :gift))
+  score(step, Int(bond != :unfit), Int(bond is :owns_old | :owns_new), Int(bond is :owns_new))
 }
 
 spec fn is_worth_table(bonds: [List<Bond>], coats: Int, worth: [List<Int>]) -> Bool {
@@ -21,14 +21,14 @@ spec fn is_worth_table(bonds: [List<Bond>], coats: Int, worth: [List<Int>]) -> B
 proof fn worth_is_score(bonds: [List<Bond>], coats: Int, worth: [List<Int>], picks: [Pick]) {
   require is_worth_table(bonds, coats, worth), is_fair(bonds, coats, picks)
   claim auction.total_worth(worth, picks)
-    == score(bonds.size + 1, clothed(picks), kept(bonds, picks), gifts(bonds, picks))
+    == score(bonds.size + 1, clothed(picks), kept(bonds, picks), kept_new(bonds, picks))
 
   prove every n in 0..=picks.size {
     auction.total_worth(worth[..n], picks[..n]) == score(
       bonds.size + 1,
       clothed(picks[..n]),
       kept(bonds[..n], picks[..n]),
-      gifts(bonds[..n], picks[..n]),
+      kept_new(bonds[..n], picks[..n]),
     )
   }
 }

@@ -23,7 +23,7 @@ spec fn agree_between(a: Plan, b: Plan, from: Int, until: Int) -> Bool {
 }
 
 proof fn alike_plans_agree(a: Plan, b: Plan, from: Year, until: Int) {
-  require have_one_cast(a, b) and until <= 2221
+  require have_one_cast(a, b) and until <= latest_winter + 1
   require every year: Year {
     if from <= year < until { are_alike_in(a, b, from, year) }
   }

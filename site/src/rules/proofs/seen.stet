@@ -138,8 +138,8 @@ proof fn guessed_note_keeps_the_bond(a: Plan, b: Plan, winter: Year, child: Size
     == bond_in(b.children, b.coats, b.winters[..winter - b.first_year()], winter, child, coat)
 
   if b.coats[coat].note_for(winter) == a.coats[coat].note_for(winter) {
-    same_latest_note(a.coats[coat], b.coats[coat], 1899, winter)
-    same_latest_note(b.coats[coat], a.coats[coat], 1899, winter)
+    same_latest_note(a.coats[coat], b.coats[coat], earliest_winter, winter)
+    same_latest_note(b.coats[coat], a.coats[coat], earliest_winter, winter)
   } else {
     // The coat now waits under its guess, so that alone says whose it is and whether it's new.
     prove b.coats[coat].latest_note(winter) == guessed_note(a, coat, winter)
@@ -167,9 +167,9 @@ proof fn guess_has_the_bond(plan: Plan, winter: Year, child: Size, coat: Size) {
       == if guess.cousin() != plan.children[child].id {
         :fits
       } else if guess.is_old {
-        :own
+        :owns_old
       } else {
-        :gift
+        :owns_new
       }
   }
 }
