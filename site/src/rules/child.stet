@@ -41,6 +41,12 @@ pub fn Mark.day(self) -> Int { @date.day_number() }
 
 pub fn Child.new(id: Int, profile: Profile) -> Child { Child { id, profile, marks: [] } }
 
+pub spec fn have_distinct_ids(children: [Child]) -> Bool {
+  every i, a in children {
+    every j, b in children { i == j or a.id != b.id }
+  }
+}
+
 pub fn Child.birth_day(self) -> Int { @profile.born.day_number() }
 
 // Someone who was born on 29 February has most of their birthdays on the 28th.

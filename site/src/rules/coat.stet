@@ -20,9 +20,6 @@ pub data Coat {
 
 pub Coat is Json { first_owner as "owner" }
 
-// Who was last said to have a coat, if anyone, as which winter began, and whether it was old then.
-pub data Word { since: Year, owner: Int?, is_old: Bool }
-
 // There's one at most for a winter, and none from before the coat came.
 fn are_in_order(notes: [Note], first_winter: Year) -> Bool {
   every later, note in notes {
@@ -63,13 +60,6 @@ pub fn Coat.is_gone(self, year: Int) -> Bool {
 
 // Whether it has come, and hasn't gone.
 pub fn Coat.is_at_hand(self, year: Int) -> Bool { @first_winter <= year and not @is_gone(year) }
-
-// A note overrules "Who has it then", and earlier notes.
-pub fn Coat.last_word(self, year: Int) -> Word {
-  note = @latest_note(year)
-    else return Word { since: @first_winter, owner: @first_owner, is_old: false }
-  Word { since: note.winter, owner: note.cousin(), is_old: note.is_old }
-}
 
 // Replaces the note for a winter, or removes it if `whereabouts` is none.
 pub fn Coat.noted(self, winter: Year, whereabouts: Whereabouts?, is_old: Bool = false) -> Coat {

@@ -1,6 +1,6 @@
 // All that a person has entered, and the changes that they can make to it.
 import json { Json }
-import ./child { Child, Day, Mark, Profile, Refusal }
+import ./child { Child, Day, Mark, Profile, Refusal, have_distinct_ids }
 import ./coat { Coat }
 import ./length { Height, Unit }
 import ./note { Note, Whereabouts }
@@ -361,10 +361,7 @@ pub fn Family.apply(edit self, change: Change) {
 
 // The marks go on a copy, so a row that's refused leaves none of them behind.
 fn measured(before: [Child], date: Day, rows: [Measuring]) -> List<Child> {
-  proved require every i, a in before {
-    every j, b in before { i == j or a.id != b.id }
-  }
-
+  proved require have_distinct_ids(before)
   claim succeeds == can_measure(before, date, rows)
   claim if succeeds { have_gained(before, result, date, rows) }
 

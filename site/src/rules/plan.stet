@@ -1,6 +1,6 @@
 // Who wears what in every winter, from the eldest's first until the last coat is outgrown.
 import ./auction { Pick }
-import ./child { Child }
+import ./child { Child, have_distinct_ids }
 import ./coat { Coat }
 import ./family { Family }
 import ./season { Year, earliest_winter, latest_winter }
@@ -103,6 +103,7 @@ fn noted_years(coats: [Coat], this_winter: Year) -> (Year, Year) {
 
 fn plan_winters(children: [Child], coats: [Coat], first: Year, last: Year) -> List<Winter> {
   require first <= last
+  proved require have_distinct_ids(children)
   claim result.size == last - first + 1
   claim are_planned(children, coats, first, result)
 
@@ -200,7 +201,7 @@ pub proof fn noting_every_coat_cuts_off_the_past(a: Plan, b: Plan, winter: Year)
   prove every year: Year {
     every at, coat in a.coats {
       if winter <= year and coat.is_at_hand(year) and b.coats[at].is_at_hand(year) {
-        coat.last_word(year) == b.coats[at].last_word(year) and winter <= coat.last_word(year).since
+        are_named_alike(coat, b.coats[at], winter, year)
       }
     }
   } by {

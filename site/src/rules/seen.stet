@@ -115,8 +115,8 @@ fn settled(rows: [Noting], plan: Plan, winter: Year) -> List<Noting> {
 fn leaves_old(row: Noting, plan: Plan, at: Size) -> Bool {
   some(:with_cousin(noted)) = row.whereabouts else return false
   coat = plan.coats.find_where(coat => coat.id == row.coat) else return false
-  :with_cousin(guessed) = story.guess_for(plan, coat, at) else return false
-  noted == guessed and story.would_be_old(plan, coat, at)
+  owner = story.unnoted_standing(plan, coat, at).owner else return false
+  owner.id == noted and owner.is_old
 }
 
 // One that has simply been removed is left for `apply` to refuse.

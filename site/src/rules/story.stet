@@ -3,7 +3,8 @@
 import ./note { Whereabouts }
 import ./plan { Plan }
 import ./season { Year }
-import ./winter { can_wear, is_unworn, need_decides_the_fit, needs_decide_who_fits, was_worn }
+import ./standing { Standing }
+import ./winter { can_wear, is_unworn, need_decides_the_fit, needs_decide_who_fits }
 
 pub type Place = not_yet | attic | gone | worn(child: Size)
 
@@ -57,34 +58,29 @@ pub fn standing_note(plan: Plan, coat: Size, at: Size) -> Whereabouts? {
 
   claim result is none or result == plan.coats[coat].latest_note(year)?.whereabouts
 
-  note = try plan.coats[coat].latest_note(plan.winters[at].year)
-  if was_worn(plan.winters[..at], coat, note.winter) { none } else { note.whereabouts }
+  standing_of(plan, coat, at, plan.winters[at].year).note?.whereabouts
+}
+
+fn standing_of(plan: Plan, coat: Size, at: Size, noted_by: Int) -> Standing {
+  require coat < plan.coats.size and at < plan.winters.size
+
+  Standing(plan.children, plan.winters[..at], plan.coats[coat], coat, noted_by)
+}
+
+// Returns how a coat would stand as the winter `at` begins, if it had no note for that winter.
+pub fn unnoted_standing(plan: Plan, coat: Size, at: Size) -> Standing {
+  require coat < plan.coats.size and at < plan.winters.size
+
+  standing_of(plan, coat, at, plan.winters[at].year - 1)
 }
 
 // Returns where a coat would be as the winter `at` begins, if it had no note for that winter.
 pub fn guess_for(plan: Plan, coat: Size, at: Size) -> Whereabouts {
   require coat < plan.coats.size and at < plan.winters.size
 
-  (guessed, last_year) = (plan.coats[coat], plan.winters[at].year - 1)
-  if guessed.latest_note(last_year) is some(note) and note.whereabouts.is_gone() {
-    return note.whereabouts
-  }
-
-  if place_before(plan, coat, at) is :worn(child) { return :with_cousin(plan.children[child].id) }
-  word = guessed.last_word(last_year)
-  if word.owner is some(id) and not was_worn(plan.winters[..at], coat, word.since) {
-    return :with_cousin(id)
-  }
-
-  :attic
-}
-
-// Whether a coat would count as old as the winter `at` begins, if it had no note for that winter.
-pub fn would_be_old(plan: Plan, coat: Size, at: Size) -> Bool {
-  require coat < plan.coats.size and at < plan.winters.size
-
-  word = plan.coats[coat].last_word(plan.winters[at].year - 1)
-  word.is_old or was_worn(plan.winters[..at], coat, word.since)
+  standing = unnoted_standing(plan, coat, at)
+  if standing.owner is some(owner) { return :with_cousin(owner.id) }
+  standing.note?.whereabouts else :attic
 }
 
 spec fn is_worn(plan: Plan, coat: Size, at: Size) -> Bool {

@@ -1,10 +1,11 @@
 // One winter's matching of a family's coats to its children, who are known here by their positions.
 import ./auction { Pick, is_sharing }
-import ./child { Child }
+import ./child { Child, have_distinct_ids }
 import ./coat { Coat }
 import ./growth { reading_on }
 import ./matching { Bond, clothed }
 import ./season { Year, first_day, first_winter, last_day, last_winter }
+import ./standing { Owner, Standing }
 
 part proofs/winter
 
@@ -162,7 +163,8 @@ pub spec fn wastes_no_coat(children: [Child], coats: [Coat], winter: Winter) -> 
 }
 
 pub fn Winter.new(children: [Child], coats: [Coat], year: Year, earlier: [Winter]) -> Winter {
-  require every winter in earlier { winter.picks.size == children.size }
+  proved require have_distinct_ids(children)
+  proved require every winter in earlier { is_sharing(winter.picks, children.size, coats.size) }
   claim result.year == year
   claim clothes_the_most(children, coats, year, result.picks)
   claim favors_owners(children, coats, earlier, result)
@@ -171,23 +173,15 @@ pub fn Winter.new(children: [Child], coats: [Coat], year: Year, earlier: [Winter
   claim wastes_no_coat(children, coats, result)
 
   needs = children.map(child => need_of(child, year))
-  are_waiting =
-    List.filled_by(coats.size, at => not was_worn(earlier, at, coats[at].last_word(year).since))
-  worn: List<Pick> = earlier.last()?.picks else children.map(_ => none)
-  bonds = List.filled_by(
-    children.size,
-    at => bonds_of(children[at], needs[at], worn[at], coats, are_waiting, year),
-  )
+  owners = List.filled_by(coats.size, at => Standing(children, earlier, coats[at], at, year).owner)
+  bonds = List.filled_by(children.size, child => List.filled_by(coats.size, coat => {
+    bond_of(children[child], needs[child], coats[coat], owners[coat], year)
+  }))
+
   highs = coats.map(coat => Int(coat.high))
   winter = Winter { year, needs, picks: matching.match_coats(bonds, highs) }
   proof best_match_keeps_the_rules(children, coats, earlier, bonds, winter)
   winter
-}
-
-pub fn was_worn(winters: [Winter], coat: Size, since: Year) -> Bool {
-  claim result == not is_unworn(winters, coat, since)
-
-  winters.any(winter => winter.year >= since and winter.picks.has(some(coat)))
 }
 
 spec fn reaches(child: Child, year: Year, height: Int) -> Bool {
@@ -219,30 +213,9 @@ fn need_of(child: Child, year: Year) -> Span? {
   Span { low: try heights.min(), high: try heights.max() }
 }
 
-fn bonds_of(
-  child: Child,
-  need: Span?,
-  worn: Pick,
-  coats: [Coat],
-  are_waiting: [Bool],
-  year: Year,
-) -> List<Bond> {
-  proved require is_need(child, year, need) and are_waiting.size == coats.size
-  claim result.size == coats.size
-  claim every at, bond in result {
-    bond == true_bond(child, coats[at], year, are_waiting[at], worn == some(at))
-  }
-
-  List.filled_by(coats.size, at => {
-    coat = coats[at]
-    span = need else return Bond.unfit
-    if not (span.is_within(coat) and coat.is_at_hand(year)) { return :unfit }
-    if are_waiting[at] {
-      word = coat.last_word(year)
-      if word.owner != child.id { return :fits }
-      return if word.is_old { :owns_old } else { :owns_new }
-    }
-
-    if worn == some(at) { :owns_old } else { :fits }
-  })
+fn bond_of(child: Child, need: Span?, coat: Coat, owner: Owner?, year: Year) -> Bond {
+  span = need else return :unfit
+  if not (span.is_within(coat) and coat.is_at_hand(year)) { return :unfit }
+  known = owner else return :fits
+  if known.id != child.id { :fits } else if known.is_old { :owns_old } else { :owns_new }
 }

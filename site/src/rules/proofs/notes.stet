@@ -1,8 +1,14 @@
 // Why two plans agree for as long as their coats' notes do.
 part of plan
 
-// In this winter the same coats fit the same children, and were last said to be with the same
-// owners, no earlier than `from`.
+// By this winter the two coats were last said to be in the same place, no earlier than `from`.
+spec fn are_named_alike(a: Coat, b: Coat, from: Int, year: Year) -> Bool {
+  if a.latest_note(year) != b.latest_note(year) { return false }
+  if a.latest_note(year) is some(note) { return from <= note.winter }
+  a.first_owner == b.first_owner and from <= a.first_winter == b.first_winter
+}
+
+// In this winter the same coats fit the same children, and are named alike.
 spec fn are_alike_in(a: Plan, b: Plan, from: Int, year: Year) -> Bool {
   require have_one_cast(a, b)
 
@@ -10,7 +16,7 @@ spec fn are_alike_in(a: Plan, b: Plan, from: Int, year: Year) -> Bool {
     every at, coat in a.coats {
       can_wear(a.children[child], coat, year) == can_wear(b.children[child], b.coats[at], year)
         and if can_wear(a.children[child], coat, year) {
-          coat.last_word(year) == b.coats[at].last_word(year) and from <= coat.last_word(year).since
+          are_named_alike(coat, b.coats[at], from, year)
         }
     }
   }
@@ -74,7 +80,7 @@ proof fn same_bond(a: Plan, b: Plan, from: Year, year: Year, child: Size, coat: 
   claim bond_in(a.children, a.coats, a.winters[..year - a.first_year()], year, child, coat)
     == bond_in(b.children, b.coats, b.winters[..year - b.first_year()], year, child, coat)
 
-  since = a.coats[coat].last_word(year).since
+  since = a.coats[coat].latest_note(year)?.winter else a.coats[coat].first_winter
   unworn_by_years(a, coat, since, year)
   unworn_by_years(b, coat, since, year)
 }

@@ -59,8 +59,7 @@ spec fn guessed_note(plan: Plan, coat: Size, winter: Year) -> Note {
   require coat < plan.coats.size
 
   whereabouts = story.guess_for(plan, coat, plan.position_of(winter))
-  is_old =
-    whereabouts is :with_cousin(_) and story.would_be_old(plan, coat, plan.position_of(winter))
+  is_old = story.unnoted_standing(plan, coat, plan.position_of(winter)).owner?.is_old else false
   Note { winter, whereabouts, is_old }
 }
 
