@@ -4,7 +4,7 @@ import ./page_helpers { open_with }
 import ./rules/child { Mark, Profile }
 import ./rules/coat { Coat }
 import ./rules/family { Family }
-import ./rules/helpers { noting }
+import ./rules/helpers { set_note }
 import ./rules/looks { Color, Cut, Hair, Look }
 
 with test_tabs
@@ -34,8 +34,8 @@ fn long_named_family() -> Family {
       cut: Cut.all[at % 4],
     }))
 
-    family.apply(noting(at + 1, 2025, :with_cousin(1 + at % 5)))
-    family.apply(noting(at + 1, 2026, if at % 4 == 0 { :given_away } else { :attic }))
+    set_note(edit family, at + 1, 2025, :with_cousin(1 + at % 5))
+    set_note(edit family, at + 1, 2026, if at % 4 == 0 { :given_away } else { :attic })
   }
 
   family

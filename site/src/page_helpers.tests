@@ -5,6 +5,7 @@ import ./rules/child { Child }
 import ./rules/coat { Coat }
 import ./rules/family { Change, Family }
 import ./rules/model
+import ./rules/request { Request, carry_out }
 import ./rules/season
 
 // It isn't taken from the page's code, since people's families are saved under this very key.
@@ -45,12 +46,16 @@ pub fn store(tab: BrowserTab, family: Family, is_heard: Bool = true) {
   tab.store(:local, storage_key, json.encode(family), is_heard: is_heard)
 }
 
-// Another tab makes these changes to the saved family. It returns the family that they leave.
-pub fn change_meanwhile(tab: BrowserTab, changes: [Change], is_heard: Bool = true) -> Family {
+// Another tab asks for these, of the saved family. It returns the family that they leave.
+pub fn ask_meanwhile(tab: BrowserTab, requests: [Request], is_heard: Bool = true) -> Family {
   var family = stored(tab)
-  for change in changes { family.apply(change) }
+  for request in requests { carry_out(request, edit family, copy family) }
   store(tab, family, is_heard: is_heard)
   family
+}
+
+pub fn change_meanwhile(tab: BrowserTab, changes: [Change], is_heard: Bool = true) -> Family {
+  ask_meanwhile(tab, changes.map(change => Request.change(change)), is_heard: is_heard)
 }
 
 // Enters a girl through the forms, with her height on 1 June 2026.

@@ -2,14 +2,13 @@
 import widgets/dialog
 import ../art/coat_shape { CoatIcon }
 import ../rules/coat { Coat }
-import ../rules/family { Noting }
-import ../rules/note { Whereabouts }
+import ../rules/note { Noting, Whereabouts }
+import ../rules/noting { guess_for }
 import ../rules/season { Year }
-import ../rules/story
 import ../state/editing
 import ../state/saved
 import ../words
-import ./parts { Problem, ProblemNote, save_change }
+import ./parts { Problem, ProblemNote, save_request }
 
 // `noted` and `chosen` are positions among the choices, or none for "Not noted". `noted` is what
 // the row started at.
@@ -29,7 +28,7 @@ pub view NotesForm(year: Year) {
   }
 
   fn submit() {
-    save_change(:set_notes(year, changes_in(@rows))) catch failure {
+    save_request(:notes(year, changes_in(@rows))) catch failure {
       Problem(found) = failure else panic("only a mark or a birthday is refused in that way")
       @problem = found.message
       return
@@ -92,7 +91,7 @@ fn rows_for(year: Year) -> List<Row> {
   for at, coat in saved.plan.coats {
     if coat.first_winter > year { continue }
     noted = if coat.note_for(year) is some(note) { @choices.find(note.whereabouts) } else { none }
-    guess = story.guess_for(saved.plan, at, saved.plan.position_of(year))
+    guess = guess_for(saved.plan, at, saved.plan.position_of(year))
     rows.push(Row { id: coat.id, coat, guess, noted, chosen: noted })
   }
 

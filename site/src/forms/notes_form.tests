@@ -1,15 +1,18 @@
 import json
 import test_tabs { BrowserTab, css, open_tab }
 import ../page_helpers {
-  add_girl, change_meanwhile, has_open_form, notes_on, open_copy, open_with, open_with_text,
-  problem_in, stored, turns_on,
+  add_girl, ask_meanwhile, change_meanwhile, has_open_form, notes_on, open_copy, open_with,
+  open_with_text, problem_in, stored, turns_on,
 }
 import ../rules/child { Profile }
 import ../rules/coat { Coat }
 import ../rules/family { Change }
 import ../rules/helpers {
-  anorak, baby, cm, day, duffle, family_of, ivy, jo, kit, mark, noting, parka,
+  anorak, baby, cm, day, duffle, family_of, ivy, jo, kit, mark, parka, set_note,
 }
+import ../rules/note { Noting, Whereabouts }
+import ../rules/request { Request }
+import ../rules/season { Year }
 
 with test_tabs
 
@@ -274,36 +277,49 @@ test "a note is settled by the family that it's saved in, even if this tab hasn'
   expect outfits(tab) == ["Green anorak kept on"]
 }
 
+fn changes(list: [Change]) -> List<Request> { list.map(change => Request.change(change)) }
+
+fn noting(coat: Int, winter: Year, whereabouts: Whereabouts?) -> List<Request> {
+  [:notes(winter, [Noting { coat, whereabouts }])]
+}
+
 // Each has what another tab does, and whether that stops the parka's being noted with Jo.
-fn meanwhile() -> List<(List<Change>, Bool)> {
+fn meanwhile() -> List<(List<Request>, Bool)> {
   [
-    ([noting(1, 2027, :lost)], false),
-    ([noting(1, 2027, none)], false),
-    ([:remove_coat(1), :remove_child(1)], false),
-    ([:add_mark(2, mark("2026-01-01", 116)), :add_child(kit().profile), :set_unit(:inches)], false),
-    ([noting(2, 2027, :lost)], true),
-    ([noting(2, 2026, :attic)], true),
-    ([:edit_coat(Coat { ..parka(), id: 2, first_winter: 2028 })], true),
-    ([:remove_coat(2)], true),
-    ([:remove_coat(2), :add_coat(duffle())], true),
-    ([:edit_child(2, Profile { ..jo().profile, born: day("2019-10-01") })], true),
-    ([:remove_child(2)], true),
-    ([:remove_child(2), :add_child(kit().profile)], true),
+    (noting(1, 2027, :lost), false),
+    (noting(1, 2027, none), false),
+    (changes([:remove_coat(1), :remove_child(1)]), false),
+    (
+      changes([
+        :add_mark(2, mark("2026-01-01", 116)),
+        :add_child(kit().profile),
+        :set_unit(:inches),
+      ]),
+      false,
+    ),
+    (noting(2, 2027, :lost), true),
+    (noting(2, 2026, :attic), true),
+    (changes([:edit_coat(Coat { ..parka(), id: 2, first_winter: 2028 })]), true),
+    (changes([:remove_coat(2)]), true),
+    (changes([:remove_coat(2), :add_coat(duffle())]), true),
+    (changes([:edit_child(2, Profile { ..jo().profile, born: day("2019-10-01") })]), true),
+    (changes([:remove_child(2)]), true),
+    (changes([:remove_child(2), :add_child(kit().profile)]), true),
   ]
 }
 
 test "the form loses nothing that was done meanwhile" {
-  (changes, clashes) = each(meanwhile())
+  (requests, clashes) = each(meanwhile())
   tab = open_with(family_of([ivy(), jo()], [duffle().noted(2027, :with_cousin(1)), parka()]))
   tab.click("Where are the coats?")
   tab.type("Navy parka", "Jo")
-  var family = change_meanwhile(tab, changes)
+  var family = ask_meanwhile(tab, requests)
   tab.click("Save")
 
   // Without Ivy, Jo wore the parka last winter, so the note agrees with the guess.
   is_old = family.child(1) is none
   if not clashes {
-    family.apply(noting(2, 2027, :with_cousin(2), is_old: is_old))
+    set_note(edit family, 2, 2027, :with_cousin(2), is_old: is_old)
   }
 
   expect stored(tab) == family

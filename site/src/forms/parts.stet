@@ -5,6 +5,7 @@ import ../rules/child { Day, Refusal }
 import ../rules/family { Change, Family, Removed, NotedTooEarly, Unmeasured }
 import ../rules/length { Height, Unit }
 import ../rules/looks { Color }
+import ../rules/request { Request }
 import ../rules/season
 import ../rules/seen { Changed }
 import ../state/editing
@@ -26,8 +27,10 @@ pub fn refuse(message: Str) -> never {
 }
 
 // Makes the open form's change, unless the form is out of date.
-pub fn save_change(change: Change) {
-  saved.apply(change, editing.seen) catch failure {
+pub fn save_change(change: Change) { save_request(:change(change)) }
+
+pub fn save_request(request: Request) {
+  saved.apply(request, editing.seen) catch failure {
     match failure {
       Removed(_) => refuse(removed_message)
       Changed(_) => refuse(changed_message)
@@ -53,10 +56,12 @@ fn why_unmeasured(row: Unmeasured) -> Text {
 }
 
 // A form closes as it removes what it was editing, so a refusal is shown in a toast.
-pub fn save_removal(change: Change, notice: Str) { remove_as_seen(change, editing.seen, notice) }
+pub fn save_removal(change: Change, notice: Str) {
+  remove_as_seen(:change(change), editing.seen, notice)
+}
 
-pub fn remove_as_seen(change: Change, seen: Family, notice: Str) {
-  saved.remove(change, seen, notice) catch failure {
+pub fn remove_as_seen(request: Request, seen: Family, notice: Str) {
+  saved.remove(request, seen, notice) catch failure {
     toasts.show(if failure is Removed(_) { removed_message } else { changed_message }, kind: :error)
   }
 }

@@ -3,9 +3,9 @@ import icons { Icon }
 import ../art/coat_shape { CoatIcon }
 import ../forms/parts { remove_as_seen }
 import ../rules/coat { Coat }
-import ../rules/family { Change, Noting }
-import ../rules/note { Note }
+import ../rules/note { Note, Noting }
 import ../rules/plan { Plan }
+import ../rules/request { Request }
 import ../rules/season { Year }
 import ../rules/story { Turn }
 import ../state/editing
@@ -68,7 +68,7 @@ view CoatCard(coat: Coat, at: Size) {
 
 view NoteLine(coat: Coat, note: Note) {
   which = "the note on {coat.name} for {season.label(note.winter)}"
-  removal = Change.set_notes(note.winter, [Noting { coat: coat.id, whereabouts: none }])
+  removal = Request.notes(note.winter, [Noting { coat: coat.id, whereabouts: none }])
 
   <li>
     <strong>{words.whereabouts(note.whereabouts, saved.family)}</strong>

@@ -5,7 +5,7 @@ import time { Date }
 import ./child { Child, Mark, Profile }
 import ./coat { Coat }
 import ./family { Family }
-import ./helpers { family_of, noting }
+import ./helpers { family_of, set_note }
 import ./length { Height, Unit }
 import ./model { Choices, Outfits }
 import ./note { Whereabouts }
@@ -62,7 +62,7 @@ pub fn with_notes(take family: Family, seed: u32) -> Family {
       winter = coat.first_winter + rng.below(7)
       if winter <= 2027 {
         is_old = (Int(seed) + coat.id + winter) % 3 == 0
-        family.apply(noting(coat.id, winter, drawn_whereabouts(edit rng, family), is_old: is_old))
+        set_note(edit family, coat.id, winter, drawn_whereabouts(edit rng, family), is_old: is_old)
       }
     }
   }

@@ -2,15 +2,19 @@
 import time { Date }
 import ./child { Day, Mark, Profile }
 import ./coat { Coat }
-import ./family { Change, Family, Noting }
+import ./family { Change, Family }
 import ./looks { Color, Cut, Look }
+import ./note { SettledNote }
 import ./season { Year }
 import ./typical { Chart }
 
 pub fn example_family() -> Family {
   var family = Family()
-  for change in cousins() + marks() + coats() + [notes()] {
-    family.apply(change) catch _ { panic("the example breaks a rule") }
+  {
+    for change in cousins() + marks() + coats() { family.apply(change) }
+    family.set_notes(2026, notes())
+  } catch _ {
+    panic("the example breaks a rule")
   }
 
   family
@@ -87,11 +91,11 @@ fn coats() -> List<Change> {
 }
 
 // The Duckling puffer has served all five, and the Sky anorak waits for Effie to grow into it.
-fn notes() -> Change {
-  :set_notes(2026, [
-    Noting { coat: 1, whereabouts: :worn_out },
-    Noting { coat: 7, whereabouts: :with_cousin(5) },
-  ])
+fn notes() -> List<SettledNote> {
+  [
+    SettledNote { coat: 1, whereabouts: :worn_out },
+    SettledNote { coat: 7, whereabouts: :with_cousin(5) },
+  ]
 }
 
 fn cousin(name: Str, born: Str, chart: Chart, look: Look) -> Change {

@@ -3,7 +3,7 @@ import json { Json }
 import ./child { Child, Day, Mark, Profile, Refusal, have_distinct_ids }
 import ./coat { Coat }
 import ./length { Height, Unit }
-import ./note { Note, Whereabouts }
+import ./note { Note, SettledNote, Whereabouts }
 import ./season { Year }
 
 part proofs/family
@@ -74,18 +74,11 @@ fn are_distinct(ids: [Int]) -> Bool {
   }
 }
 
-// What a coat's note for some winter is to be, where none removes it. A form leaves `is_old` out,
-// since `apply_as_seen` settles that.
-pub data Noting { coat: Int, whereabouts: Whereabouts?, is_old: Bool = false }
-
-pub spec fn Noting.note(self, winter: Year) -> Note? {
-  Note { winter, whereabouts: try @whereabouts, is_old: @is_old }
-}
-
 // One cousin's height, among several that were taken on one day.
 pub data Measuring { child: Int, height: Height }
 
-// Only `set_notes` makes notes, so any that come with an added or edited coat are passed over.
+// Only `Family.set_notes` makes notes, so any that come with an added or edited coat are passed
+// over.
 pub type Change =
   | add_child(Profile)
   | edit_child(id: Int, profile: Profile)
@@ -96,7 +89,6 @@ pub type Change =
   | add_coat(Coat)
   | edit_coat(Coat)
   | remove_coat(id: Int)
-  | set_notes(winter: Year, rows: List<Noting>)
   | set_unit(Unit)
 
 // The child or the coat was removed meanwhile, as it may be in another tab.
@@ -208,7 +200,7 @@ spec fn Family.has_adopted(self, coat: Coat, kept: Coat) -> Bool {
     }
 }
 
-spec fn Family.can_note(self, winter: Year, row: Noting) -> Bool {
+spec fn Family.can_note(self, winter: Year, row: SettledNote) -> Bool {
   @has_cousin_of(row.whereabouts) and any coat in @coats {
     coat.id == row.coat and (row.whereabouts is none or coat.first_winter <= winter)
   }
@@ -219,13 +211,7 @@ pub spec fn Family.has_details(self, coat: Coat) -> Bool {
 }
 
 // What a coat's note for a winter should be once a change has been taken.
-pub spec fn note_after(change: Change, coat: Coat, winter: Year) -> Note? {
-  if change is :set_notes(noted, rows)
-      and noted == winter
-      and rows.first_where(row => row.coat == coat.id) is some(row) {
-    return row.note(winter)
-  }
-
+spec fn note_after(change: Change, coat: Coat, winter: Year) -> Note? {
   note = try coat.note_for(winter)
   if change is :remove_child(removed) and note.whereabouts is :with_cousin(id) and id == removed {
     return Note { ..note, whereabouts: :attic }
@@ -290,13 +276,7 @@ pub fn Family.apply(edit self, change: Change) {
     }
   }
 
-  // Noting some coats does nothing to the others, or to anyone.
-  claim if change is :set_notes(_, rows) {
-    @children == old @children
-      and every coat in old @coats { @coats.has(coat) or rows.any(row => row.coat == coat.id) }
-  }
-
-  // No edit alters, adds or removes a note but its own, except by removing a coat or a cousin.
+  // No change alters, adds or removes a note, except by removing a coat or a cousin.
   claim every before in old @coats {
     every after in @coats {
       if succeeds and after.id == before.id {
@@ -328,7 +308,6 @@ pub fn Family.apply(edit self, change: Change) {
       == ((old self).has_owner_of(coat) and any known in old @coats {
         known.id == coat.id and known.notes.all(note => coat.first_winter <= note.winter)
       })
-    :set_notes(winter, rows) => succeeds == rows.all(row => (old self).can_note(winter, row))
     :remove_child(id) => succeeds == (old self).has_child(id) and not @has_child(id)
     :remove_coat(id) => succeeds == (old self).has_coat(id) and not @has_coat(id)
     :set_unit(unit) => succeeds and @unit == unit
@@ -353,7 +332,6 @@ pub fn Family.apply(edit self, change: Change) {
     :add_coat(coat) =>
       @coats.push(Coat { ..coat.details(), id: unused_id(@coats.map(it => it.id)) })
     :edit_coat(coat) => @edit_coat(coat)
-    :set_notes(winter, rows) => @set_notes(winter, rows)
     :remove_coat(id) => _ = @coats.remove(@coat_position(id))
     :set_unit(unit) => @unit = unit
   }
@@ -405,9 +383,12 @@ fn Family.edit_coat(edit self, edited: Coat) {
 }
 
 // Every row is checked before any is taken. Of two rows for one coat, the first counts.
-fn Family.set_notes(edit self, winter: Year, rows: [Noting]) {
+pub fn Family.set_notes(edit self, winter: Year, rows: [SettledNote]) {
   claim succeeds == rows.all(row => (old self).can_note(winter, row))
   claim if fails { self == old self }
+
+  // Noting some coats does nothing to the others, or to anyone.
+  claim @children == old @children and @unit == old @unit
   claim every coat in old @coats { @coats.has(coat) or rows.any(row => row.coat == coat.id) }
   claim @coats.size == (old @coats).size and every at, coat in old @coats {
     @coats[at].details() == coat.details()

@@ -1,7 +1,7 @@
 import json
 import random
 import ./drawn { drawn_family, with_notes }
-import ./helpers { cm, coat, day, family_of, girl, mark, noting }
+import ./helpers { cm, coat, day, family_of, girl, mark, set_note }
 import ./plan { Plan }
 
 test "a newcomer doesn't get the coats of a child who was removed" {
@@ -66,11 +66,20 @@ test "the eldest comes first" {
   expect family.eldest_first().map(it => it.id) == [2, 3, 1]
 }
 
-test "a family reads back as it was saved" (changes: List<Change>) {
+type Edit = change(Change) | notes(winter: Year, rows: List<SettledNote>)
+
+test "a family reads back as it was saved" (edits: List<Edit>) {
   var family = family_of([girl("2020-01-01", [mark("2022-01-01", 86)])], [coat(90, 100, 2022)])
-  for change in changes {
+  for step in edits {
     before = copy family
-    family.apply(change) catch _ { expect family == before }
+    {
+      match step {
+        :change(change) => family.apply(change)
+        :notes(winter, rows) => family.set_notes(winter, rows)
+      }
+    } catch _ {
+      expect family == before
+    }
   }
 
   expect json.try_decode<Family>(json.encode(family)) == family
@@ -131,8 +140,8 @@ test "a family is saved as the first release saved it, but for its notes, and th
   expect json.decode<Family>(saved) == family
   expect json.encode(family) == saved.replace(`"duffle"}`, `"duffle","notes":[]}`)
 
-  family.apply(noting(1, 2027, :worn_out))
-  family.apply(noting(1, 2026, :with_cousin(1)))
+  set_note(edit family, 1, 2027, :worn_out)
+  set_note(edit family, 1, 2026, :with_cousin(1))
   notes = `[{"winter":2026,"whereabouts":{"with_cousin":1},"is_old":false},`
     + `{"winter":2027,"whereabouts":"worn_out","is_old":false}]`
   noted = saved.replace(`"duffle"}`, `"duffle","notes":` + notes + "}")

@@ -2,8 +2,8 @@
 import time { Date }
 import ./child { Child, Day, Mark, Profile }
 import ./coat { Coat }
-import ./family { Change, Family, Noting }
-import ./note { Whereabouts }
+import ./family { Family }
+import ./note { SettledNote, Whereabouts }
 import ./season { Year }
 
 pub fn day(text: Str) -> Day { Date.parse(text) else panic("not a date") }
@@ -33,20 +33,22 @@ pub fn family_of(children: [Child], coats: [Coat]) -> Family {
   for at, each_coat in coats {
     family.apply(:add_coat(each_coat))
     for note in each_coat.notes {
-      family.apply(noting(at + 1, note.winter, note.whereabouts, is_old: note.is_old))
+      set_note(edit family, at + 1, note.winter, note.whereabouts, is_old: note.is_old)
     }
   }
 
   family
 }
 
-pub fn noting(
+// Gives a coat just this note, with nothing checked against a form or settled.
+pub fn set_note(
+  edit family: Family,
   coat_id: Int,
   winter: Year,
   whereabouts: Whereabouts?,
   is_old: Bool = false,
-) -> Change {
-  :set_notes(winter, [Noting { coat: coat_id, whereabouts, is_old }])
+) {
+  family.set_notes(winter, [SettledNote { coat: coat_id, whereabouts, is_old }])
 }
 
 // Ivy, Jo and Kit all fit both the duffle and the parka in 2026–27.

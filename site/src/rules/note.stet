@@ -9,6 +9,16 @@ pub data Note { key winter: Year, whereabouts: Whereabouts, is_old: Bool = false
 
 pub Note is Json
 
+// What a person asks for a coat's note to say in some winter, where none removes the note.
+pub data Noting { coat: Int, whereabouts: Whereabouts? }
+
+// The same, once it's been settled whether the note leaves its coat old.
+pub data SettledNote { coat: Int, whereabouts: Whereabouts?, is_old: Bool = false }
+
+pub spec fn SettledNote.note(self, winter: Year) -> Note? {
+  Note { winter, whereabouts: try @whereabouts, is_old: @is_old }
+}
+
 pub fn Whereabouts.is_gone(self) -> Bool { self is :worn_out | :lost | :given_away }
 
 pub fn Note.cousin(self) -> Int? {

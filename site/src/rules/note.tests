@@ -1,7 +1,8 @@
 import json
 import ./coat { Coat }
-import ./family { Change, Family, Removed, NotedTooEarly, Noting }
-import ./helpers { duffle, family_of, ivy, jo, kit, noting, parka }
+import ./family { Family, NotedTooEarly, Removed }
+import ./helpers { duffle, family_of, ivy, jo, kit, parka, set_note }
+import ./noting { note_as_seen }
 import ./seen { Changed, apply_as_seen }
 
 // The duffle was with Ivy last winter, and is with Jo now.
@@ -19,24 +20,24 @@ fn notes_of(family: Family, coat: Size) -> List<(Int, Whereabouts)> {
 test "a coat's notes are in order, and a winter's note can be replaced or removed" {
   var family = noted_family()
   expect notes_of(family, 0) == [(2026, :with_cousin(1)), (2027, :with_cousin(2))]
-  family.apply(noting(1, 2026, :lost))
+  set_note(edit family, 1, 2026, :lost)
   expect notes_of(family, 0) == [(2026, :lost), (2027, :with_cousin(2))]
-  family.apply(noting(1, 2027, none))
+  set_note(edit family, 1, 2027, none)
   expect notes_of(family, 0) == [(2026, :lost)] and notes_of(family, 1).is_empty()
 }
 
 // The first row is sound.
-fn two_rows(coat: Int, whereabouts: Whereabouts) -> Change {
-  :set_notes(2026, [Noting { coat: 1, whereabouts: :lost }, Noting { coat, whereabouts }])
+fn two_rows(coat: Int, whereabouts: Whereabouts) -> List<SettledNote> {
+  [SettledNote { coat: 1, whereabouts: :lost }, SettledNote { coat, whereabouts }]
 }
 
 test "no row is taken if any is refused" {
   var family = noted_family()
   family.apply(:edit_coat(Coat { ..parka(), id: 2, first_winter: 2027 }))
   before = copy family
-  expect family.apply(two_rows(3, :lost)) fails Removed {}
-  expect family.apply(two_rows(2, :with_cousin(3))) fails Removed {}
-  expect family.apply(two_rows(2, :attic)) fails NotedTooEarly { winter: 2026 }
+  expect family.set_notes(2026, two_rows(3, :lost)) fails Removed {}
+  expect family.set_notes(2026, two_rows(2, :with_cousin(3))) fails Removed {}
+  expect family.set_notes(2026, two_rows(2, :attic)) fails NotedTooEarly { winter: 2026 }
   expect family == before
 }
 
@@ -50,7 +51,7 @@ test "editing a coat keeps its notes, and can't move its first winter past one" 
     first_winter: 2027,
   })) fails NotedTooEarly { winter: 2026 }
 
-  family.apply(noting(1, 2026, none))
+  set_note(edit family, 1, 2026, none)
   family.apply(:edit_coat(Coat { ..duffle(), id: 1, first_winter: 2027 }))
   expect notes_of(family, 0) == [(2027, :with_cousin(2))]
 }
@@ -81,13 +82,15 @@ test "a saved family isn't read if its notes share a winter, are out of order or
   expect saved.contains(right) and json.try_decode<Family>(saved.replace(right, wrong)) is none
 }
 
+fn in_attic(coat: Int) -> List<Noting> { [Noting { coat, whereabouts: :attic }] }
+
 test "a note that wasn't seen is kept by an edit, and stops a removal or another note" {
   seen = noted_family()
   var family = copy seen
-  family.apply(noting(2, 2027, :lost))
+  set_note(edit family, 2, 2027, :lost)
   expect apply_as_seen(edit family, seen, :remove_coat(2)) fails Changed {}
-  expect apply_as_seen(edit family, seen, noting(2, 2027, :attic)) fails Changed {}
-  apply_as_seen(edit family, seen, noting(1, 2027, :attic))
+  expect note_as_seen(edit family, seen, 2027, in_attic(2)) fails Changed {}
+  note_as_seen(edit family, seen, 2027, in_attic(1))
   apply_as_seen(edit family, seen, :edit_coat(Coat { ..parka(), id: 2, name: "Anorak" }))
   expect family.coats[1].name == "Anorak" and notes_of(family, 1) == [(2027, :lost)]
 }

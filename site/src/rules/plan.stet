@@ -4,6 +4,7 @@ import ./child { Child, have_distinct_ids }
 import ./coat { Coat }
 import ./family { Family }
 import ./season { Year, earliest_winter, latest_winter }
+import ./standing { Standing }
 import ./winter {
   Winter, bond_in, breaks_ties_in_turn, can_wear, clothes_the_most, favors_owners, has_true_needs,
   is_idle, is_unworn, same_bonds_same_picks, wastes_no_coat,
@@ -125,6 +126,13 @@ pub fn Plan.last_year(self) -> Year { @winters[@winters.size - 1].year }
 // Returns the position of this year's winter, or of the nearest that's planned.
 pub fn Plan.position_of(self, year: Int) -> Size {
   (year - @first_year()).clamp(0, @winters.size - 1)
+}
+
+// Returns how a coat stands as the winter `at` begins, going by its notes up to `noted_by`.
+pub fn Plan.standing(self, coat: Size, at: Size, noted_by: Int) -> Standing {
+  require coat < @coats.size and at < @winters.size
+
+  Standing(@children, @winters[..at], @coats[coat], coat, noted_by)
 }
 
 // Nobody wears a coat in a winter that the plan leaves out.

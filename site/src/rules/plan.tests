@@ -5,7 +5,7 @@ import ./length { Height }
 import ./drawn { crowded_family, drawn_family, drawn_whereabouts, with_notes }
 import ./family { Change }
 import ./model { Choices, Outfits }
-import ./helpers { coat, day, family_of, girl, mark, noting }
+import ./helpers { coat, day, family_of, girl, mark, set_note }
 
 // She's typical: 85.7 cm at New Year 2022, and then 95.1, 102.7, 109.4 and 115.1.
 fn ada() -> Child { girl("2020-01-01") }
@@ -197,7 +197,7 @@ test "a note changes nobody's coat in an earlier winter" (seed: u32, winter: Not
   before = Plan(family, 2027)
   for each_coat in family.coats.filter(it => it.first_winter <= winter) {
     var noted = copy family
-    noted.apply(noting(each_coat.id, winter, drawn_whereabouts(edit rng, family)))
+    set_note(edit noted, each_coat.id, winter, drawn_whereabouts(edit rng, family))
     after = Plan(noted, 2027)
     for year in 2018..winter { expect ids_worn(after, year) == ids_worn(before, year) }
   }
@@ -213,11 +213,11 @@ test "once every coat is noted or gone, who wore what before makes no difference
   for each_coat in copy family.coats {
     if each_coat.first_winter > winter or model.is_gone(each_coat, winter) { continue }
     is_old = rng.below(2) == 0
-    note = noting(each_coat.id, winter, drawn_whereabouts(edit rng, family), is_old: is_old)
-    family.apply(note)
-    other.apply(note)
+    whereabouts = drawn_whereabouts(edit rng, family)
+    set_note(edit family, each_coat.id, winter, whereabouts, is_old: is_old)
+    set_note(edit other, each_coat.id, winter, whereabouts, is_old: is_old)
     for year in each_coat.first_winter..winter {
-      other.apply(noting(each_coat.id, year, drawn_whereabouts(edit rng, family)))
+      set_note(edit other, each_coat.id, year, drawn_whereabouts(edit rng, family))
     }
   }
 

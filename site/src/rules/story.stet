@@ -3,7 +3,6 @@
 import ./note { Whereabouts }
 import ./plan { Plan }
 import ./season { Year }
-import ./standing { Standing }
 import ./winter { can_wear, is_unworn, need_decides_the_fit, needs_decide_who_fits }
 
 pub type Place = not_yet | attic | gone | worn(child: Size)
@@ -58,29 +57,7 @@ pub fn standing_note(plan: Plan, coat: Size, at: Size) -> Whereabouts? {
 
   claim result is none or result == plan.coats[coat].latest_note(year)?.whereabouts
 
-  standing_of(plan, coat, at, plan.winters[at].year).note?.whereabouts
-}
-
-fn standing_of(plan: Plan, coat: Size, at: Size, noted_by: Int) -> Standing {
-  require coat < plan.coats.size and at < plan.winters.size
-
-  Standing(plan.children, plan.winters[..at], plan.coats[coat], coat, noted_by)
-}
-
-// Returns how a coat would stand as the winter `at` begins, if it had no note for that winter.
-pub fn unnoted_standing(plan: Plan, coat: Size, at: Size) -> Standing {
-  require coat < plan.coats.size and at < plan.winters.size
-
-  standing_of(plan, coat, at, plan.winters[at].year - 1)
-}
-
-// Returns where a coat would be as the winter `at` begins, if it had no note for that winter.
-pub fn guess_for(plan: Plan, coat: Size, at: Size) -> Whereabouts {
-  require coat < plan.coats.size and at < plan.winters.size
-
-  standing = unnoted_standing(plan, coat, at)
-  if standing.owner is some(owner) { return :with_cousin(owner.id) }
-  standing.note?.whereabouts else :attic
+  plan.standing(coat, at, plan.winters[at].year).note?.whereabouts
 }
 
 spec fn is_worn(plan: Plan, coat: Size, at: Size) -> Bool {

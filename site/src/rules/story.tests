@@ -1,6 +1,4 @@
-import ./drawn { crowded_family, with_notes }
 import ./helpers { coat, family_of, girl }
-import ./model
 
 // Typical girls fit the first coat at 3 and 4, and never fit the second.
 fn sisters() -> Plan {
@@ -56,23 +54,4 @@ test "a coat is gone between two wearers, but its turns don't end with that" {
 test "a coat that's gone whenever it would fit is no spare" {
   noted = coat(90, 105, 2021).noted(2021, :given_away).noted(2024, :attic)
   expect not fits_anyone(Plan(family_of([girl("2020-01-01")], [noted]), 2024), 0)
-}
-
-test "the guess is gone, the owner or the attic, whatever that winter's own note says" (seed: u32) {
-  plan = Plan(with_notes(crowded_family(seed), seed), 2027)
-  for at, winter in plan.winters {
-    earlier = plan.winters[..at].map(it => it.picks)
-    for position, each_coat in plan.coats {
-      if each_coat.first_winter > winter.year { continue }
-      unnoted = each_coat.noted(winter.year, none)
-      expected: Whereabouts = match model.news_of(unnoted, position, winter.year, earlier) {
-        :noted(said, _) => said
-        :given(some(id)) => :with_cousin(id)
-        :worn(child) => :with_cousin(plan.children[child].id)
-        :given(none) | :rested => :attic
-      }
-
-      expect guess_for(plan, position, at) == expected
-    }
-  }
 }

@@ -5,11 +5,11 @@ import extra/undo
 import widgets/toasts
 import ../rules/child { Day }
 import ../rules/example { example_family }
-import ../rules/family { Change, Family }
+import ../rules/family { Family }
 import ../rules/length { Unit }
 import ../rules/plan { Plan }
+import ../rules/request { Request, carry_out }
 import ../rules/season
-import ../rules/seen { apply_as_seen }
 import ./unread
 
 pub const family_key = "coat-and-cousins"
@@ -29,12 +29,12 @@ pub live plan = Plan(@family, @this_winter)
 pub live can_undo = @history.can_undo()
 pub live can_redo = @history.can_redo()
 
-// `as_seen` is the family by which the person decided on the change.
-pub fn apply(change: Change, as_seen: Family) {
+// `as_seen` is the family by which the person decided on the request.
+pub fn apply(request: Request, as_seen: Family) {
   unread.set_aside()
   before = @store.change(latest => {
     unchanged = copy latest
-    apply_as_seen(edit latest, as_seen, change)
+    carry_out(request, edit latest, as_seen)
     unchanged
   })
 
@@ -42,13 +42,13 @@ pub fn apply(change: Change, as_seen: Family) {
 }
 
 // Makes a change that removes something, and offers to put it back.
-pub fn remove(change: Change, as_seen: Family, notice: Str) {
-  apply(change, as_seen)
+pub fn remove(request: Request, as_seen: Family, notice: Str) {
+  apply(request, as_seen)
   offer_undo(notice)
 }
 
 pub fn set_unit(wanted: Unit) {
-  apply(:set_unit(wanted), @family) catch _ { panic("a unit is never refused") }
+  apply(:change(:set_unit(wanted)), @family) catch _ { panic("a unit is never refused") }
 }
 
 pub fn replace_with(other: Family) {

@@ -1,5 +1,5 @@
 // Why saving the page's own guesses for a winter changes nobody's coat in it. None of this is run.
-part of seen
+part of noting
 
 // Each row is for a coat that has no note for the winter, and says what the page guesses of it.
 spec fn are_guesses(plan: Plan, winter: Year, rows: [Noting]) -> Bool {
@@ -7,7 +7,7 @@ spec fn are_guesses(plan: Plan, winter: Year, rows: [Noting]) -> Bool {
     every at, coat in plan.coats {
       coat.id != row.coat
         or coat.note_for(winter) is none
-          and row.whereabouts == story.guess_for(plan, at, plan.position_of(winter))
+          and row.whereabouts == guess_for(plan, at, plan.position_of(winter))
     }
   }
 }
@@ -26,12 +26,12 @@ pub fn guesses_change_no_coat(
   claim fails or result
 
   var noted = copy family
-  apply_as_seen(edit noted, seen, :set_notes(winter, rows))
+  note_as_seen(edit noted, seen, winter, rows)
   after = Plan(noted, this_winter)
   prove before.children == after.children
   prove has_distinct_ids(before)
   prove every settling: Plan {
-    if is_plan_for(settling, family, winter) and are_settled(settling, winter, rows, after.coats) {
+    if is_plan_for(settling, family, winter) and are_noted(settling, winter, rows, after.coats) {
       every at in 0..before.coats.size { is_as_guessed(before, at, winter, after.coats[at]) }
     }
   } by {
@@ -58,8 +58,8 @@ spec fn has_distinct_ids(plan: Plan) -> Bool {
 spec fn guessed_note(plan: Plan, coat: Size, winter: Year) -> Note {
   require coat < plan.coats.size
 
-  whereabouts = story.guess_for(plan, coat, plan.position_of(winter))
-  is_old = story.unnoted_standing(plan, coat, plan.position_of(winter)).owner?.is_old else false
+  whereabouts = guess_for(plan, coat, plan.position_of(winter))
+  is_old = unnoted_standing(plan, coat, plan.position_of(winter)).owner?.is_old else false
   Note { winter, whereabouts, is_old }
 }
 
@@ -86,7 +86,7 @@ proof fn guesses_are_noted_as_guessed(
 ) {
   require shown.children == settling.children and shown.coats == settling.coats
   require has_distinct_ids(shown) and settling.first_year() <= winter <= settling.last_year()
-  require are_guesses(shown, winter, rows) and are_settled(settling, winter, rows, noted)
+  require are_guesses(shown, winter, rows) and are_noted(settling, winter, rows, noted)
   claim every at in 0..shown.coats.size { is_as_guessed(shown, at, winter, noted[at]) }
 
   notes_leave_the_past_alone(shown, settling, winter)

@@ -1,10 +1,28 @@
 import random
 import ./drawn { crowded_family, drawn_whereabouts, with_notes }
-import ./helpers { noting }
 import ./model
 
 fn picks_in(plan: Plan, winter: Year) -> List<Size?> {
   plan.winters[plan.position_of(winter)].picks
+}
+
+test "the guess is gone, the owner or the attic, whatever that winter's own note says" (seed: u32) {
+  plan = Plan(with_notes(crowded_family(seed), seed), 2027)
+  for at, winter in plan.winters {
+    earlier = plan.winters[..at].map(it => it.picks)
+    for position, each_coat in plan.coats {
+      if each_coat.first_winter > winter.year { continue }
+      unnoted = each_coat.noted(winter.year, none)
+      expected: Whereabouts = match model.news_of(unnoted, position, winter.year, earlier) {
+        :noted(said, _) => said
+        :given(some(id)) => :with_cousin(id)
+        :worn(child) => :with_cousin(plan.children[child].id)
+        :given(none) | :rested => :attic
+      }
+
+      expect guess_for(plan, position, at) == expected
+    }
+  }
 }
 
 // A claim doesn't reach the JavaScript, which this can check with `--js`.
@@ -18,12 +36,12 @@ test "saving any of a winter's guesses changes nobody's coat in it, winter after
     var rows = List<Noting>()
     for at, coat in before.coats {
       if coat.first_winter > winter or coat.note_for(winter) is not none { continue }
-      guess = story.guess_for(before, at, before.position_of(winter))
+      guess = guess_for(before, at, before.position_of(winter))
       if rng.below(4) > 0 { rows.push(Noting { coat: coat.id, whereabouts: guess }) }
     }
 
     seen = copy family
-    apply_as_seen(edit family, seen, :set_notes(winter, rows))
+    note_as_seen(edit family, seen, winter, rows)
     expect (winter, picks_in(Plan(family, 2027), winter)) == (winter, picks_in(before, winter))
   }
 }
@@ -46,7 +64,7 @@ test "a note leaves a coat old just if it names the cousin whose old coat it alr
 
     whereabouts = drawn_whereabouts(edit rng, family)
     var noted = copy family
-    apply_as_seen(edit noted, family, noting(coat.id, winter, whereabouts))
+    note_as_seen(edit noted, family, winter, [Noting { coat: coat.id, whereabouts }])
     is_old = whereabouts is :with_cousin(id) and id == old_owner
     expect noted.coats[at] == coat.noted(winter, whereabouts, is_old: is_old)
   }
