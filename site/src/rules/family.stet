@@ -8,6 +8,7 @@ import ./season { Year }
 
 part family/reading
 part family/changes
+part family/change_rules
 part family/measuring
 part family/notes
 part proofs/measuring
