@@ -1,13 +1,18 @@
 // Making notes: the page's guess at where a coat is, and how what a person asks for is settled.
+import ./auction { Pick }
+import ./child { have_distinct_ids }
 import ./coat { Coat }
 import ./family { Family }
+import ./matching { Bond }
 import ./note { Note, Noting, SettledNote, Whereabouts }
-import ./plan { Plan, have_one_past, notes_leave_the_past_alone, same_latest_note }
-import ./season { Year, earliest_winter }
+import ./plan { Plan }
+import ./season { Year, earliest_winter, latest_winter }
 import ./seen { check_notings }
 import ./standing { Standing }
-import ./winter { bond_in, can_wear, is_unworn, same_bonds_same_picks }
+import ./winter { Winter, bond_in, can_wear, is_idle, is_unworn, same_bonds_same_picks }
 
+part proofs/notes
+part proofs/alike_plans
 part proofs/guesses
 
 // Returns how a coat would stand as the winter `at` begins, if it had no note for that winter.
@@ -70,9 +75,7 @@ fn leaves_old(row: Noting, plan: Plan, at: Size) -> Bool {
 }
 
 spec fn is_plan_for(plan: Plan, family: Family, winter: Year) -> Bool {
-  plan.children == family.eldest_first()
-    and plan.coats == family.coats
-    and plan.first_year() <= winter <= plan.last_year()
+  plan.children == family.eldest_first() and plan.coats == family.coats and plan.has_winter(winter)
 }
 
 // `noted` has the plan's coats, with the rows' notes and no other change.

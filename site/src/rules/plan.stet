@@ -1,17 +1,15 @@
 // Who wears what in every winter, from the eldest's first until the last coat is outgrown.
-import ./auction { Pick }
 import ./child { Child, have_distinct_ids }
 import ./coat { Coat }
 import ./family { Family }
-import ./season { Year, earliest_winter, latest_winter }
+import ./season { Year }
 import ./standing { Standing }
 import ./winter {
-  Winter, bond_in, breaks_ties_in_turn, can_wear, clothes_the_most, favors_owners, has_true_needs,
-  is_idle, is_unworn, same_bonds_same_picks, wastes_no_coat,
+  Winter, breaks_ties_in_turn, clothes_the_most, favors_owners, has_true_needs, is_idle,
+  wastes_no_coat,
 }
 
 part proofs/plan
-part proofs/notes
 
 // A plan looks at least this far ahead, to show which coats are still to be found.
 const least_winters_ahead = 3
@@ -123,6 +121,8 @@ pub fn Plan.first_year(self) -> Year { @winters[0].year }
 
 pub fn Plan.last_year(self) -> Year { @winters[@winters.size - 1].year }
 
+pub spec fn Plan.has_winter(self, year: Int) -> Bool { @first_year() <= year <= @last_year() }
+
 // Returns the position of this year's winter, or of the nearest that's planned.
 pub fn Plan.position_of(self, year: Int) -> Size {
   (year - @first_year()).clamp(0, @winters.size - 1)
@@ -133,89 +133,4 @@ pub fn Plan.standing(self, coat: Size, at: Size, noted_by: Int) -> Standing {
   require coat < @coats.size and at < @winters.size
 
   Standing(@children, @winters[..at], @coats[coat], coat, noted_by)
-}
-
-// Nobody wears a coat in a winter that the plan leaves out.
-spec fn Plan.pick_in(self, year: Int, child: Int) -> Pick {
-  winter = @winters.get(year - @first_year()) else return none
-  winter.picks.get(child) else none
-}
-
-// They have the same cousins in the same order, and coats whose ranges go as high.
-spec fn have_one_cast(a: Plan, b: Plan) -> Bool {
-  a.children.size == b.children.size
-    and a.coats.size == b.coats.size
-    and (every at, child in a.children { child.id == b.children[at].id })
-    and every at, coat in a.coats { coat.high == b.coats[at].high }
-}
-
-// The two plans differ only in their notes for `winter` and later ones.
-pub proof fn notes_leave_earlier_winters_alone(a: Plan, b: Plan, winter: Year) {
-  require a.children == b.children and a.coats.size == b.coats.size
-  require every at, coat in a.coats {
-    coat.details() == b.coats[at].details() and every year: Year {
-      year >= winter or coat.note_for(year) == b.coats[at].note_for(year)
-    }
-  }
-
-  claim every year: Year {
-    every child in 0..a.children.size {
-      year >= winter or a.pick_in(year, child) == b.pick_in(year, child)
-    }
-  }
-
-  prove every year: Year {
-    every at, coat in a.coats {
-      if year < winter { coat.latest_note(year) == b.coats[at].latest_note(year) }
-    }
-  } by {
-    same_latest_note(coat, b.coats[at], earliest_winter, year)
-    same_latest_note(b.coats[at], coat, earliest_winter, year)
-  }
-
-  alike_plans_agree(a, b, earliest_winter, winter)
-}
-
-// It's noted for this winter, or gone, or still to come.
-spec fn is_accounted_for(coat: Coat, winter: Year) -> Bool {
-  coat.note_for(winter) is not none or coat.is_gone(winter) or coat.first_winter > winter
-}
-
-// The two plans may have had any heights, notes and owners before `winter`. From then on, the same
-// coats fit the same cousins and have the same notes, and those still to come are for the same
-// owners.
-pub proof fn noting_every_coat_cuts_off_the_past(a: Plan, b: Plan, winter: Year) {
-  require have_one_cast(a, b)
-  require every at, coat in a.coats {
-    other = b.coats[at]
-    is_accounted_for(coat, winter)
-      and is_accounted_for(other, winter)
-      and coat.first_winter == other.first_winter
-      and (coat.first_winter <= winter or coat.first_owner == other.first_owner)
-      and every year: Year {
-        year < winter
-          or coat.note_for(year) == other.note_for(year) and every child in 0..a.children.size {
-            can_wear(a.children[child], coat, year) == can_wear(b.children[child], other, year)
-          }
-      }
-  }
-
-  claim every year: Year {
-    every child in 0..a.children.size {
-      year < winter or a.pick_in(year, child) == b.pick_in(year, child)
-    }
-  }
-
-  prove every year: Year {
-    every at, coat in a.coats {
-      if winter <= year and coat.is_at_hand(year) and b.coats[at].is_at_hand(year) {
-        are_named_alike(coat, b.coats[at], winter, year)
-      }
-    }
-  } by {
-    same_latest_note(coat, b.coats[at], winter, year)
-    same_latest_note(b.coats[at], coat, winter, year)
-  }
-
-  alike_plans_agree(a, b, winter, latest_winter + 1)
 }

@@ -75,7 +75,14 @@ fn check_change(family: Family, seen: Family, change: Change) {
 
 // Each row's coat has to be just as it was seen, and so do the details of the cousin whom it names.
 pub fn check_notings(family: Family, seen: Family, rows: [Noting]) {
-  claim if family == seen { succeeds }
+  claim succeeds == every row in rows {
+    (every coat in family.coats { coat.id != row.coat or seen.coats.has(coat) })
+      and every child in family.children {
+        if row.whereabouts is some(:with_cousin(id)) and id == child.id {
+          seen.has_profile(id, child.profile)
+        }
+      }
+  }
 
   for row in rows {
     check_coat(family, seen, row.coat)

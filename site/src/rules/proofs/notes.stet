@@ -1,143 +1,120 @@
-// Why two plans agree for as long as their coats' notes do.
-part of plan
+// The three things that are proved of what notes do to a plan. The lemmas for the first two are in
+// alike_plans.stet, and those for the third are in guesses.stet. None of this is run.
+part of noting
 
-// By this winter the two coats were last said to be in the same place, no earlier than `from`.
-spec fn are_named_alike(a: Coat, b: Coat, from: Int, year: Year) -> Bool {
-  if a.latest_note(year) != b.latest_note(year) { return false }
-  if a.latest_note(year) is some(note) { return from <= note.winter }
-  a.first_owner == b.first_owner and from <= a.first_winter == b.first_winter
-}
+// 1. A note never changes who wears what in an earlier winter.
 
-// In this winter the same coats fit the same children, and are named alike.
-spec fn are_alike_in(a: Plan, b: Plan, from: Int, year: Year) -> Bool {
-  require have_one_cast(a, b)
+pub proof fn notes_leave_earlier_winters_alone(a: Plan, b: Plan, winter: Year) {
+  require differ_only_in_later_notes(a, b, winter)
+  claim agree_between(a, b, earliest_winter, winter)
 
-  every child in 0..a.children.size {
+  prove every year: Year {
     every at, coat in a.coats {
-      can_wear(a.children[child], coat, year) == can_wear(b.children[child], b.coats[at], year)
-        and if can_wear(a.children[child], coat, year) {
-          are_named_alike(coat, b.coats[at], from, year)
-        }
+      if year < winter { coat.latest_note(year) == b.coats[at].latest_note(year) }
     }
-  }
-}
-
-spec fn agree_between(a: Plan, b: Plan, from: Int, until: Int) -> Bool {
-  every year in from..until {
-    every child in 0..a.children.size { a.pick_in(year, child) == b.pick_in(year, child) }
-  }
-}
-
-proof fn alike_plans_agree(a: Plan, b: Plan, from: Year, until: Int) {
-  require have_one_cast(a, b) and until <= latest_winter + 1
-  require every year: Year {
-    if from <= year < until { are_alike_in(a, b, from, year) }
+  } by {
+    same_latest_note(coat, b.coats[at], earliest_winter, year)
   }
 
-  claim agree_between(a, b, from, until)
-
-  if until > from {
-    alike_plans_agree(a, b, from, until - 1)
-    next_winter_agrees(a, b, from, until - 1)
-  }
+  alike_plans_agree(a, b, earliest_winter, winter)
 }
 
-proof fn next_winter_agrees(a: Plan, b: Plan, from: Year, year: Year) {
-  require have_one_cast(a, b) and are_alike_in(a, b, from, year) and agree_between(a, b, from, year)
-  claim every child in 0..a.children.size { a.pick_in(year, child) == b.pick_in(year, child) }
-
-  if a.first_year() <= year <= a.last_year() and b.first_year() <= year <= b.last_year() {
-    (at_a, at_b) = (year - a.first_year(), year - b.first_year())
-    prove every child in 0..a.children.size {
-      every coat in 0..a.coats.size {
-        bond_in(a.children, a.coats, a.winters[..at_a], year, child, coat)
-          == bond_in(b.children, b.coats, b.winters[..at_b], year, child, coat)
-      }
-    } by {
-      same_bond(a, b, from, year, child, coat)
-    }
-
-    same_bonds_same_picks(
-      a.children,
-      a.coats,
-      a.winters[..at_a],
-      a.winters[at_a],
-      b.children,
-      b.coats,
-      b.winters[..at_b],
-      b.winters[at_b],
-    )
-  } else {
-    // One plan leaves this winter out, so nobody could wear a coat in either.
-    prove is_idle(a.children, a.coats, year) and is_idle(b.children, b.coats, year)
-  }
-}
-
-proof fn same_bond(a: Plan, b: Plan, from: Year, year: Year, child: Size, coat: Size) {
-  require have_one_cast(a, b) and are_alike_in(a, b, from, year) and agree_between(a, b, from, year)
-  require a.first_year() <= year <= a.last_year() and b.first_year() <= year <= b.last_year()
-  require child < a.children.size and coat < a.coats.size
-  claim bond_in(a.children, a.coats, a.winters[..year - a.first_year()], year, child, coat)
-    == bond_in(b.children, b.coats, b.winters[..year - b.first_year()], year, child, coat)
-
-  since = a.coats[coat].latest_note(year)?.winter else a.coats[coat].first_winter
-  unworn_by_years(a, coat, since, year)
-  unworn_by_years(b, coat, since, year)
-}
-
-proof fn unworn_by_years(plan: Plan, coat: Size, since: Int, year: Year) {
-  require plan.first_year() <= year <= plan.last_year()
-  claim is_unworn(plan.winters[..year - plan.first_year()], coat, since)
-    == every earlier in since..year {
-      every child in 0..plan.children.size { plan.pick_in(earlier, child) != some(coat) }
-    }
-}
-
-// Both plans have this winter, and the same cousins wore the same coats before it.
-pub spec fn have_one_past(a: Plan, b: Plan, winter: Year) -> Bool {
-  (at_a, at_b) = (winter - a.first_year(), winter - b.first_year())
+// The two plans differ only in their notes for `winter` and later ones.
+spec fn differ_only_in_later_notes(a: Plan, b: Plan, winter: Year) -> Bool {
   a.children == b.children
     and a.coats.size == b.coats.size
-    and 0 <= at_a < a.winters.size
-    and 0 <= at_b < b.winters.size
-    and every coat in 0..a.coats.size {
-      (every since: Year {
-        is_unworn(a.winters[..at_a], coat, since) == is_unworn(b.winters[..at_b], coat, since)
-      })
-        and every child in 0..a.children.size {
-          (at_a > 0 and a.winters[at_a - 1].picks[child] == some(coat))
-            == (at_b > 0 and b.winters[at_b - 1].picks[child] == some(coat))
-        }
-    }
+    and every at, coat in a.coats { are_same_before(coat, b.coats[at], winter) }
 }
 
-pub proof fn notes_leave_the_past_alone(a: Plan, b: Plan, winter: Year) {
-  require a.first_year() <= winter <= a.last_year() and b.first_year() <= winter <= b.last_year()
-  require a.children == b.children and a.coats.size == b.coats.size
+spec fn are_same_before(a: Coat, b: Coat, winter: Year) -> Bool {
+  a.details() == b.details()
+    and every year: Year { year >= winter or a.note_for(year) == b.note_for(year) }
+}
+
+// 2. Once every coat is accounted for, who wore what before makes no difference.
+
+// The two plans may have had any heights, notes and owners before `winter`. From then on, the same
+// coats fit the same cousins and have the same notes, and those still to come are for the same
+// owners.
+pub proof fn noting_every_coat_cuts_off_the_past(a: Plan, b: Plan, winter: Year) {
+  require have_one_cast(a, b)
   require every at, coat in a.coats {
-    coat.details() == b.coats[at].details() and every year: Year {
-      year >= winter or coat.note_for(year) == b.coats[at].note_for(year)
-    }
+    other = b.coats[at]
+    is_accounted_for(coat, winter)
+      and is_accounted_for(other, winter)
+      and coat.first_winter == other.first_winter
+      and (coat.first_winter <= winter or coat.first_owner == other.first_owner)
+      and every year: Year {
+        year < winter
+          or coat.note_for(year) == other.note_for(year) and every child in 0..a.children.size {
+            can_wear(a.children[child], coat, year) == can_wear(b.children[child], other, year)
+          }
+      }
   }
 
-  claim have_one_past(a, b, winter)
+  claim agree_between(a, b, winter, latest_winter + 1)
 
-  notes_leave_earlier_winters_alone(a, b, winter)
+  prove every year: Year {
+    every at, coat in a.coats {
+      if winter <= year and coat.is_at_hand(year) and b.coats[at].is_at_hand(year) {
+        are_named_alike(coat, b.coats[at], winter, year)
+      }
+    }
+  } by {
+    same_latest_note(coat, b.coats[at], winter, year)
+  }
+
+  alike_plans_agree(a, b, winter, latest_winter + 1)
 }
 
-pub proof fn same_latest_note(coat: Coat, other: Coat, from: Year, year: Year) {
-  require every noted: Year {
-    if from <= noted <= year { coat.note_for(noted) == other.note_for(noted) }
+// It's noted for this winter, or gone, or still to come.
+spec fn is_accounted_for(coat: Coat, winter: Year) -> Bool {
+  coat.note_for(winter) is not none or coat.is_gone(winter) or coat.first_winter > winter
+}
+
+// 3. Saving the page's own guesses for a winter changes nobody's coat in it.
+
+// `before` is the plan that the page shows. With no rows, there's no change to the family at all.
+pub fn guesses_change_no_coat(
+  family: Family,
+  seen: Family,
+  before: Plan,
+  this_winter: Year,
+  winter: Year,
+  rows: List<Noting>,
+) -> Bool {
+  proved require not rows.is_empty()
+  proved require is_plan_for(before, family, winter) and are_guesses(before, winter, rows)
+  claim fails or result
+
+  var noted = copy family
+  note_as_seen(edit noted, seen, winter, rows)
+  after = Plan(noted, this_winter)
+  prove before.children == after.children
+  prove has_distinct_ids(before)
+  prove every settling: Plan {
+    if is_plan_for(settling, family, winter) and are_noted(settling, winter, rows, after.coats) {
+      every at in 0..before.coats.size { is_as_guessed(before, at, winter, after.coats[at]) }
+    }
+  } by {
+    guesses_are_noted_as_guessed(before, settling, after.coats, winter, rows)
   }
 
-  claim if coat.latest_note(year) is some(note) and from <= note.winter {
-    other.latest_note(year) == note
-  }
+  prove any coat in noted.coats { coat.note_for(winter) is not none }
+  prove after.has_winter(winter)
+  proof guessed_notes_keep_the_picks(before, after, winter)
+  after.children == before.children
+    and after.winters[after.position_of(winter)].picks
+      == before.winters[before.position_of(winter)].picks
+}
 
-  if coat.latest_note(year) is some(note) and from <= note.winter {
-    prove coat.note_for(note.winter) == note and other.notes.has(note)
-    if other.latest_note(year) is some(rival) {
-      prove other.note_for(rival.winter) == rival and coat.notes.has(rival)
+// Each row is for a coat that has no note for the winter, and says what the page guesses of it.
+spec fn are_guesses(plan: Plan, winter: Year, rows: [Noting]) -> Bool {
+  plan.has_winter(winter) and every row in rows {
+    every at, coat in plan.coats {
+      coat.id != row.coat
+        or coat.note_for(winter) is none
+          and row.whereabouts == guess_for(plan, at, plan.position_of(winter))
     }
   }
 }
