@@ -7,10 +7,11 @@ import ../rules/length { Height, Unit }
 import ../rules/looks { Color, Cut, fresh_color }
 import ../rules/season { Year }
 import ../state/editing { Wish }
+import ../state/refusals { refuse }
 import ../state/saved
-import ./parts {
-  ColorField, Problem, ProblemNote, likely_height, refuse, save_change, save_removal,
-}
+import ./problem_note { ProblemNote }
+import ./swatches { ColorField }
+import ./typing { likely_height }
 
 // What's in the fields. The unit is the one that the form opened in.
 data Draft {
@@ -27,28 +28,18 @@ data Draft {
 // It edits `coat`, or else adds one, which starts from `wish` if there is one.
 pub view CoatForm(coat: Coat? = none, wish: Wish? = none) {
   var draft = if coat is some(known) { draft_of(known) } else { fresh_draft(wish) }
-  var problem: Text? = none
-
-  fn submit() {
-    save(@draft, coat) catch Problem(found) {
-      @problem = found.message
-      return
-    }
-
-    editing.close()
-  }
 
   title = if coat is none { "Add a coat" } else { "Edit a coat" }
 
   <dialog.AlertDialog aria-label={title} on.close={editing.close()}>
-    <form on.submit={submit()}>
+    <form on.submit={editing.submit(() => save(@draft, coat))}>
       <header class="form-title">
         <CoatIcon cut={@draft.cut} color={@draft.color}/> <h2>{title}</h2>
       </header>
       <LookFields draft={edit @draft}/>
       <FitFields draft={edit @draft}/>
       <OwnerFields draft={edit @draft}/>
-      <ProblemNote problem={@problem}/>
+      <ProblemNote/>
       <footer>
         if coat is some(known) {
           <button type="button" class="ghost danger remove" on.click={remove(known)}>
@@ -174,7 +165,7 @@ fn save(draft: Draft, known: Coat?) {
   }
 
   change: Change = if known is none { :add_coat(coat) } else { :edit_coat(coat) }
-  save_change(change)
+  editing.save(change)
 }
 
 // A limit that was entered in the other unit is rounded in its field, so it's kept unless retyped.
@@ -185,5 +176,5 @@ fn limit_of(typed: Str, known: Height?, unit: Unit, what: Str) -> Height {
 
 fn remove(coat: Coat) {
   editing.close()
-  save_removal(:remove_coat(coat.id), "Removed {coat.name}.")
+  editing.remove(:remove_coat(coat.id), "Removed {coat.name}.")
 }

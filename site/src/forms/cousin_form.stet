@@ -2,28 +2,25 @@ import time { Date }
 import unicode
 import widgets/dialog
 import ../art/figure { Portrait }
-import ../rules/child { Child, Profile, Refusal }
+import ../rules/child { Child, Profile }
 import ../rules/family { Change }
 import ../rules/looks { Hair, HairColor, Look, Skin, fresh_color }
 import ../rules/typical { Chart }
 import ../state/editing
+import ../state/refusals { refuse }
 import ../state/saved
-import ./parts {
-  ColorField, Problem, ProblemNote, Swatch, past_day, refuse, save_change, save_removal,
-}
+import ./problem_note { ProblemNote }
+import ./swatches { ColorField, Swatch }
+import ./typing { past_day }
 
 pub view CousinForm(child: Child?) {
   var name = child?.profile.name else ""
   var born: Date? = child?.profile.born
   var chart = child?.profile.chart else Chart.either
   var look = child?.profile.look else fresh_look()
-  var problem: Text? = none
 
   fn submit() {
-    save(child, @name, @born, @chart, @look) catch Problem(found) {
-      @problem = found.message
-      return
-    }
+    if not editing.attempt(() => save(child, @name, @born, @chart, @look)) { return }
 
     // A new cousin's heights are the next thing to enter.
     if child is none and saved.family.children.last() is some(added) {
@@ -52,7 +49,7 @@ pub view CousinForm(child: Child?) {
         <small>"This picks the growth curve that their estimates follow."</small>
       </label>
       <LookFields look={edit @look}/>
-      <ProblemNote problem={@problem}/>
+      <ProblemNote/>
       <footer>
         if child is some(known) {
           <button type="button" class="ghost danger remove" on.click={remove(known)}>
@@ -116,12 +113,10 @@ fn save(child: Child?, typed_name: Str, born: Date?, chart: Chart, look: Look) {
     :add_child(profile)
   }
 
-  save_change(change) catch Refusal(_) {
-    refuse("{name} has a height from before that birthday. Check the date, or remove that height.")
-  }
+  editing.save(change)
 }
 
 fn remove(child: Child) {
   editing.close()
-  save_removal(:remove_child(child.id), "Removed {child.profile.name}.")
+  editing.remove(:remove_child(child.id), "Removed {child.profile.name}.")
 }

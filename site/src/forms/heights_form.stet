@@ -6,14 +6,14 @@ import time { Date }
 import extra/data_table
 import widgets/dialog
 import ../art/figure { Portrait }
-import ../rules/child { Child, Mark, Refusal }
+import ../rules/child { Child, Mark }
 import ../rules/growth
 import ../state/editing
+import ../state/refusals { changed_message }
 import ../state/saved
 import ../words
-import ./parts {
-  Problem, ProblemNote, changed_message, likely_height, past_day, refuse, save_change, save_removal,
-}
+import ./problem_note { ProblemNote }
+import ./typing { likely_height, past_day }
 
 data MarkRow { date: Date, months: Int, height: Int, is_unusual: Bool }
 MarkRow is fields.Fields
@@ -27,19 +27,14 @@ const columns = [
 pub view HeightsForm(child: Child) {
   var date: Date? = saved.today
   var height = ""
-  var problem: Text? = none
 
   // It has their marks as they are now, and is none if another tab has edited or removed them.
   live current =
     saved.family.children.first_where(it => it.id == child.id and it.profile == child.profile)
 
   fn add() -> Bool {
-    add_mark(child, @date, @height) catch Problem(found) {
-      @problem = found.message
-      return false
-    }
-
-    (@height, @problem) = ("", none)
+    if not editing.attempt(() => add_mark(child, @date, @height)) { return false }
+    @height = ""
     true
   }
 
@@ -58,10 +53,10 @@ pub view HeightsForm(child: Child) {
         <button class="primary">"Add mark"</button>
       </div>
       if @current is some(current) {
-        <ProblemNote problem={@problem}/>
+        <ProblemNote/>
         <MarksTable child={current}/>
       } else {
-        <ProblemNote problem={changed_message}/>
+        <ProblemNote instead={changed_message}/>
       }
       <footer>
         // A height that's been typed and not yet added would otherwise be lost.
@@ -117,7 +112,7 @@ view RemoveButton(id: Int, mark: Mark) {
     type="button"
     class="ghost icon small"
     aria-label="Remove the mark of {day}"
-    on.click={save_removal(:remove_mark(id, mark), "Removed the mark of {day}.")}
+    on.click={editing.remove(:remove_mark(id, mark), "Removed the mark of {day}.")}
   >
     <Icon name={icons.x}/>
   </button>
@@ -129,11 +124,5 @@ fn add_mark(child: Child, date: Date?, height: Str) {
     height: likely_height(height, editing.seen.unit, "The height"),
   }
 
-  save_change(:add_mark(child.id, mark)) catch Refusal(refusal) {
-    if refusal is :already_marked {
-      refuse("That day already has a mark. To correct it, remove it first.")
-    }
-
-    refuse("{child.profile.name} wasn’t born until {locale.date(child.profile.born)}.")
-  }
+  editing.save(:add_mark(child.id, mark))
 }

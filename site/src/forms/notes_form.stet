@@ -8,7 +8,7 @@ import ../rules/season { Year }
 import ../state/editing
 import ../state/saved
 import ../words
-import ./parts { Problem, ProblemNote, save_request }
+import ./problem_note { ProblemNote }
 
 // `noted` and `chosen` are positions among the choices, or none for "Not noted". `noted` is what
 // the row started at.
@@ -19,7 +19,6 @@ live choices = editing.seen.eldest_first().map(child => Whereabouts.with_cousin(
 
 pub view NotesForm(year: Year) {
   var rows = rows_for(year)
-  var problem: Text? = none
 
   fn accept_guesses() {
     for edit row in @rows {
@@ -27,18 +26,8 @@ pub view NotesForm(year: Year) {
     }
   }
 
-  fn submit() {
-    save_request(:notes(year, changes_in(@rows))) catch failure {
-      Problem(found) = failure else panic("only a mark or a birthday is refused in that way")
-      @problem = found.message
-      return
-    }
-
-    editing.close()
-  }
-
   <dialog.AlertDialog aria-label="Where the coats are" on.close={editing.close()}>
-    <form on.submit={submit()}>
+    <form on.submit={editing.submit(() => editing.save_notes(year, changes_in(@rows)))}>
       <hgroup>
         <h2>"Where are the coats?"</h2>
         <p>"As winter {season.label(year)} begins. The page’s guesses come after a ≈."</p>
@@ -47,7 +36,7 @@ pub view NotesForm(year: Year) {
       <ul class="whereabouts">
         for at, row in @rows { <CoatRow row={edit @rows[at]}/> }
       </ul>
-      <ProblemNote problem={@problem}/>
+      <ProblemNote/>
       <footer>
         <button type="button" class="guesses" on.click={accept_guesses()}>
           "The guesses are right"

@@ -27,6 +27,16 @@ test "Escape closes any form, and saves nothing" {
   }
 }
 
+test "a form opens with no refusal left over from the last one" {
+  tab = open_with(family_of([ivy()], [parka()]))
+  tab.click("Add a cousin")
+  tab.click("Save")
+  expect problem_in(tab) == "Give this cousin a name."
+  tab.click("Cancel")
+  tab.click(each("Add a cousin", "Edit Navy parka", "Measure everyone", "Where are the coats?"))
+  expect has_open_form(tab) and problem_in(tab) == ""
+}
+
 // A form can stay open while another tab changes the family. The rest of these tests pair each
 // thing that a form can do with each kind of change.
 

@@ -7,7 +7,8 @@ import ../rules/family { Measuring }
 import ../rules/growth { reading_on }
 import ../state/editing
 import ../state/saved
-import ./parts { Problem, ProblemNote, likely_height, past_day, save_change }
+import ./problem_note { ProblemNote }
+import ./typing { likely_height, past_day }
 
 // `entry` is what the person has put in the row, which is none while it shows the page's own
 // height. Only an entry is ever saved, so an estimate can't become a mark by being left alone.
@@ -16,20 +17,9 @@ data Row { key id: Int, child: Child, entry: Text? = none }
 pub view VisitForm() {
   var date: Date? = saved.today
   var rows = editing.seen.eldest_first().map(child => Row { id: child.id, child })
-  var problem: Text? = none
-
-  fn submit() {
-    save(@date, @rows) catch failure {
-      Problem(found) = failure else panic("a row's refusal comes as a problem")
-      @problem = found.message
-      return
-    }
-
-    editing.close()
-  }
 
   <dialog.AlertDialog aria-label="Everyone’s heights" on.close={editing.close()}>
-    <form on.submit={submit()}>
+    <form on.submit={editing.submit(() => save(@date, @rows))}>
       <hgroup>
         <h2>"Everyone’s heights"</h2>
         <p>"Correct each ≈ estimate, or tick it if it’s right. Only ticked heights are saved."</p>
@@ -44,7 +34,7 @@ pub view VisitForm() {
           <HeightRow child={row.child} date={@date} entry={edit @rows[at].entry}/>
         }
       </ul>
-      <ProblemNote problem={@problem}/>
+      <ProblemNote/>
       <footer>
         <button type="button" on.click={editing.close()}>"Cancel"</button>
         <button class="primary">"Save"</button>
@@ -124,5 +114,5 @@ fn save(date: Date?, rows: [Row]) {
     heights.push(Measuring { child: row.id, height })
   }
 
-  save_change(:add_marks(day, heights))
+  editing.save(:add_marks(day, heights))
 }

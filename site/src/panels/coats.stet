@@ -1,7 +1,6 @@
 // A card for each coat, with the turns that it could take and its notes.
 import icons { Icon }
 import ../art/coat_shape { CoatIcon }
-import ../forms/parts { remove_as_seen }
 import ../rules/coat { Coat }
 import ../rules/note { Note, Noting }
 import ../rules/plan { Plan }
@@ -9,6 +8,7 @@ import ../rules/request { Request }
 import ../rules/season { Year }
 import ../rules/story { Turn }
 import ../state/editing
+import ../state/refusals { remove_or_say_why }
 import ../state/saved
 import ../words
 
@@ -77,7 +77,7 @@ view NoteLine(coat: Coat, note: Note) {
     <button
       class="ghost icon small"
       aria-label="Remove {which}"
-      on.click={remove_as_seen(removal, saved.family, "Removed {which}.")}
+      on.click={remove_or_say_why(removal, saved.family, "Removed {which}.")}
     >
       <Icon name={icons.x}/>
     </button>

@@ -14,7 +14,8 @@ pub type Day = Date where first_year <= it.year <= last_year
 pub data Mark { date: Day, height: Height }
 pub data Profile { name: Text, born: Day, chart: Chart = :either, look: Look = Look {} }
 
-pub type Refusal = before_birth | already_marked | born_after_a_mark
+// Each profile has the birthday that's in the way.
+pub type Refusal = before_birth(Profile) | already_marked | born_after_a_mark(Profile)
 
 pub type Child {
   pub readonly key id: Int,
@@ -61,7 +62,7 @@ pub fn Child.add_mark(edit self, mark: Mark) {
   claim succeeds == (mark.day() >= @birth_day() and (old @marks).all(it => it.day() != mark.day()))
   claim if succeeds { is_permutation(@marks, old @marks + [mark]) } else { @marks == old @marks }
 
-  if mark.day() < @profile.born.day_number() { fail Refusal.before_birth }
+  if mark.day() < @profile.born.day_number() { fail Refusal.before_birth(@profile) }
   if @marks.any(other => other.day() == mark.day()) { fail Refusal.already_marked }
   @marks.insert(@marks.find_where(other => other.day() > mark.day()) else @marks.size, mark)
 }
@@ -78,6 +79,9 @@ pub fn Child.set_profile(edit self, profile: Profile) {
   claim succeeds == @marks.all(mark => profile.born.day_number() <= mark.day())
   claim @profile == if succeeds { profile } else { old @profile }
 
-  if @marks.any(mark => mark.day() < profile.born.day_number()) { fail Refusal.born_after_a_mark }
+  if @marks.any(mark => mark.day() < profile.born.day_number()) {
+    fail Refusal.born_after_a_mark(profile)
+  }
+
   @profile = profile
 }

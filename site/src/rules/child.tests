@@ -11,11 +11,11 @@ test "marks are kept in order, however they're added" {
 test "a mark can't replace another, or come before the birth" {
   var ada = girl("2020-01-01", [mark("2020-01-01", 50)])
   expect ada.add_mark(mark("2020-01-01", 51)) fails :already_marked
-  expect ada.add_mark(mark("2019-12-31", 50)) fails :before_birth
+  expect ada.add_mark(mark("2019-12-31", 50)) fails :before_birth(_)
   expect ada.set_profile(Profile {
     ..ada.profile,
     born: day("2020-01-02"),
-  }) fails :born_after_a_mark
+  }) fails :born_after_a_mark(_)
 }
 
 test "a saved child whose marks break the rules isn't read" {

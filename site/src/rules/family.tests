@@ -24,7 +24,7 @@ test "one height that's refused keeps out those that came with it, and says whos
   (child, obstacle) = each(
     (1, Obstacle.refused(:already_marked)),
     (2, Obstacle.refused(:already_marked)),
-    (3, Obstacle.refused(:before_birth)),
+    (3, Obstacle.refused(:before_birth(children[2].profile))),
     (4, Obstacle.removed),
   )
 

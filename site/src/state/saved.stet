@@ -41,12 +41,6 @@ pub fn apply(request: Request, as_seen: Family) {
   record(before)
 }
 
-// Makes a change that removes something, and offers to put it back.
-pub fn remove(request: Request, as_seen: Family, notice: Str) {
-  apply(request, as_seen)
-  offer_undo(notice)
-}
-
 pub fn set_unit(wanted: Unit) {
   apply(:change(:set_unit(wanted)), @family) catch _ { panic("a unit is never refused") }
 }
@@ -92,7 +86,7 @@ fn forget_history() {
   @history.clear()
 }
 
-action offer_undo(notice: Text) {
+pub action offer_undo(notice: Text) {
   restart if running
 
   if await toasts.show_with_button(notice, "Undo") { undo_last() }
