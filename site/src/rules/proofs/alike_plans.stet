@@ -133,16 +133,6 @@ proof fn same_wait(a: Plan, b: Plan, from: Year, year: Year, coat: Size) {
     since < from
       or is_unworn(winters_before(a, year), coat, since)
         == is_unworn(winters_before(b, year), coat, since)
-  } by {
-    unworn_by_years(a, coat, since, year)
-    unworn_by_years(b, coat, since, year)
-  }
-}
-
-proof fn unworn_by_years(plan: Plan, coat: Size, since: Int, year: Year) {
-  require plan.has_winter(year)
-  claim is_unworn(winters_before(plan, year), coat, since) == every earlier in since..year {
-    every child in 0..plan.children.size { pick_in(plan, earlier, child) != some(coat) }
   }
 }
 
@@ -155,12 +145,8 @@ proof fn same_latest_note(a: Coat, b: Coat, from: Year, year: Year) {
   claim if a.latest_note(year) is some(note) and from <= note.winter { b.latest_note(year) == note }
   claim if b.latest_note(year) is some(note) and from <= note.winter { a.latest_note(year) == note }
 
-  // Each one's latest note is among the other's.
+  // One coat's latest note is among the other's notes too.
   if a.latest_note(year) is some(note) and from <= note.winter {
     prove a.note_for(note.winter) == note and b.notes.has(note)
-  }
-
-  if b.latest_note(year) is some(note) and from <= note.winter {
-    prove b.note_for(note.winter) == note and a.notes.has(note)
   }
 }
