@@ -1,7 +1,7 @@
 // A person decides on a change by the family that they saw as its form opened. Another tab or an
 // Undo may have changed that since, and even given an id to someone else.
 import ./coat { Coat }
-import ./family { Change, Family, Unmeasured, can_measure }
+import ./family { Change, Family, Measuring, Unmeasured, can_measure }
 import ./note { Noting }
 
 // The child or the coat is no longer as the person saw it.
@@ -58,11 +58,7 @@ fn check_change(family: Family, seen: Family, change: Change) {
   match change {
     :add_child(_) | :set_unit(_) => return
     :edit_child(id, _) | :add_mark(id, _) | :remove_mark(id, _) => check_profile(family, seen, id)
-    :add_marks(_, rows) => for row in rows {
-      check_profile(family, seen, row.child) catch Changed(_) {
-        fail Unmeasured { child: row.child, obstacle: :edited }
-      }
-    }
+    :add_marks(_, rows) => check_measurings(family, seen, rows)
     :remove_child(id) => check_child(family, seen, id)
     :add_coat(coat) => check_profile(family, seen, coat.first_owner)
     :edit_coat(coat) => {
@@ -70,6 +66,19 @@ fn check_change(family: Family, seen: Family, change: Change) {
       check_profile(family, seen, coat.first_owner)
     }
     :remove_coat(id) => check_coat(family, seen, id)
+  }
+}
+
+// A refusal of several heights says whose it is.
+fn check_measurings(family: Family, seen: Family, rows: [Measuring]) {
+  claim succeeds == every child in family.children {
+    seen.has_profile(child.id, child.profile) or rows.all(row => row.child != child.id)
+  }
+
+  for row in rows {
+    check_profile(family, seen, row.child) catch Changed(_) {
+      fail Unmeasured { child: row.child, obstacle: :edited }
+    }
   }
 }
 
