@@ -1,6 +1,6 @@
 import test_tabs { BrowserTab, css, open_tab, wait }
 import time { Date }
-import ./page_helpers { open_with }
+import ./page_helpers { add_girl, open_with }
 import ./rules/child { Mark, Profile }
 import ./rules/coat { Coat }
 import ./rules/family { Family }
@@ -8,6 +8,24 @@ import ./rules/helpers { set_note }
 import ./rules/looks { Color, Cut, Hair, Look }
 
 with test_tabs
+
+test "README.md's example runs as it's shown" {
+  tab = open_tab("/")
+  tab.click("Start my own family")
+  add_girl(tab, "Ivy", "2019-06-01", "120", by_button: "Add the first cousin")
+  add_girl(tab, "Jo", "2019-09-01", "119", by_button: "Add another cousin")
+  tab.click("Add the first coat")
+  tab.type("Name", "Navy parka")
+  tab.type("Fits from (cm)", "118")
+  tab.type("Fits up to (cm)", "136")
+  tab.type("First winter", "2026–27")
+  tab.click("Save")
+  expect tab.texts(css(".service, .turns li"))
+    == ["Could serve 3 winters, on 2 cousins", "Ivy 2026–27 to 2027–28", "Jo 2028–29"]
+  tab.type("Winter", "2028")
+  expect tab.texts(css(".wearers :is(strong, button)"))
+    == ["Ivy", "Needs a coat…", "Jo", "Navy parka from Ivy"]
+}
 
 // Sixteen cousins, born half a year apart, compete for thirty coats that overlap.
 fn long_named_family() -> Family {
