@@ -27,13 +27,20 @@ pub fn Family.apply(edit self, change: Change) {
   claim fails or keeps_profiles(change, old self, self)
   claim fails or keeps_marks(change, old self, self)
   claim fails or invents_no_mark(change, old self, self)
-  claim @children.size <= (old @children).size + Int(change is :add_child(_))
+  claim fails
+    or @children.size - (old @children).size
+      == Int(change is :add_child(_)) - Int(change is :remove_child(_))
 
   // Nor to the coats.
   claim fails or keeps_coats(change, old self, self)
   claim fails or keeps_notes(change, old self, self)
   claim fails or invents_no_owner(change, old self, self)
-  claim @coats.size <= (old @coats).size + Int(change is :add_coat(_))
+  claim fails
+    or @coats.size - (old @coats).size
+      == Int(change is :add_coat(_)) - Int(change is :remove_coat(_))
+
+  // Nor to the unit.
+  claim @unit == old @unit or change is :set_unit(_)
 
   if change is :add_coat(coat) | :edit_coat(coat) and coat.first_owner is some(owner) {
     if @child(owner) is none { fail Removed {} }
