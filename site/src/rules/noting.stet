@@ -34,6 +34,7 @@ pub fn guess_for(plan: Plan, coat: Size, at: Size) -> Whereabouts {
 pub fn note_as_seen(edit family: Family, seen: Family, winter: Year, rows: [Noting]) {
   claim if fails { family == old family }
   claim family.children == (old family).children
+  claim fails or rows.all(row => (old family).coats.any(coat => coat.id == row.coat))
 
   // A coat that has changed in any way isn't noted.
   claim every coat in (old family).coats { seen.coats.has(coat) or family.coats.has(coat) }

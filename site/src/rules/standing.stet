@@ -20,7 +20,7 @@ pub fn Standing.new(
   at: Size,
   noted_by: Int,
 ) -> Standing {
-  require every winter in earlier { winter.picks.size == children.size }
+  proved require every winter in earlier { winter.picks.size == children.size }
 
   note = coat.latest_note(noted_by)
   if not was_worn(earlier, at, note?.winter else coat.first_winter) {

@@ -100,7 +100,11 @@ pub fn guesses_change_no_coat(
     guesses_are_noted_as_guessed(before, settling, after.coats, winter, rows)
   }
 
-  prove any coat in noted.coats { coat.note_for(winter) is not none }
+  // The first row leaves a note for the winter, and a plan has every noted winter.
+  prove every at, coat in family.coats {
+    coat.id != rows[0].coat or noted.coats[at].note_for(winter) is not none
+  }
+
   prove after.has_winter(winter)
   proof guessed_notes_keep_the_picks(before, after, winter)
   after.children == before.children
