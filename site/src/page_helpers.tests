@@ -59,7 +59,13 @@ pub fn change_meanwhile(tab: BrowserTab, changes: [Change], is_heard: Bool = tru
 }
 
 // Enters a girl through the forms, with her height on 1 June 2026.
-pub fn add_girl(tab: BrowserTab, name: Str, born: Str, height: Str, by_button: Str = "Add a cousin") {
+pub fn add_girl(
+  tab: BrowserTab,
+  name: Str,
+  born: Str,
+  height: Str,
+  by_button: Str = "Add a cousin",
+) {
   tab.click(by_button)
   tab.type("Name", name)
   tab.type("Birthday", born)
